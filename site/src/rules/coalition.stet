@@ -1,0 +1,36 @@
+// The seven seats of the council, and the 128 groups that can be made of them.
+
+pub const seat_count = 7
+pub const coalition_count = 128
+
+pub type Seat = Int where 0 <= it < seat_count
+
+// A coalition has one bit for each seat, so that counting to 128 visits every one.
+pub type Coalition = Int where 0 <= it < coalition_count
+
+pub const nobody: Coalition = 0
+pub const everybody: Coalition = 127
+
+pub fn includes(group: Coalition, seat: Seat) -> Bool { (group >> seat) & 1 == 1 }
+
+// Adds the seat to the group, or removes it if it's there already.
+pub fn toggled(group: Coalition, seat: Seat) -> Coalition {
+  claim every other: Seat {
+    (includes(result, other) != includes(group, other)) == (other == seat)
+  }
+
+  group ^ (1 << seat)
+}
+
+pub fn is_within(part: Coalition, whole: Coalition) -> Bool {
+  claim result == every seat: Seat { includes(whole, seat) or not includes(part, seat) }
+
+  part & whole == part
+}
+
+pub const seats: List<Seat> = [0, 1, 2, 3, 4, 5, 6]
+
+pub fn members(group: Coalition) -> List<Seat> { seats.filter(seat => includes(group, seat)) }
+
+expect members(nobody) == [] and members(everybody) == seats
+expect members(toggled(toggled(nobody, 6), 1)) == [1, 6]

@@ -1,0 +1,9 @@
+import ./coalition { Coalition, nobody, toggled }
+
+// The coalition of the councilors with these initials, from A to G.
+pub fn group(initials: Str) -> Coalition {
+  var found: Coalition = nobody
+  for initial in initials.bytes { found = toggled(found, Int(initial - 'A')) }
+
+  found
+}
