@@ -1,0 +1,76 @@
+// The clerk's reasoning. He is given only the charter and the minutes, so whatever he says, the
+// player could have worked out too.
+import json { Json }
+import ./charter { Charter, is_drawn_from }
+import ./coalition { Coalition, coalition_count, is_within }
+import ./voting { Weights, passes }
+
+// One line of the minutes.
+pub data Minute { supporters: Coalition, passed: Bool }
+pub Minute is Json
+
+pub type Ruling = open | must_pass | must_fail
+
+pub fn fits(held: Weights, threshold: Int, minutes: [Minute]) -> Bool {
+  minutes.all(minute => passes(held, threshold, minute.supporters) == minute.passed)
+}
+
+// Whether the councilors could hold these weights, for all that anyone has seen.
+pub spec fn is_possible(held: Weights, charter: Charter, minutes: [Minute]) -> Bool {
+  is_drawn_from(held, charter.brass) and every minute in minutes {
+    passes(held, charter.threshold, minute.supporters) == minute.passed
+  }
+}
+
+pub type Clerk {
+  pub readonly charter: Charter,
+  pub readonly minutes: List<Minute>,
+  pub readonly possible: List<Weights>,
+}
+  claim every held: Weights { @possible.has(held) == is_possible(held, @charter, @minutes) }
+
+pub fn Clerk.new(charter: Charter, minutes: [Minute]) -> Clerk {
+  possible = charter.allotments().filter(held => fits(held, charter.threshold, minutes))
+  Clerk { charter, minutes, possible }
+}
+
+// Whether a motion with these supporters could still have this result.
+pub spec fn could_end(passed: Bool, group: Coalition, charter: Charter, minutes: [Minute]) -> Bool {
+  any held: Weights {
+    is_possible(held, charter, minutes) and passes(held, charter.threshold, group) == passed
+  }
+}
+
+// A motion is open just when it could still go either way.
+pub fn Clerk.ruling(self, group: Coalition) -> Ruling {
+  spec could_pass = could_end(true, group, @charter, @minutes)
+  spec could_fail = could_end(false, group, @charter, @minutes)
+  claim (result == :open) == (could_pass and could_fail)
+  claim if result == :must_pass { not could_fail }
+  claim if result == :must_fail { not could_pass }
+
+  threshold = @charter.threshold
+  if not @possible.any(held => passes(held, threshold, group)) { return :must_fail }
+  if @possible.all(held => passes(held, threshold, group)) { :must_pass } else { :open }
+}
+
+// The ruling on each coalition, in order.
+pub fn Clerk.rulings(self) -> List<Ruling> {
+  claim result.size == coalition_count
+  claim every group: Coalition { result[group] == @ruling(group) }
+
+  List.filled_by(coalition_count, group => @ruling(group))
+}
+
+// The player is never left to spend time on the obvious: adding supporters to a motion that passed,
+// or dropping some from one that failed.
+pub proof fn the_obvious_is_settled(clerk: Clerk, minute: Minute, group: Coalition) {
+  require clerk.minutes.has(minute)
+  require if minute.passed {
+    is_within(minute.supporters, group)
+  } else {
+    is_within(group, minute.supporters)
+  }
+
+  claim clerk.ruling(group) != :open
+}

@@ -1,0 +1,37 @@
+import ./helpers { group }
+
+const one_to_seven = Charter { brass: [1, 2, 3, 4, 5, 6, 7], threshold: 17 }
+
+fn passed(initials: Str) -> Minute { Minute { supporters: group(initials), passed: true } }
+fn failed(initials: Str) -> Minute { Minute { supporters: group(initials), passed: false } }
+
+test "before any motion, each way of handing out the weights is counted once" {
+  expect Clerk(one_to_seven, []).possible.size == 5040
+  with_spare = Charter { brass: [1, 2, 3, 4, 5, 6, 7, 8], threshold: 17 }
+  expect Clerk(with_spare, []).possible.size == 40_320
+}
+
+test "the charter alone settles groups that are too small to pass or too large to fail" {
+  clerk = Clerk(one_to_seven, [])
+  expect clerk.ruling(group("AB")) == :must_fail  // 6 + 7 is short.
+  expect clerk.ruling(group("ABC")) == :open      // 5 + 6 + 7 is enough.
+  expect clerk.ruling(group("ABCDE")) == :open    // 1 + 2 + 3 + 4 + 5 is short.
+  expect clerk.ruling(group("ABCDEF")) == :must_pass
+}
+
+test "a result settles the same group, and larger winners or smaller losers" {
+  clerk = Clerk(one_to_seven, [passed("ABCD"), failed("ABEF")])
+  expect clerk.ruling(group("ABCD")) == :must_pass
+  expect clerk.ruling(group("ABCDG")) == :must_pass
+  expect clerk.ruling(group("AEF")) == :must_fail
+  expect clerk.ruling(group("ABCE")) == :open
+}
+
+test "the clerk also sees what takes arithmetic" {
+  // A, B and C hold at least 17 of the 28 votes, so the other four can't reach 17.
+  clerk = Clerk(one_to_seven, [passed("ABC")])
+  expect clerk.ruling(group("DEFG")) == :must_fail
+
+  // They hold 4, 6 and 7 or 5, 6 and 7, in any of 6 orders, and the rest are in any of 24.
+  expect clerk.possible.size == 2 * 6 * 24
+}
