@@ -1,9 +1,6 @@
-import ./helpers { group }
+import ./helpers { failed, group, passed }
 
 const one_to_seven = Charter { brass: [1, 2, 3, 4, 5, 6, 7], threshold: 17 }
-
-fn passed(initials: Str) -> Minute { Minute { supporters: group(initials), passed: true } }
-fn failed(initials: Str) -> Minute { Minute { supporters: group(initials), passed: false } }
 
 test "before any motion, each way of handing out the weights is counted once" {
   expect Clerk(one_to_seven, []).possible.size == 5040

@@ -8,6 +8,9 @@ pub type Seat = Int where 0 <= it < seat_count
 // A coalition has one bit for each seat, so that counting to 128 visits every one.
 pub type Coalition = Int where 0 <= it < coalition_count
 
+pub const seats: List<Seat> = [0, 1, 2, 3, 4, 5, 6]
+pub const coalitions: List<Coalition> = List.filled_by(coalition_count, bits => bits)
+
 pub const nobody: Coalition = 0
 pub const everybody: Coalition = 127
 
@@ -27,8 +30,6 @@ pub fn is_within(part: Coalition, whole: Coalition) -> Bool {
 
   part & whole == part
 }
-
-pub const seats: List<Seat> = [0, 1, 2, 3, 4, 5, 6]
 
 pub fn members(group: Coalition) -> List<Seat> { seats.filter(seat => includes(group, seat)) }
 

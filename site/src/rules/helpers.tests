@@ -1,3 +1,4 @@
+import ./clerk { Minute }
 import ./coalition { Coalition, nobody, toggled }
 
 // The coalition of the councilors with these initials, from A to G.
@@ -7,3 +8,6 @@ pub fn group(initials: Str) -> Coalition {
 
   found
 }
+
+pub fn passed(initials: Str) -> Minute { Minute { supporters: group(initials), passed: true } }
+pub fn failed(initials: Str) -> Minute { Minute { supporters: group(initials), passed: false } }
