@@ -1,0 +1,130 @@
+// One evening's play, from the first silly motion to the real bill.
+import json { Json }
+import ./bill { Fate, Prices }
+import ./charter { Charter }
+import ./clerk { Clerk, Minute, could_end, is_possible }
+import ./coalition { Coalition }
+import ./findings
+import ./puzzle { Level, Number, Puzzle }
+import ./voting { Weights, disagreements, passes }
+
+pub type Stage =
+  | debating
+  | sworn(proposal: Weights)
+  | adjourned(proposal: Weights, backers: Coalition)
+
+pub Stage is Json
+
+// The puzzle is private, so that no view can read the secret before `report` gives it out.
+pub type Sitting { puzzle: Puzzle, pub readonly minutes: List<Minute>, pub readonly stage: Stage }
+  // No motion is put after midnight.
+  claim @minutes.size <= @puzzle.level.motions
+  // Every result in the minutes is the true one.
+  claim every minute in @minutes {
+    minute.passed == passes(@puzzle.held, @puzzle.charter.threshold, minute.supporters)
+  }
+
+pub Sitting is Json
+
+pub fn Sitting.new(puzzle: Puzzle) -> Sitting { Sitting { puzzle, minutes: [], stage: :debating } }
+
+pub fn Sitting.level(self) -> Level { @puzzle.level }
+pub fn Sitting.number(self) -> Number { @puzzle.number }
+pub fn Sitting.charter(self) -> Charter { @puzzle.charter }
+pub fn Sitting.prices(self) -> Prices { @puzzle.prices }
+pub fn Sitting.motions_left(self) -> Int { @puzzle.level.motions - @minutes.size }
+
+// Takes a vote and writes it in the minutes. A motion that's already settled costs nothing.
+pub fn Sitting.put_motion(edit self, supporters: Coalition) {
+  spec known = old @puzzle.charter
+  spec is_open = could_end(true, supporters, known, old @minutes)
+    and could_end(false, supporters, known, old @minutes)
+  spec is_in_order = is_open and old @stage == :debating and old @motions_left() > 0
+  spec true_result = passes(old @puzzle.held, known.threshold, supporters)
+  claim if is_in_order {
+    @minutes == old @minutes + [Minute { supporters, passed: true_result }]
+  }
+
+  claim if not is_in_order { identical(self, old self) }
+  claim identical(@puzzle, old @puzzle) and identical(@stage, old @stage)
+
+  if @stage != :debating or @motions_left() == 0 { return }
+  if Clerk(@puzzle.charter, @minutes).ruling(supporters) != :open { return }
+  passed = passes(@puzzle.held, @puzzle.charter.threshold, supporters)
+  @minutes.push(Minute { supporters, passed })
+}
+
+// Proposes the weights, which can be done only once.
+pub fn Sitting.swear(edit self, proposal: Weights) {
+  claim @stage == if old @stage == :debating { Stage.sworn(proposal) } else { old @stage }
+  claim identical(@puzzle, old @puzzle) and identical(@minutes, old @minutes)
+
+  if @stage == :debating { @stage = :sworn(proposal) }
+}
+
+// Puts the real bill to the vote, which can be done only once, after swearing.
+pub fn Sitting.put_bill(edit self, backers: Coalition) {
+  claim @stage
+    == if old @stage is :sworn(sworn) { Stage.adjourned(sworn, backers) } else { old @stage }
+  claim identical(@puzzle, old @puzzle) and identical(@minutes, old @minutes)
+
+  if @stage is :sworn(proposal) { @stage = :adjourned(proposal, backers) }
+}
+
+pub fn Sitting.proposal(self) -> Weights? {
+  match @stage {
+    :debating => none
+    :sworn(proposal) | :adjourned(proposal, _) => proposal
+  }
+}
+
+// The coalitions that the sworn weights get wrong. The weights are correct if there are none.
+pub fn Sitting.misjudged(self) -> List<Coalition> {
+  spec threshold = @puzzle.charter.threshold
+  claim if @proposal() is some(sworn) {
+    result.is_empty() == every group: Coalition {
+      passes(sworn, threshold, group) == passes(@puzzle.held, threshold, group)
+    }
+  }
+
+  proposal = @proposal() else return []
+  disagreements(proposal, @puzzle.held, @puzzle.charter.threshold)
+}
+
+pub data Report {
+  puzzle: Puzzle,
+  proposal: Weights,
+  backers: Coalition,
+  fate: Fate,
+  cheapest: Coalition,
+}
+
+// Everything that was secret, once the real bill has been put.
+pub fn Sitting.report(self) -> Report? {
+  claim (result is none) == (@stage is not :adjourned(_, _))
+
+  :adjourned(proposal, backers) = @stage else return none
+  (held, threshold, prices) = (@puzzle.held, @puzzle.charter.threshold, @puzzle.prices)
+  Report {
+    puzzle: @puzzle,
+    proposal,
+    backers,
+    fate: bill.fate(held, threshold, prices, backers),
+    cheapest: bill.cheapest(held, threshold, prices),
+  }
+}
+
+// Nothing that the clerk says is ever false of the real weights.
+pub proof fn the_clerk_never_misleads(sitting: Sitting, advisor: Clerk, group: Coalition) {
+  require advisor.charter == sitting.puzzle.charter and advisor.minutes == sitting.minutes
+
+  spec held = sitting.puzzle.held
+  spec threshold = sitting.puzzle.charter.threshold
+  claim if advisor.ruling(group) == :must_pass { passes(held, threshold, group) }
+  claim if advisor.ruling(group) == :must_fail { not passes(held, threshold, group) }
+  claim if findings.established(advisor) returns found {
+    every finding in found { finding.is_true_of(held, threshold) }
+  }
+
+  prove is_possible(held, advisor.charter, advisor.minutes)
+}

@@ -1,0 +1,57 @@
+import ./coalition { coalitions }
+import ./helpers { failed, group, passed }
+
+const sample = Puzzle {
+  level: :old_hand,
+  number: 1,
+  charter: Charter { brass: [1, 3, 4, 7, 8, 11, 20], threshold: 38 },
+  held: [1, 3, 4, 7, 8, 11, 20],
+  prices: [1, 2, 2, 5, 6, 12, 9],
+}
+
+test "an open motion takes time, and a settled one takes none" {
+  var sitting = Sitting(sample)
+  for initials in ["DFG", "DFG", "ADFG", "AB", "DEG"] { sitting.put_motion(group(initials)) }
+  expect sitting.minutes == [passed("DFG"), failed("DEG")]
+  expect sitting.motions_left() == 12
+}
+
+test "nothing is put after midnight, though motions are still open" {
+  minutes = List.filled(13, failed("DEG"))
+  var sitting = Sitting { puzzle: sample, minutes, stage: :debating }
+  for supporters in coalitions.reversed()[..20] { sitting.put_motion(supporters) }
+  expect sitting.minutes.size == 14
+  expect Clerk(sample.charter, sitting.minutes).ruling(group("ACDEFG")) == :open
+}
+
+test "any weights that decide alike are correct, even with ties and zeros" {
+  var sitting = Sitting(sample)
+  sitting.swear([0, 3, 3, 6, 6, 9, 23])
+  expect sitting.misjudged() == []
+}
+
+test "an oath ends the debate, and can't be taken back" {
+  var sitting = Sitting(sample)
+  sitting.swear([0, 3, 4, 7, 8, 10, 20])
+  sitting.swear(sample.held)
+  sitting.put_motion(group("DFG"))
+  expect sitting.misjudged().size == 4 and sitting.minutes == []
+}
+
+test "the bill comes after the oath, is put once, and unseals the secret" {
+  var sitting = Sitting(sample)
+  sitting.put_bill(group("BDEG"))
+  sitting.swear(sample.held)
+  expect sitting.report() is none
+  sitting.put_bill(group("DFG"))
+  sitting.put_bill(group("BDEG"))
+  expect sitting.report()?.fate == :overpaid(4)
+}
+
+test "a saved sitting whose minutes were falsified isn't read" {
+  var sitting = Sitting(sample)
+  sitting.put_motion(group("DFG"))
+  saved = json.encode(sitting)
+  expect json.try_decode<Sitting>(saved) == sitting
+  expect json.try_decode<Sitting>(saved.replace("true", "false")) is none
+}
