@@ -56,6 +56,8 @@ fn draw_any(edit rng: Rng, level: Level, number: Number) -> Puzzle {
 
   // Big votes tend to cost more, but there are bargains.
   prices: Prices = held.map(weight => Weight(1 + weight / 2 + rng.below(5)))
+
+  // allow(slow-guard): There are only seven weights to check.
   Puzzle { level, number, charter: Charter { brass: brass.sorted(), threshold }, held, prices }
 }
 

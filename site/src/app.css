@@ -1,0 +1,28 @@
+.page {
+  max-width: 88rem;
+  margin: 0 auto;
+  padding: 0 1.25rem 1.25rem;
+  background: none;
+  color: var(--paper);
+}
+
+header { display: flex; flex-wrap: wrap; align-items: center; gap: 0 1rem; min-height: 3.5rem }
+h1 { color: var(--brass); font-size: clamp(1.3rem, 4vw, 1.7rem); letter-spacing: 0 }
+
+main { display: grid; grid-template-columns: minmax(0, 1fr) 29rem; gap: 1.25rem; align-items: start }
+
+.chamber {
+  container-type: inline-size;
+  overflow: hidden;
+  border-radius: 10px;
+  background:
+    radial-gradient(60% 45% at 50% 25%, #5f83a833, transparent),
+    repeating-linear-gradient(90deg, #0000 0 22px, #ffffff05 22px 44px),
+    var(--wall);
+  box-shadow: 0 10px 40px #0008;
+}
+
+@media (width < 66rem) {
+  .page { max-width: 50rem; padding: 0 0.5rem 1rem }
+  main { grid-template-columns: minmax(0, 1fr); gap: 0.75rem }
+}
