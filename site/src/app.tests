@@ -1,4 +1,5 @@
 import test_tabs { css, open_tab }
+import ./playing { pick, speech, vote }
 
 with test_tabs
 
@@ -6,4 +7,50 @@ test "a councilor is won over by a click, and let go by another" {
   tab = open_tab("/")
   for name in ["Mrs. Bloom", "Lady Eze", "Miss Gupta", "Lady Eze"] { tab.click(name) }
   expect tab.texts(css("[aria-pressed=true] .nameplate")) == ["Mrs. Bloom", "Miss Gupta"]
+}
+
+test "the charter gives the weights in order of size, and the threshold" {
+  tab = open_tab("/")
+  expect tab.texts(css(".charter li")) == ["1", "3", "6", "7", "10", "11", "19"]
+  expect tab.texts(css(".threshold")) == ["A motion needs 42 votes"]
+  expect tab.is_disabled("Call the vote")
+}
+
+test "42 votes pass and 41 fail, and each vote takes ten minutes" {
+  tab = open_tab("/")
+  expect tab.texts(css(".clock figcaption *")) == ["9:00 pm", "18 motions left"]
+  vote(tab, "BEFG")
+  expect speech(tab).starts_with("The motion has passed.")
+  expect tab.texts(css(".business h2, .stamp")) == ["Motion 1", "Passed"]
+  vote(tab, "BCDG")
+  expect speech(tab).starts_with("The motion has failed.")
+  expect tab.texts(css(".business h2, .stamp")) == ["Motion 2", "Failed"]
+  expect tab.texts(css(".clock figcaption *")) == ["9:20 pm", "16 motions left"]
+  expect tab.count(css(".hours[style*='280deg'], .minutes[style*='3360deg']")) == 2
+}
+
+test "the clerk's warnings are free, and so is a double click" {
+  tab = open_tab("/")
+  pick(tab, "BEFG")
+  tab.double_click("Call the vote")
+  pick(tab, "ABEFG")
+  expect speech(tab)
+    == "Save your time: this would pass. Motion 1 passed with only some of these supporters."
+  expect tab.is_disabled("Call the vote")
+  pick(tab, "ABC")
+  expect speech(tab)
+    == "Save your time: this would fail. At best, 3 councilors could muster 40 votes."
+  expect tab.is_disabled("Call the vote")
+  expect tab.texts(css(".business h2, .stamp")) == ["Motion 2"]
+  expect tab.is_visible("17 motions left")
+}
+
+test "a sitting outlasts a reload, and two tabs share one clock" {
+  tab = open_tab("/")
+  other = open_tab("/")
+  vote(tab, "BEFG")
+  vote(other, "BCDG")
+  expect tab.texts(css(".business h2, .stamp")) == ["Motion 3"]
+  tab.reload()
+  expect tab.is_visible("16 motions left") and other.is_visible("16 motions left")
 }

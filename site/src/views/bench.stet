@@ -22,7 +22,8 @@ view Member(seat: Seat) {
     <Portrait seat={seat} is_backing={@is_backing}/>
     <span class="panel">
       <span class="nameplate">
-        <small>"{seated_at(seat).style} "</small>{seated_at(seat).surname}
+        <small>"{seated_at(seat).style} "</small>
+        <span class="surname">{seated_at(seat).surname}</span>
       </span>
     </span>
   </button>

@@ -131,3 +131,21 @@ view Librarian() {
   </g>
   <path d="M56 84l11 5q-10 24-34 35H17q28-14 39-40z" fill="#2c7f86"/>
 }
+
+pub view ClerkPortrait() {
+  <svg class="portrait" viewBox="6 24 80 80" aria-hidden="true">
+    <path d="M10 124q0-38 36-40q36 2 36 40z" fill="#1b1b21"/>
+    <path d="M42 80h8l4 20h-7l-1-9l-1 9h-7z" fill="#fff"/>
+    <ellipse cx="46" cy="60" rx="18" ry="23" fill="#ecc9a8"/>
+    <path d="M26 52q-2-21 20-21t20 21q-8-9-20-9t-20 9z" fill="#f1eee6"/>
+    <path
+      class="dots"
+      d="M22 53h4M21 62h4M22 71h4M66 53h4M67 62h4M66 71h4"
+      stroke="#e2ded2"
+      stroke-width="8"
+    />
+    <path class="dots eyes" d="M39 57h0M53 57h0"/>
+    <path class="line" d="M35 55h8M49 55h8M49 50q4-4 8-1M42 75h8"/>
+    <path d="M33 62h26q-1 6-6 6t-5-6h-4q0 6-5 6t-6-6z" fill="#fff5" stroke="#8f6516"/>
+  </svg>
+}

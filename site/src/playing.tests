@@ -1,0 +1,31 @@
+// Steps that the page tests share. A first visit gets the same puzzle every time, where a motion
+// needs 42 votes:
+//
+//            Ashby  Bloom  Crumb  Dunn  Eze  Finch  Gupta
+//   votes      3     10      1     11    6     7     19
+//   guineas    3      6      3      7    5     7     14
+import test_tabs { BrowserTab, css }
+
+pub const names: List<Text> = [
+  "Col. Ashby", "Mrs. Bloom", "Mayor Crumb", "Rev. Dunn", "Lady Eze", "Capt. Finch", "Miss Gupta",
+]
+
+// The initials of the councilors whose paddles are up.
+pub fn backers(tab: BrowserTab) -> Text {
+  tab.texts(css("[aria-pressed=true] .surname")).map(name => "{name.first_bytes(1)}").join("")
+}
+
+// Clicks councilors until just those with these initials are in support.
+pub fn pick(tab: BrowserTab, initials: Str) {
+  current = backers(tab)
+  for seat, initial in "ABCDEFG".bytes {
+    if initials.has(initial) != current.has(initial) { tab.click(names[seat]) }
+  }
+}
+
+pub fn vote(tab: BrowserTab, initials: Str) {
+  pick(tab, initials)
+  tab.click("Call the vote")
+}
+
+pub fn speech(tab: BrowserTab) -> Text { tab.texts(css(".speech")).join("") }

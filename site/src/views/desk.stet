@@ -1,0 +1,53 @@
+// The clerk's desk: the business in hand, what he has to say about it, and the next step.
+import icons { Icon }
+import ../agenda
+import ../cast { surnames }
+import ../game
+import ../rules/coalition { nobody }
+import ../warning
+import ./portrait { ClerkPortrait }
+
+pub view Desk() {
+  <div class="desk">
+    <div class="business paper"><Motion/></div>
+    <div class="clerk"><ClerkPortrait/></div>
+    <p class="speech" role="status"><Advice/></p>
+    <button class="gavel" disabled={not game.can_put_motion} on.click={game.put_motion()}>
+      <Icon name={icons.gavel}/>"Call the vote"
+    </button>
+  </div>
+}
+
+view Motion() {
+  live decided = if game.has_just_voted { game.minutes.last() } else { none }
+  live position = game.minutes.size - (if @decided is none { 0 } else { 1 })
+
+  <div>
+    <h2 class="caption">"Motion {@position + 1}"</h2>
+    <p class="wording">{agenda.motion(game.tonight.number(), @position)}</p>
+  </div>
+  if @decided is some(minute) {
+    <span class="stamp" class.passed={minute.passed}>
+      if minute.passed { "Passed" } else { "Failed" }
+    </span>
+  }
+}
+
+view Advice() {
+  live ruling = game.rulings[game.supporters]
+  live would_pass = @ruling == :must_pass
+
+  if game.has_just_voted {
+    <strong>"The motion has {if @would_pass { "passed" } else { "failed" }}. "</strong>
+    "Change the supporters for the next one."
+  } else if game.supporters == nobody {
+    <strong>"Who will back this motion? "</strong>
+    "Pick some councilors. I announce only whether it passed, and you work out who holds which weight."
+  } else if @ruling == :open {
+    <strong>"This could go either way. "</strong>
+    "It takes ten minutes to learn whether {surnames(game.supporters)} can carry it."
+  } else {
+    <strong>"Save your time: this would {if @would_pass { "pass" } else { "fail" }}. "</strong>
+    {warning.reason(game.charter, game.minutes, game.supporters, @would_pass)}
+  }
+}
