@@ -22,7 +22,7 @@
   --nay: #a3302b;
 }
 
-body {
+html, body {
   background: var(--night);
   color: var(--paper);
   font-variant-numeric: lining-nums;

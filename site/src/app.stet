@@ -1,3 +1,4 @@
+import widgets/tooltips
 import ./views/bench { Bench }
 import ./views/desk { Desk }
 import ./views/wall { Wall }
@@ -12,5 +13,6 @@ view Page() {
         <Desk/>
       </section>
     </main>
+    <tooltips.Tooltips/>
   </div>
 }

@@ -1,5 +1,5 @@
 import test_tabs { css, open_tab }
-import ./playing { pick, speech, vote }
+import ./playing { backers, pick, speech, vote }
 
 with test_tabs
 
@@ -53,4 +53,23 @@ test "a sitting outlasts a reload, and two tabs share one clock" {
   expect tab.texts(css(".business h2, .stamp")) == ["Motion 3"]
   tab.reload()
   expect tab.is_visible("16 motions left") and other.is_visible("16 motions left")
+}
+
+// The counts come from a separate program that tried all 5,040 arrangements.
+test "the window lights a pane for each coalition that's settled" {
+  tab = open_tab("/")
+  expect tab.texts(css(".key")) == ["1 pass", "64 fail", "63 unknown"]
+  vote(tab, "BEFG")
+  expect tab.texts(css(".key")) == ["8 pass", "68 fail", "52 unknown"]
+  expect [".pane-must_pass", ".pane-must_fail", ".pane-open"].map(kind => tab.count(css(kind)))
+    == [8, 68, 52]
+  expect tab.count(css(".pane-must_pass[data-tip='Bloom, Eze, Finch and Gupta: pass']")) == 1
+}
+
+test "clicking a pane gathers its coalition" {
+  tab = open_tab("/")
+  pane = css("[data-tip='Ashby, Crumb, Dunn and Gupta: unknown']")
+  tab.click(pane)
+  expect backers(tab) == "ACDG"
+  expect tab.attribute(css(".chosen"), "d") == tab.attribute(pane, "d")
 }

@@ -1,11 +1,13 @@
-// The wall behind the bench, with the charter and the clock.
+// The wall behind the bench, with the charter, the window and the clock.
 import ../agenda
 import ../game
 import ./brass { BrassWeight }
+import ./rose_window { RoseWindow }
 
 pub view Wall() {
   <div class="wall">
     <Notice/>
+    <RoseWindow/>
     <TownClock motions_left={game.tonight.motions_left()}/>
   </div>
 }
