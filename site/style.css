@@ -46,6 +46,13 @@ h1, h2, h3, p, figure { margin: 0 }
   text-transform: uppercase;
 }
 
+/* A data table, ruled like a page of the clerk's book. */
+.ledger { border: 0; border-radius: 0; background: none }
+.ledger table { width: 100%; font-size: 0.95rem }
+.ledger :is(th, td) { height: auto; padding: 2px 1px; background: none; text-align: center; white-space: normal }
+.ledger th button { justify-content: center; margin: 0; padding: 0 }
+.ledger td[colspan] { padding: 1rem }
+
 @media (prefers-reduced-motion: reduce) {
   *, ::before, ::after { animation: none !important; transition: none !important }
 }

@@ -1,6 +1,7 @@
 import widgets/tooltips
 import ./views/bench { Bench }
 import ./views/desk { Desk }
+import ./views/notebook { Notebook }
 import ./views/wall { Wall }
 
 view Page() {
@@ -12,6 +13,7 @@ view Page() {
         <Bench/>
         <Desk/>
       </section>
+      <Notebook/>
     </main>
     <tooltips.Tooltips/>
   </div>

@@ -29,3 +29,12 @@ pub fn vote(tab: BrowserTab, initials: Str) {
 }
 
 pub fn speech(tab: BrowserTab) -> Text { tab.texts(css(".speech")).join("") }
+
+// Each row of a table, with a space between its cells.
+pub fn rows(tab: BrowserTab, selector: Str) -> List<Text> {
+  width = tab.count(css("{selector} th"))
+  var found = List<Text>()
+  for cells in tab.texts(css("{selector} td")).chunks(width) { found.push(cells.join(" ")) }
+
+  found
+}

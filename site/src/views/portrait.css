@@ -1,4 +1,6 @@
 .portrait { display: block; width: 100% }
+.cameo { border-radius: 50%; background: #9db4c4 }
+.cameo .eyes { animation: none }
 
 .dots, .line { fill: none; stroke-linecap: round }
 .line { stroke: #2c1710; stroke-width: 1.6 }

@@ -15,6 +15,13 @@ pub view Portrait(seat: Seat, is_backing: Bool) {
   </svg>
 }
 
+// A small, round close-up.
+pub view Cameo(seat: Seat) {
+  <svg class="portrait cameo" viewBox="8 20 76 76" role="img" aria-label={seated_at(seat).surname}>
+    <Figure who={seated_at(seat)} is_smiling={true}/>
+  </svg>
+}
+
 view Figure(who: Councilor, is_smiling: Bool) {
   <path d="M10 124q0-38 36-40q36 2 36 40z" fill={who.coat}/>
   <path d="M39 72h14v13l-7 7l-7-7z" fill={who.skin}/>

@@ -1,0 +1,14 @@
+.notebook {
+  display: grid;
+  grid-template-columns: minmax(0, 1fr);
+  gap: 0.4rem;
+  align-content: start;
+  align-self: stretch;
+  padding: 0.9rem 1.1rem;
+  border-radius: 10px;
+  box-shadow: 0 10px 40px #0008, inset 0 0 50px #b58b4a33;
+}
+
+@media (width < 42rem) {
+  .notebook { padding-inline: 0.6rem }
+}
