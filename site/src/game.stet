@@ -3,36 +3,39 @@ import json { Json }
 import storage
 import ./rules/clerk { Clerk }
 import ./rules/coalition { Coalition, Seat, nobody, toggled }
+import ./rules/findings { Finding }
 import ./rules/puzzle { draw_up }
 import ./rules/sitting { Sitting }
 
 data Saved { sitting: Sitting }
 Saved is Json
 
-const first_puzzle = draw_up(:newcomer, 1)
+pub data News { panes_lit: Int, discoveries: List<Finding> }
 
 live saved = storage.slot(
   "sitting",
-  Saved { sitting: Sitting(first_puzzle) },
+  Saved { sitting: Sitting(draw_up(:newcomer, 1)) },
   on.outside_change: gather(nobody),
 )
 
 // The councilors whose paddles are up.
 pub var supporters: Coalition = nobody
 
-// This is true from a vote until the player picks other supporters.
-pub var has_just_voted = false
+// What the last vote taught, which is shown until the player picks other supporters.
+pub var news: News? = none
 
 pub live tonight = @saved.value.sitting
 pub live charter = @tonight.charter()
 pub live minutes = @tonight.minutes
 pub live advisor = Clerk(@charter, @minutes)
 pub live rulings = @advisor.rulings()
+pub live open_count = @rulings.count(ruling => ruling == :open)
+pub live exposed = findings.established(@advisor)
 pub live can_put_motion = @tonight.motions_left() > 0 and @rulings[@supporters] == :open
 
 pub fn gather(group: Coalition) {
   @supporters = group
-  @has_just_voted = false
+  @news = none
 }
 
 pub fn toggle(seat: Seat) { gather(toggled(@supporters, seat)) }
@@ -40,7 +43,10 @@ pub fn toggle(seat: Seat) { gather(toggled(@supporters, seat)) }
 // The paddles stay up afterward, since the next experiment is often one swap away.
 pub fn put_motion() {
   if not @can_put_motion { return }
-  group = @supporters
+  (group, open_before, exposed_before) = (@supporters, @open_count, @exposed)
   @saved.change(it => it.sitting.put_motion(group))
-  @has_just_voted = true
+  @news = News {
+    panes_lit: open_before - @open_count,
+    discoveries: @exposed.filter(finding => not exposed_before.has(finding)),
+  }
 }

@@ -44,6 +44,14 @@
 .nameplate small { color: inherit; font-size: 0.85em; font-weight: 400 }
 [aria-pressed="true"] .nameplate { background: var(--brass); color: var(--ink) }
 
+.reputation {
+  color: #ffe08a;
+  font-size: clamp(0.68rem, 1.7cqw, 0.9rem);
+  font-style: italic;
+  line-height: 1;
+  white-space: nowrap;
+}
+
 @media (width < 42rem) {
   .nameplate small { display: none }
 }

@@ -1,6 +1,7 @@
 // The bench, where the player wins councilors over.
 import ../cast { full_name, seated_at }
 import ../game
+import ../gossip
 import ../rules/coalition { Seat, includes, seats }
 import ./portrait { Portrait }
 
@@ -25,6 +26,7 @@ view Member(seat: Seat) {
         <small>"{seated_at(seat).style} "</small>
         <span class="surname">{seated_at(seat).surname}</span>
       </span>
+      if gossip.label(game.exposed, seat) is some(label) { <span class="reputation">{label}</span> }
     </span>
   </button>
 }

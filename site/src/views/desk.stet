@@ -3,6 +3,7 @@ import icons { Icon }
 import ../agenda
 import ../cast { surnames }
 import ../game
+import ../gossip
 import ../rules/coalition { nobody }
 import ../warning
 import ./portrait { ClerkPortrait }
@@ -19,7 +20,7 @@ pub view Desk() {
 }
 
 view Motion() {
-  live decided = if game.has_just_voted { game.minutes.last() } else { none }
+  live decided = if game.news is not none { game.minutes.last() } else { none }
   live position = game.minutes.size - (if @decided is none { 0 } else { 1 })
 
   <div>
@@ -37,9 +38,14 @@ view Advice() {
   live ruling = game.rulings[game.supporters]
   live would_pass = @ruling == :must_pass
 
-  if game.has_just_voted {
+  if game.news is some(news) {
     <strong>"The motion has {if @would_pass { "passed" } else { "failed" }}. "</strong>
-    "Change the supporters for the next one."
+    "That lights {news.panes_lit.with_noun("pane", "panes")} of the window. "
+    match news.discoveries {
+      [] => "Who will back the next?"
+      [only] => <em>{gossip.headline(only)}</em>
+      else => <em>"There are {news.discoveries.size} new findings in your notebook."</em>
+    }
   } else if game.supporters == nobody {
     <strong>"Who will back this motion? "</strong>
     "Pick some councilors. I announce only whether it passed, and you work out who holds which weight."

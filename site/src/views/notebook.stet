@@ -1,8 +1,39 @@
 // The player's notebook, beside the chamber.
+import widgets/tabs
+import ../game
+import ./findings_page { FindingsPage }
 import ./minute_book { MinuteBook }
 
+table Leaf | title: Str {
+  minutes  | "Minutes"
+  findings | "Findings"
+}
+
 pub view Notebook() {
+  var leaf = Leaf.minutes
+  live possible = game.advisor.possible.size
+
   <section class="notebook paper" aria-label="Your notebook">
-    <MinuteBook/>
+    <div class="index">
+      <tabs.Tabs
+        id="notebook"
+        aria-label="Evidence"
+        items={Leaf.all}
+        selected={@leaf}
+        on.select={@leaf = value}
+      >
+        view label(choice) { {choice.title} }
+      </tabs.Tabs>
+      <p class="remaining">
+        <b>{@possible.with_commas()}</b>
+        if @possible == 1 { " arrangement fits" } else { " arrangements fit" }
+      </p>
+    </div>
+    <tabs.Panel id="notebook">
+      match @leaf {
+        :minutes => <MinuteBook/>
+        :findings => <FindingsPage/>
+      }
+    </tabs.Panel>
   </section>
 }

@@ -1,5 +1,5 @@
 import test_tabs { css, open_tab }
-import ../playing { backers, rows, vote }
+import ../playing { backers, rows, speech, vote }
 
 with test_tabs
 
@@ -11,4 +11,32 @@ test "the minutes list each motion's supporters and result, newest first" {
   expect rows(tab, ".minute-book") == ["2 · ✓ · · ✓ ✓ ✓ Passed", "1 · ✓ ✓ ✓ · · ✓ Failed"]
   tab.click("Gather the supporters of motion 1")
   expect backers(tab) == "BCDG"
+}
+
+test "each vote says what it settled, and narrows the arrangements" {
+  tab = open_tab("/")
+  expect tab.texts(css(".remaining")) == ["5,040 arrangements fit"]
+  vote(tab, "BEFG")
+  expect speech(tab)
+    == "The motion has passed. That lights 11 panes of the window. Who will back the next?"
+  expect tab.texts(css(".remaining")) == ["720 arrangements fit"]
+  vote(tab, "ABCDEF")
+  expect speech(tab).ends_with("Miss Gupta is essential.")
+}
+
+test "the findings expose the councilors as the results come in" {
+  tab = open_tab("/")
+  tab.click("Findings")
+  expect tab.count(css(".findings li, .reputation")) == 0
+  for initials in ["DEFG", "BCDG", "ABDG", "BCEFG"] { vote(tab, initials) }
+  expect tab.texts(css(".reputation"))
+    == ["≈ Dunn", "Irrelevant", "≈ Bloom", "≈ Finch", "≈ Eze", "Essential"]
+  expect tab.texts(css(".exposed strong")) == [
+    "Miss Gupta is essential.",
+    "Mayor Crumb has never mattered.",
+    "Mrs. Bloom and Rev. Dunn are interchangeable.",
+    "Lady Eze and Capt. Finch are interchangeable.",
+  ]
+  expect tab.texts(css(".findings li:not(.exposed)"))
+    == ["Col. Ashby outweighs Crumb (motions 3 and 2)."]
 }
