@@ -1,5 +1,5 @@
 // The seven councilors, in the order of their seats.
-import ./rules/coalition { Coalition, Seat, members }
+import ./rules/coalition { Coalition, Seat, members, nobody }
 
 pub table Councilor | style: Str | surname: Str | skin: Literal | coat: Literal {
   ashby             | "Col."     | "Ashby"      | "#f0b99a"     | "#b23a34"
@@ -16,9 +16,14 @@ pub fn seated_at(seat: Seat) -> Councilor { Councilor.all[seat] }
 pub fn full_name(seat: Seat) -> Text { "{seated_at(seat).style} {seated_at(seat).surname}" }
 
 pub fn surnames(group: Coalition) -> Text {
-  names = members(group).map(seat => "{seated_at(seat).surname}")
-  last = names.last() else return "nobody"
-  if names.size == 1 { last } else { "{names[..names.size - 1].join(", ")} and {last}" }
+  if group == nobody { return "nobody" }
+  listed(members(group).map(seat => "{seated_at(seat).surname}"))
+}
+
+// Joins words as in "a, b and c".
+pub fn listed(words: [Text]) -> Text {
+  if words.size < 2 { return words.join("") }
+  "{words[..words.size - 1].join(", ")} and {words[words.size - 1]}"
 }
 
 expect surnames(0) == "nobody" and surnames(0b10) == "Bloom"

@@ -3,11 +3,13 @@ import json { Json }
 import storage
 import ./rules/clerk { Clerk }
 import ./rules/coalition { Coalition, Seat, nobody, toggled }
+import ./rules/draft { Draft }
+import ./rules/voting { Weight }
 import ./rules/findings { Finding }
 import ./rules/puzzle { draw_up }
 import ./rules/sitting { Sitting }
 
-data Saved { sitting: Sitting }
+data Saved { sitting: Sitting, draft: Draft = Draft {} }
 Saved is Json
 
 pub data News { panes_lit: Int, discoveries: List<Finding> }
@@ -31,6 +33,8 @@ pub live advisor = Clerk(@charter, @minutes)
 pub live rulings = @advisor.rulings()
 pub live open_count = @rulings.count(ruling => ruling == :open)
 pub live exposed = findings.established(@advisor)
+pub live penciled = @saved.value.draft
+pub live standing = @penciled.standing(@charter.threshold, @minutes, @rulings)
 pub live can_put_motion = @tonight.motions_left() > 0 and @rulings[@supporters] == :open
 
 pub fn gather(group: Coalition) {
@@ -48,5 +52,17 @@ pub fn put_motion() {
   @news = News {
     panes_lit: open_before - @open_count,
     discoveries: @exposed.filter(finding => not exposed_before.has(finding)),
+  }
+}
+
+pub fn pencil_in(seat: Seat, entry: Str) { @saved.change(it => it.draft.entries[seat] = entry) }
+
+pub fn swap_guesses(a: Seat, b: Seat) { @saved.change(it => it.draft.entries.swap(a, b)) }
+
+// There's only one of each brass weight, so whoever had it gets this councilor's in exchange.
+pub fn hand_weight(seat: Seat, votes: Weight) {
+  match @penciled.holder(votes) {
+    some(holder) => swap_guesses(seat, holder)
+    none => pencil_in(seat, "{votes}")
   }
 }

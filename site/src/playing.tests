@@ -38,3 +38,11 @@ pub fn rows(tab: BrowserTab, selector: Str) -> List<Text> {
 
   found
 }
+
+pub fn write_weights(tab: BrowserTab, weights: [Int]) {
+  for seat, votes in weights { tab.type("Votes of {names[seat]}", "{votes}") }
+}
+
+pub fn written_weights(tab: BrowserTab) -> List<Text> {
+  names.map(name => tab.value("Votes of {name}"))
+}

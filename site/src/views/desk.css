@@ -38,6 +38,11 @@ h2 { color: var(--faded-ink) }
 
 .stamp.passed { color: var(--aye) }
 
+.reckoning { color: var(--faded-ink); font-size: 0.8rem; line-height: 1.1; text-align: center; white-space: nowrap }
+.reckoning strong { display: block; color: var(--ink); font-size: 1.35rem }
+.forecast strong { color: var(--nay) }
+.enough strong { color: var(--aye) }
+
 .clerk { width: 4.25rem; overflow: hidden; border: 2px solid var(--brass); border-radius: 50%; background: #40566b }
 
 .speech { color: #e3d3b3; line-height: 1.3 }

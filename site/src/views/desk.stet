@@ -31,7 +31,15 @@ view Motion() {
     <span class="stamp" class.passed={minute.passed}>
       if minute.passed { "Passed" } else { "Failed" }
     </span>
+  } else if game.supporters != nobody and game.penciled.tally(game.supporters) is some(votes) {
+    <Forecast votes={votes}/>
   }
+}
+
+view Forecast(votes: Int) {
+  <p class="reckoning forecast" class.enough={votes >= game.charter.threshold}>
+    <strong>"{votes} of {game.charter.threshold} "</strong>"by your weights"
+  </p>
 }
 
 view Advice() {

@@ -1,5 +1,5 @@
 // The notebook's page of what has been exposed.
-import ../cast { full_name }
+import ../cast { full_name, listed }
 import ../game
 import ../gossip
 import ../rules/coalition { seats }
@@ -14,7 +14,7 @@ pub view FindingsPage() {
     for seat in seats {
       lighter = gossip.outweighed(game.minutes, seat)
       if not lighter.is_empty() {
-        <li><strong>{full_name(seat)}</strong>" outweighs {lighter.join(", ")}."</li>
+        <li><strong>{full_name(seat)}</strong>" outweighs {listed(lighter)}."</li>
       }
     }
   </ul>

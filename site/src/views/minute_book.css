@@ -20,3 +20,5 @@
 
 .aye.passed { background: #f3c34f; color: var(--ink) }
 .absent { color: var(--faded-ink) }
+
+.clash { padding: 0 0.2rem; border: 1.5px solid; border-radius: 4px; color: var(--nay); white-space: nowrap }

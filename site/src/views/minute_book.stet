@@ -22,7 +22,7 @@ fn newest_first(minutes: [Minute]) -> List<Line> {
 
 live columns = [data_table.column("number", "No.", sortable: false)]
   + Councilor.all.map(who => data_table.column(who.name, who.surname, has_data: false))
-  + [data_table.column("passed", "Result")]
+  + [data_table.column("sum", "Your sum", has_data: false), data_table.column("passed", "Result")]
 
 pub view MinuteBook() {
   live book = data_table.table(newest_first(game.minutes), line => "{line.number}", @columns)
@@ -57,6 +57,8 @@ view Cell(line: Line, field: Str) {
     >
       "{line.number}"
     </button>
+  } else if field == "sum" {
+    <Sum minute={Minute { supporters: line.supporters, passed: line.passed }}/>
   } else if line.passed {
     <b class="result passed">"Passed"</b>
   } else {
@@ -64,9 +66,22 @@ view Cell(line: Line, field: Str) {
   }
 }
 
+// What the supporters' votes come to, by the player's own weights.
+view Sum(minute: Minute) {
+  match game.penciled.tally(minute.supporters) {
+    none => <span class="absent">"?"</span>
+    some(votes) if game.penciled.contradicts(game.charter.threshold, minute) => <b class="clash">
+      "{votes} ✗"
+    </b>
+    some(votes) => "{votes}"
+  }
+}
+
 view Vote(line: Line, seat: Seat) {
   if includes(line.supporters, seat) {
-    <span class="aye" class.passed={line.passed} role="img" aria-label="Aye">"✓"</span>
+    <span class="aye" class.passed={line.passed} role="img" aria-label="Aye">
+      if game.penciled.guess(seat) is some(votes) { "{votes}" } else { "✓" }
+    </span>
   } else {
     <span class="absent" role="img" aria-label="No">"·"</span>
   }

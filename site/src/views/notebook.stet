@@ -3,6 +3,7 @@ import widgets/tabs
 import ../game
 import ./findings_page { FindingsPage }
 import ./minute_book { MinuteBook }
+import ./worksheet { Worksheet }
 
 table Leaf | title: Str {
   minutes  | "Minutes"
@@ -14,6 +15,7 @@ pub view Notebook() {
   live possible = game.advisor.possible.size
 
   <section class="notebook paper" aria-label="Your notebook">
+    <Worksheet/>
     <div class="index">
       <tabs.Tabs
         id="notebook"

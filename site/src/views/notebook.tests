@@ -8,7 +8,7 @@ test "the minutes list each motion's supporters and result, newest first" {
   expect tab.has_text(css(".minute-book"), "Nothing yet.")
   vote(tab, "BCDG")
   vote(tab, "BEFG")
-  expect rows(tab, ".minute-book") == ["2 · ✓ · · ✓ ✓ ✓ Passed", "1 · ✓ ✓ ✓ · · ✓ Failed"]
+  expect rows(tab, ".minute-book") == ["2 · ✓ · · ✓ ✓ ✓ ? Passed", "1 · ✓ ✓ ✓ · · ✓ ? Failed"]
   tab.click("Gather the supporters of motion 1")
   expect backers(tab) == "BCDG"
 }

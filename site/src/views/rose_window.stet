@@ -42,6 +42,7 @@ view Glass(pane: Pane) {
 
   <path
     class="pane pane-{@ruling.name} tint-{pane.group % 3}"
+    role="presentation"
     d={pane.outline}
     data-tip="{surnames(pane.group)}: {meaning(@ruling)}"
     style.animation-delay="{pane.ring * 70}ms"

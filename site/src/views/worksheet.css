@@ -1,0 +1,46 @@
+.worksheet { display: flex; flex-wrap: wrap; align-items: center; justify-content: space-between; gap: 0.5rem }
+h2 { font-size: 1.2rem }
+
+button { padding: 0; cursor: pointer; touch-action: manipulation; transition: translate 0.15s, opacity 0.15s }
+button:hover { translate: 0 -2px }
+
+.tray { display: flex; flex: 1; justify-content: end }
+.tray button { flex: 0 1 2.5rem; min-width: 0 }
+.tray .used { opacity: 0.4 }
+
+.worksheet [aria-pressed="true"] {
+  border-radius: 6px;
+  background: #fff8;
+  box-shadow: 0 0 0 2px var(--nay);
+  opacity: 1;
+  translate: 0 -3px;
+}
+
+.guesses { display: grid; grid-template-columns: repeat(7, minmax(0, 1fr)); gap: 0.35rem; width: 100% }
+.guesses button { display: block; width: 100%; padding: 2px 2px 0; font-size: 0.85rem; text-align: center }
+
+input {
+  width: 100%;
+  min-width: 0;
+  padding: 0;
+  border-color: #9b8357;
+  background: #fffaf0;
+  font-size: 1.25rem;
+  font-weight: 700;
+  text-align: center;
+}
+
+input:not(:placeholder-shown) { background: linear-gradient(#f7e0a2, #e8c163) }
+input[aria-invalid="true"] { border-color: var(--nay); background: #fbdcd5; color: var(--nay) }
+
+.assessment {
+  flex: 1;
+  align-content: center;
+  min-height: 2.5rem;
+  color: var(--faded-ink);
+  font-size: 0.9rem;
+  line-height: 1.25;
+}
+
+.wrong { color: var(--nay) }
+.right { color: var(--aye) }

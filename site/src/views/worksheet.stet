@@ -1,0 +1,87 @@
+// Where the player hands out the weights, and hears whether they fit.
+import ../cast { full_name, seated_at, surnames }
+import ../game
+import ../rules/coalition { Seat, seats }
+import ../rules/voting { Weight }
+import ./brass { BrassWeight }
+import ./portrait { Cameo }
+
+// A move takes two clicks, in either order: a weight and a councilor, or two councilors to swap.
+type Pick = weight(Weight) | councilor(Seat)
+
+pub view Worksheet() {
+  var picked: Pick? = none
+
+  fn choose(second: Pick) {
+    match (@picked, second) {
+      (some(:weight(votes)), :councilor(seat)) | (some(:councilor(seat)), :weight(votes)) =>
+        game.hand_weight(seat, votes)
+      (some(:councilor(a)), :councilor(b)) => game.swap_guesses(a, b)
+      else => if @picked != second {
+        @picked = second
+        return
+      }
+    }
+
+    @picked = none
+  }
+
+  <div class="worksheet" on.keydown.escape={@picked = none}>
+    <h2>"Your weights"</h2>
+    <div class="tray">
+      for votes in game.charter.brass {
+        <button
+          class="plain"
+          class.used={game.penciled.holder(votes) is not none}
+          aria-label="Weight of {votes}"
+          aria-pressed={@picked == :weight(votes)}
+          on.click={choose(:weight(votes))}
+        >
+          <BrassWeight votes={votes}/>
+        </button>
+      }
+    </div>
+    <div class="guesses">
+      for seat in seats {
+        <div>
+          <button
+            class="plain"
+            aria-label="Weigh {full_name(seat)}"
+            aria-pressed={@picked == :councilor(seat)}
+            on.click={choose(:councilor(seat))}
+          >
+            <Cameo seat={seat}/>{seated_at(seat).surname}
+          </button>
+          <input
+            inputmode="numeric"
+            maxlength="3"
+            placeholder="?"
+            aria-label="Votes of {full_name(seat)}"
+            aria-invalid={game.penciled.guess(seat) is none and game.penciled.entries[seat] != ""}
+            value={game.penciled.entries[seat]}
+            on.focus={@picked = none}
+            on.input={game.pencil_in(seat, value)}
+          />
+        </div>
+      }
+    </div>
+    <Assessment/>
+  </div>
+}
+
+view Assessment() {
+  <p class="assessment" role="status">
+    match game.standing {
+      :unfinished => "Pick a weight, then a face, or type any whole number. Pick two faces to swap them."
+      :against_minutes([only]) => <b class="wrong">"These contradict motion {only}."</b>
+      :against_minutes(numbers) => <b class="wrong">
+        "These contradict motions {cast.listed(numbers.map(number => "{number}"))}."
+      </b>
+      :against_ruling(group) => <b class="wrong">
+        "These go against the clerk’s ruling on {surnames(group)}."
+      </b>
+      :plausible => "These fit so far, with {game.open_count.with_noun("coalition", "coalitions")} still unknown."
+      :certain => <b class="right">"These decide all 128 coalitions correctly."</b>
+    }
+  </p>
+}

@@ -1,0 +1,68 @@
+import test_tabs { css, open_tab }
+import ../playing { pick, rows, vote, write_weights, written_weights }
+
+with test_tabs
+
+test "weights are handed out in either order, swapped, and kept" {
+  tab = open_tab("/")
+  for target in ["Weight of 19", "Weigh Col. Ashby", "Weigh Mayor Crumb", "Weight of 3"] {
+    tab.click(target)
+  }
+
+  expect written_weights(tab) == ["19", "", "3", "", "", "", ""]
+  for target in ["Weight of 19", "Weigh Mayor Crumb"] { tab.click(target) }
+  expect written_weights(tab) == ["3", "", "19", "", "", "", ""]
+  for target in ["Weigh Mayor Crumb", "Weigh Miss Gupta"] { tab.click(target) }
+  tab.reload()
+  expect written_weights(tab) == ["3", "", "", "", "", "", "19"]
+  expect tab.texts(css(".tray .used")) == ["3", "19"]
+}
+
+test "a move that's given up halfway changes nothing" {
+  tab = open_tab("/")
+  tab.click("Weight of 7")
+  match each(0..3) {
+    0 => tab.click("Weight of 7")
+    1 => tab.press("escape")
+    else => tab.focus("Votes of Lady Eze")
+  }
+
+  tab.click("Weigh Col. Ashby")
+  expect written_weights(tab).join("") == ""
+}
+
+test "anything but a whole number counts as blank" {
+  tab = open_tab("/")
+  write_weights(tab, [3, 10, 1, 11, 6, 7, 19])
+  expect tab.texts(css(".assessment")) == ["These fit so far, with 63 coalitions still unknown."]
+  entry = each("", "x", "-1", "2.5")
+  tab.type("Votes of Lady Eze", entry)
+  expect tab.has_text(css(".assessment"), "type any whole number")
+  expect tab.count(css("[aria-invalid=true]")) == (if entry == "" { 0 } else { 1 })
+}
+
+test "the minutes are added up with the player's weights, and clashes are marked" {
+  tab = open_tab("/")
+  for initials in ["BEFG", "BCDG", "ABCDE"] { vote(tab, initials) }
+  write_weights(tab, [7, 10, 3, 11, 6, 1, 19])
+  tab.type("Votes of Col. Ashby", "")
+  expect rows(tab, ".minute-book") == [
+    "3 ✓ 10 3 11 6 · · ? Failed",
+    "2 · 10 3 11 · · 19 43 ✗ Failed",
+    "1 · 10 · · 6 1 19 36 ✗ Passed",
+  ]
+  expect tab.texts(css(".assessment")) == ["These contradict motions 1 and 2."]
+  tab.type("Votes of Capt. Finch", "7")
+  expect tab.texts(css(".assessment")) == ["These contradict motion 2."]
+  pick(tab, "BEFG")
+  expect tab.texts(css(".forecast.enough")) == ["42 of 42 by your weights"]
+  pick(tab, "BEG")
+  expect tab.texts(css(".forecast:not(.enough)")) == ["35 of 42 by your weights"]
+}
+
+test "made-up numbers are checked against the clerk's rulings too" {
+  tab = open_tab("/")
+  write_weights(tab, [21, 21, 1, 1, 1, 1, 1])
+  expect tab.texts(css(".assessment"))
+    == ["These go against the clerk’s ruling on Ashby and Bloom."]
+}
