@@ -1,3 +1,4 @@
+import widgets/dialog
 import widgets/tooltips
 import ./views/bench { Bench }
 import ./views/desk { Desk }
@@ -15,6 +16,7 @@ view Page() {
       </section>
       <Notebook/>
     </main>
+    <dialog.ConfirmDialog/>
     <tooltips.Tooltips/>
   </div>
 }

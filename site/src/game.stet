@@ -4,10 +4,10 @@ import storage
 import ./rules/clerk { Clerk }
 import ./rules/coalition { Coalition, Seat, nobody, toggled }
 import ./rules/draft { Draft }
-import ./rules/voting { Weight }
 import ./rules/findings { Finding }
 import ./rules/puzzle { draw_up }
 import ./rules/sitting { Sitting }
+import ./rules/voting { Weight, Weights }
 
 data Saved { sitting: Sitting, draft: Draft = Draft {} }
 Saved is Json
@@ -35,7 +35,9 @@ pub live open_count = @rulings.count(ruling => ruling == :open)
 pub live exposed = findings.established(@advisor)
 pub live penciled = @saved.value.draft
 pub live standing = @penciled.standing(@charter.threshold, @minutes, @rulings)
-pub live can_put_motion = @tonight.motions_left() > 0 and @rulings[@supporters] == :open
+pub live is_sworn = @tonight.stage != :debating
+pub live has_motions = not @is_sworn and @tonight.motions_left() > 0 and @open_count > 0
+pub live can_put_motion = @has_motions and @rulings[@supporters] == :open
 
 pub fn gather(group: Coalition) {
   @supporters = group
@@ -65,4 +67,13 @@ pub fn hand_weight(seat: Seat, votes: Weight) {
     some(holder) => swap_guesses(seat, holder)
     none => pencil_in(seat, "{votes}")
   }
+}
+
+// Another tab may have changed the weights, or the whole sitting, while the oath was being read.
+pub fn swear(proposal: Weights) {
+  @saved.change(it => {
+    if it.draft.complete() == proposal { it.sitting.swear(proposal) }
+  })
+
+  gather(nobody)
 }

@@ -46,3 +46,9 @@ pub fn write_weights(tab: BrowserTab, weights: [Int]) {
 pub fn written_weights(tab: BrowserTab) -> List<Text> {
   names.map(name => tab.value("Votes of {name}"))
 }
+
+pub fn swear(tab: BrowserTab, weights: [Int]) {
+  write_weights(tab, weights)
+  tab.click("Swear to these")
+  tab.click("I so swear")
+}

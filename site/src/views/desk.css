@@ -4,6 +4,7 @@
   gap: 0.7rem 0.9rem;
   align-items: center;
   padding: 0.8rem 1rem;
+  outline: none;
   background: linear-gradient(#1f1209, var(--dark-oak) 1rem);
 }
 
@@ -46,7 +47,7 @@ h2 { color: var(--faded-ink) }
 .clerk { width: 4.25rem; overflow: hidden; border: 2px solid var(--brass); border-radius: 50%; background: #40566b }
 
 .speech { color: #e3d3b3; line-height: 1.3 }
-.speech strong { display: block; color: #fff6df; font-size: 1.1rem }
+.speech :global(strong) { display: block; color: #fff6df; font-size: 1.1rem }
 
 .gavel {
   min-height: 3rem;
@@ -72,6 +73,6 @@ h2 { color: var(--faded-ink) }
   .business { min-height: 4.6rem; padding-inline: 0.7rem }
   .clerk { width: 3.25rem }
   .speech { align-content: center; min-height: 5rem; font-size: 0.9rem }
-  .speech strong { font-size: 1rem }
+  .speech :global(strong) { font-size: 1rem }
   .gavel { grid-column: 1 / -1 }
 }

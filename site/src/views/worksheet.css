@@ -1,8 +1,18 @@
-.worksheet { display: flex; flex-wrap: wrap; align-items: center; justify-content: space-between; gap: 0.5rem }
+.worksheet {
+  display: flex;
+  flex-flow: row wrap;
+  align-items: center;
+  gap: 0.5rem;
+  min-width: 0;
+  margin: 0;
+  padding: 0;
+  border: 0;
+}
+
 h2 { font-size: 1.2rem }
 
-button { padding: 0; cursor: pointer; touch-action: manipulation; transition: translate 0.15s, opacity 0.15s }
-button:hover { translate: 0 -2px }
+.plain { padding: 0; touch-action: manipulation; transition: translate 0.15s, opacity 0.15s }
+.plain:enabled:hover { translate: 0 -2px }
 
 .tray { display: flex; flex: 1; justify-content: end }
 .tray button { flex: 0 1 2.5rem; min-width: 0 }
@@ -18,6 +28,7 @@ button:hover { translate: 0 -2px }
 
 .guesses { display: grid; grid-template-columns: repeat(7, minmax(0, 1fr)); gap: 0.35rem; width: 100% }
 .guesses button { display: block; width: 100%; padding: 2px 2px 0; font-size: 0.85rem; text-align: center }
+.guesses :disabled { color: inherit; opacity: 1 }
 
 input {
   width: 100%;

@@ -1,4 +1,5 @@
 // Where the player hands out the weights, and hears whether they fit.
+import widgets/dialog
 import ../cast { full_name, seated_at, surnames }
 import ../game
 import ../rules/coalition { Seat, seats }
@@ -26,7 +27,12 @@ pub view Worksheet() {
     @picked = none
   }
 
-  <div class="worksheet" on.keydown.escape={@picked = none}>
+  <fieldset
+    class="worksheet"
+    aria-label="Your weights"
+    disabled={game.is_sworn}
+    on.keydown.escape={@picked = none}
+  >
     <h2>"Your weights"</h2>
     <div class="tray">
       for votes in game.charter.brass {
@@ -53,6 +59,7 @@ pub view Worksheet() {
             <Cameo seat={seat}/>{seated_at(seat).surname}
           </button>
           <input
+            id="votes-{seat}"
             inputmode="numeric"
             maxlength="3"
             placeholder="?"
@@ -65,8 +72,52 @@ pub view Worksheet() {
         </div>
       }
     </div>
-    <Assessment/>
-  </div>
+    if game.is_sworn {
+      <Verdict/>
+    } else {
+      <Assessment/>
+      <button
+        class="primary"
+        disabled={game.penciled.complete() is none}
+        on.click={await take_oath()}
+      >
+        "Swear to these"
+      </button>
+    }
+  </fieldset>
+}
+
+fn take_oath() {
+  proposal = game.penciled.complete() else return
+  caution = match game.standing {
+    :certain => "The evidence leaves no doubt about them."
+    :plausible => "They fit so far, but may be wrong about a coalition that’s still unknown."
+    else => "The evidence is against them."
+  }
+
+  detail = "{caution} You can swear only once, and there are no more motions afterward."
+  if await dialog.confirm(
+    "Swear to these weights?",
+    detail: detail,
+    accept: "I so swear",
+    decline: "Not yet",
+  ) {
+    game.swear(proposal)
+    await next_draw()
+    Window.focus("desk")
+  }
+}
+
+view Verdict() {
+  live wrong = game.tonight.misjudged().size
+
+  <p class="assessment">
+    if @wrong == 0 {
+      <b class="right">"Sworn, and right about all 128 coalitions."</b>
+    } else {
+      <b class="wrong">"Sworn, and wrong about {@wrong} of the 128 coalitions."</b>
+    }
+  </p>
 }
 
 view Assessment() {

@@ -1,0 +1,62 @@
+import test_tabs { css, open_tab }
+import ../playing { pick, speech, swear, vote, write_weights }
+
+with test_tabs
+
+test "the eighteenth motion ends at midnight, and only the oath is left" {
+  tab = open_tab("/")
+  dawdling =
+    "ABCD ABCE ABCF ABCG ABDEFG ACDE ACDF ACDG ACEF ACEG ACFG BDEFG ABDE ABDF ABEF ADEF ABEG"
+  for initials in dawdling.words() { vote(tab, initials) }
+  expect tab.texts(css(".clock figcaption *")) == ["11:50 pm", "1 motion left"]
+  vote(tab, "ADEG")
+  expect tab.texts(css(".clock figcaption *")) == ["Midnight", "0 motions left"]
+  expect tab.texts(css(".business h2, .stamp")) == ["Motion 18", "Failed"]
+  pick(tab, "ABDG")
+  expect speech(tab).starts_with("It’s midnight") and not tab.is_visible("Call the vote")
+  tab.click("Propose weights")
+  expect tab.is_focused("Votes of Col. Ashby") and tab.is_disabled("Swear to these")
+}
+
+test "once the window is fully lit, weights that fit are certain" {
+  tab = open_tab("/")
+  for initials in ["DEFG", "ABDG", "BCEFG"] { vote(tab, initials) }
+  expect speech(tab).ends_with("Every coalition is now settled.")
+  expect tab.texts(css(".key")) == ["22 pass", "106 fail", "0 unknown"]
+  write_weights(tab, [3, 11, 1, 10, 7, 6, 19])
+  expect tab.texts(css(".assessment")) == ["These decide all 128 coalitions correctly."]
+}
+
+test "numbers that aren't the charter's are correct if they decide everything alike" {
+  tab = open_tab("/")
+  swear(tab, [1, 3, 0, 3, 2, 2, 35])
+  expect speech(tab).starts_with("Your weights are correct.")
+  expect tab.is_disabled("Votes of Lady Eze") and not tab.is_visible("Call the vote")
+  expect tab.is_focused(css("#desk"))
+}
+
+test "swapping the two lightest councilors is wrong about just two coalitions" {
+  tab = open_tab("/")
+  swear(tab, [1, 10, 3, 11, 6, 7, 19])
+  expect speech(tab).starts_with("Your weights are wrong")
+  expect tab.texts(css(".assessment")) == ["Sworn, and wrong about 2 of the 128 coalitions."]
+}
+
+test "backing out of the oath costs nothing" {
+  tab = open_tab("/")
+  write_weights(tab, [1, 1, 1, 1, 1, 1, 1])
+  tab.click("Swear to these")
+  expect tab.has_text(css("dialog"), "The evidence is against them.")
+  tab.click("Not yet")
+  vote(tab, "BEFG")
+  expect tab.is_visible("17 motions left")
+}
+
+test "an oath lapses if another tab changes the weights while it's being read" {
+  tab = open_tab("/")
+  write_weights(tab, [3, 10, 1, 11, 6, 7, 19])
+  tab.click("Swear to these")
+  open_tab("/").type("Votes of Lady Eze", "9")
+  tab.click("I so swear")
+  expect tab.is_visible("Call the vote")
+}

@@ -1,0 +1,64 @@
+// What the clerk says.
+import ../cast { surnames }
+import ../game { News }
+import ../gossip
+import ../rules/coalition { nobody }
+import ../warning
+
+pub view Speech() {
+  if game.is_sworn {
+    <OnTheOath/>
+  } else if game.news is some(news) {
+    <Announcement news={news}/>
+  } else if game.has_motions {
+    <Advice/>
+  } else {
+    <strong>"{why_motions_ended()} "</strong>
+    "Find weights that fit the minutes, and swear to them."
+  }
+}
+
+fn why_motions_ended() -> Str {
+  if game.open_count == 0 {
+    "Every coalition is now settled."
+  } else {
+    "It’s midnight, so that’s all."
+  }
+}
+
+view Announcement(news: News) {
+  live has_passed = game.rulings[game.supporters] == :must_pass
+
+  <strong>"The motion has {if @has_passed { "passed" } else { "failed" }}. "</strong>
+  "That lights {news.panes_lit.with_noun("pane", "panes")} of the window. "
+  match news.discoveries {
+    [] => if game.has_motions { "Who will back the next?" }
+    [only] => <em>"{gossip.headline(only)} "</em>
+    else => <em>"There are {news.discoveries.size} new findings in your notebook. "</em>
+  }
+  if not game.has_motions { {why_motions_ended()} }
+}
+
+view Advice() {
+  live ruling = game.rulings[game.supporters]
+  live would_pass = @ruling == :must_pass
+
+  if game.supporters == nobody {
+    <strong>"Who will back this motion? Pick some councilors. "</strong>
+    "I say only “passed” or “failed”. You work out who holds which weight."
+  } else if @ruling == :open {
+    <strong>"This could go either way. "</strong>
+    "It takes ten minutes to learn whether {surnames(game.supporters)} can carry it."
+  } else {
+    <strong>"Save your time: this would {if @would_pass { "pass" } else { "fail" }}. "</strong>
+    {warning.reason(game.charter, game.minutes, game.supporters, @would_pass)}
+  }
+}
+
+view OnTheOath() {
+  if game.tonight.misjudged().is_empty() {
+    <strong>"Your weights are correct. "</strong>
+  } else {
+    <strong>"Your weights are wrong, I regret to say. "</strong>
+  }
+}
