@@ -52,6 +52,8 @@ pub fn motion(charter_number: Int, position: Size) -> Text {
 
 pub fn real_bill(charter_number: Size) -> Text { "That {bills[charter_number % bills.size]}." }
 
+pub fn guineas(amount: Int) -> Text { amount.with_noun("guinea", "guineas") }
+
 const minutes_per_motion = 10
 const midnight = 12 * 60
 

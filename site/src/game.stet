@@ -20,8 +20,7 @@ live saved = storage.slot(
   on.outside_change: gather(nobody),
 )
 
-// The councilors whose paddles are up.
-pub var supporters: Coalition = nobody
+var picked: Coalition = nobody
 
 // What the last vote taught, which is shown until the player picks other supporters.
 pub var news: News? = none
@@ -38,9 +37,14 @@ pub live standing = @penciled.standing(@charter.threshold, @minutes, @rulings)
 pub live is_sworn = @tonight.stage != :debating
 pub live has_motions = not @is_sworn and @tonight.motions_left() > 0 and @open_count > 0
 pub live can_put_motion = @has_motions and @rulings[@supporters] == :open
+pub live can_put_bill = @tonight.stage is :sworn(_) and @rulings[@supporters] != :must_fail
+pub live report = @tonight.report()
+
+// The councilors whose paddles are up. Those who backed the real bill keep theirs up for good.
+pub live supporters: Coalition = @report?.backers else @picked
 
 pub fn gather(group: Coalition) {
-  @supporters = group
+  @picked = group
   @news = none
 }
 
@@ -76,4 +80,9 @@ pub fn swear(proposal: Weights) {
   })
 
   gather(nobody)
+}
+
+pub fn put_bill() {
+  backers = @supporters
+  if @can_put_bill { @saved.change(it => it.sitting.put_bill(backers)) }
 }

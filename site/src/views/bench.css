@@ -12,6 +12,7 @@
   touch-action: manipulation;
 }
 
+.member:disabled { opacity: 1; cursor: default }
 .member:hover { background: radial-gradient(closest-side, #ffe9b022, transparent) }
 .member[aria-pressed="true"] { background: radial-gradient(closest-side, #ffd97a66, transparent) }
 .member:focus-visible { outline: 2px solid var(--brass); outline-offset: -2px }
@@ -44,10 +45,9 @@
 .nameplate small { color: inherit; font-size: 0.85em; font-weight: 400 }
 [aria-pressed="true"] .nameplate { background: var(--brass); color: var(--ink) }
 
-.reputation {
+.note {
   color: #ffe08a;
   font-size: clamp(0.68rem, 1.7cqw, 0.9rem);
-  font-style: italic;
   line-height: 1;
   white-space: nowrap;
 }

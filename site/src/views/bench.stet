@@ -1,4 +1,5 @@
 // The bench, where the player wins councilors over.
+import ../agenda { guineas }
 import ../cast { full_name, seated_at }
 import ../game
 import ../gossip
@@ -18,6 +19,8 @@ view Member(seat: Seat) {
     class="plain member"
     aria-label={full_name(seat)}
     aria-pressed={@is_backing}
+    aria-describedby="note-{seat}"
+    disabled={game.report is not none}
     on.click={game.toggle(seat)}
   >
     <Portrait seat={seat} is_backing={@is_backing}/>
@@ -26,7 +29,13 @@ view Member(seat: Seat) {
         <small>"{seated_at(seat).style} "</small>
         <span class="surname">{seated_at(seat).surname}</span>
       </span>
-      if gossip.label(game.exposed, seat) is some(label) { <span class="reputation">{label}</span> }
+      <span class="note" id="note-{seat}">
+        if game.is_sworn {
+          <span class="price">{guineas(game.tonight.prices()[seat])}</span>
+        } else if gossip.label(game.exposed, seat) is some(label) {
+          <i class="reputation">{label}</i>
+        }
+      </span>
     </span>
   </button>
 }

@@ -12,14 +12,14 @@
   grid-column: 1 / -1;
   display: flex;
   align-items: center;
-  justify-content: space-between;
-  gap: 0.75rem;
+  gap: 3%;
   min-height: 4rem;
   padding: 0.4rem 1rem;
   border-radius: 3px;
   box-shadow: 0 3px 8px #0006;
 }
 
+.item { flex: 1 }
 h2 { color: var(--faded-ink) }
 .wording { font-size: clamp(1.05rem, 2.7cqw, 1.4rem); font-style: italic; line-height: 1.25 }
 

@@ -2,6 +2,7 @@
 import icons { Icon }
 import ../agenda
 import ../game
+import ../rules/bill
 import ../rules/coalition { nobody }
 import ./portrait { ClerkPortrait }
 import ./speech { Speech }
@@ -9,7 +10,9 @@ import ./speech { Speech }
 pub view Desk() {
   <div class="desk" id="desk" tabindex="-1">
     <div class="business paper">
-      if game.has_motions or game.news is not none {
+      if game.is_sworn {
+        <RealBill/>
+      } else if game.has_motions or game.news is not none {
         <Motion/>
       } else {
         <Item
@@ -29,7 +32,11 @@ view NextStep() {
     <button class="gavel" disabled={not game.can_put_motion} on.click={game.put_motion()}>
       <Icon name={icons.gavel}/>"Call the vote"
     </button>
-  } else if not game.is_sworn {
+  } else if game.is_sworn {
+    <button class="gavel" disabled={not game.can_put_bill} on.click={game.put_bill()}>
+      <Icon name={icons.gavel}/>"Put the bill"
+    </button>
+  } else {
     <button class="gavel" on.click={Window.focus("votes-0")}>
       <Icon name={icons.feather}/>"Propose weights"
     </button>
@@ -37,7 +44,7 @@ view NextStep() {
 }
 
 view Item(heading: Str, wording: Str) {
-  <div>
+  <div class="item">
     <h2 class="caption">{heading}</h2>
     <p class="wording">{wording}</p>
   </div>
@@ -49,16 +56,34 @@ view Motion() {
 
   <Item heading="Motion {@position + 1}" wording={agenda.motion(game.tonight.number(), @position)}/>
   if @decided is some(minute) {
-    <span class="stamp" class.passed={minute.passed}>
-      if minute.passed { "Passed" } else { "Failed" }
-    </span>
-  } else if game.supporters != nobody and game.penciled.tally(game.supporters) is some(votes) {
-    <Forecast votes={votes}/>
+    <Stamp has_passed={minute.passed}/>
+  } else {
+    <Forecast/>
   }
 }
 
-view Forecast(votes: Int) {
-  <p class="reckoning forecast" class.enough={votes >= game.charter.threshold}>
-    <strong>"{votes} of {game.charter.threshold} "</strong>"by your weights"
+view RealBill() {
+  <Item heading="The real bill" wording={agenda.real_bill(game.tonight.number())}/>
+  <p class="reckoning cost">
+    <strong>"{bill.cost(game.tonight.prices(), game.supporters)} "</strong>"in guineas"
   </p>
+  if game.report is some(report) {
+    <Stamp has_passed={report.fate != :defeated}/>
+  } else {
+    <Forecast/>
+  }
+}
+
+view Stamp(has_passed: Bool) {
+  <span class="stamp" class.passed={has_passed}>
+    if has_passed { "Passed" } else { "Failed" }
+  </span>
+}
+
+view Forecast() {
+  if game.supporters != nobody and game.penciled.tally(game.supporters) is some(votes) {
+    <p class="reckoning forecast" class.enough={votes >= game.charter.threshold}>
+      <strong>"{votes} of {game.charter.threshold} "</strong>"by your weights"
+    </p>
+  }
 }

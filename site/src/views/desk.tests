@@ -1,5 +1,5 @@
 import test_tabs { css, open_tab }
-import ../playing { pick, speech, swear, vote, write_weights }
+import ../playing { backers, pick, speech, swear, vote, write_weights }
 
 with test_tabs
 
@@ -59,4 +59,29 @@ test "an oath lapses if another tab changes the weights while it's being read" {
   open_tab("/").type("Votes of Lady Eze", "9")
   tab.click("I so swear")
   expect tab.is_visible("Call the vote")
+}
+
+test "the real bill adds up its backers' prices, and is put once" {
+  tab = open_tab("/")
+  expect tab.count(css(".price")) == 0
+  swear(tab, [3, 10, 1, 11, 6, 7, 19])
+  expect tab.texts(css(".price")) == [3, 6, 3, 7, 5, 7, 14].map(price => "{price} guineas")
+  pick(tab, "BDG")
+  expect tab.is_disabled("Put the bill") and speech(tab).contains("This group would fail.")
+  pick(tab, "ABDG")
+  expect tab.texts(css(".reckoning")) == ["30 in guineas", "43 of 42 by your weights"]
+  tab.click("Put the bill")
+  tab.reload()
+  expect speech(tab) == "The bill has passed. Nobody could have had it for less. We are adjourned."
+  expect backers(tab) == "ABDG" and tab.is_disabled("Lady Eze")
+}
+
+test "the bill is decided by the true weights, whatever was sworn" {
+  tab = open_tab("/")
+  swear(tab, [1, 10, 3, 11, 6, 7, 19])
+  (initials, stamp, remark) =
+    each(("BCDG", "Failed", "keeping the money"), ("BEFG", "Passed", "for 2 guineas less"))
+  pick(tab, initials)
+  tab.click("Put the bill")
+  expect tab.has_text(css(".stamp"), stamp) and speech(tab).contains(remark)
 }

@@ -1,13 +1,17 @@
 // What the clerk says.
+import ../agenda { guineas }
 import ../cast { surnames }
 import ../game { News }
 import ../gossip
+import ../rules/bill { Fate }
 import ../rules/coalition { nobody }
 import ../warning
 
 pub view Speech() {
-  if game.is_sworn {
-    <OnTheOath/>
+  if game.report is some(report) {
+    <Farewell fate={report.fate}/>
+  } else if game.is_sworn {
+    <OnTheBill/>
   } else if game.news is some(news) {
     <Announcement news={news}/>
   } else if game.has_motions {
@@ -55,10 +59,29 @@ view Advice() {
   }
 }
 
-view OnTheOath() {
+view OnTheBill() {
   if game.tonight.misjudged().is_empty() {
-    <strong>"Your weights are correct. "</strong>
+    <strong>"Your weights are correct. Now for the real bill. "</strong>
   } else {
-    <strong>"Your weights are wrong, I regret to say. "</strong>
+    <strong>"Your weights are wrong, but the bill may yet pass. "</strong>
   }
+  if game.supporters == nobody {
+    "This time they all have a price. Buy the cheapest coalition that can pass it."
+  } else {
+    match game.rulings[game.supporters] {
+      :must_fail => "This group would fail. You need more votes, as cheaply as you can get them."
+      :must_pass => "This group would pass. Is it the cheapest? You get one try."
+      :open => "This group could go either way. You get one try."
+    }
+  }
+}
+
+view Farewell(fate: Fate) {
+  <strong>"The bill has {if fate == :defeated { "failed" } else { "passed" }}. "</strong>
+  match fate {
+    :defeated => "They’re keeping the money."
+    :overpaid(excess) => "You could have had it for {guineas(excess)} less."
+    :bargain => "Nobody could have had it for less."
+  }
+  " We are adjourned."
 }
