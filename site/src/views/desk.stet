@@ -4,6 +4,8 @@ import ../agenda
 import ../game
 import ../rules/bill
 import ../rules/coalition { nobody }
+import ../rules/sitting { Report }
+import ./gazette { Gazette }
 import ./portrait { ClerkPortrait }
 import ./speech { Speech }
 
@@ -28,7 +30,9 @@ pub view Desk() {
 }
 
 view NextStep() {
-  if game.has_motions {
+  if game.report is some(report) {
+    <Newsstand report={report}/>
+  } else if game.has_motions {
     <button class="gavel" disabled={not game.can_put_motion} on.click={game.put_motion()}>
       <Icon name={icons.gavel}/>"Call the vote"
     </button>
@@ -40,6 +44,17 @@ view NextStep() {
     <button class="gavel" on.click={Window.focus("votes-0")}>
       <Icon name={icons.feather}/>"Propose weights"
     </button>
+  }
+}
+
+view Newsstand(report: Report) {
+  var is_reading = false
+
+  <button class="gavel" on.click={@is_reading = true}>
+    <Icon name={icons.newspaper}/>"Read the Gazette"
+  </button>
+  if @is_reading {
+    <Gazette report={report} on.close={@is_reading = false}/>
   }
 }
 

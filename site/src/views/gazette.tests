@@ -1,0 +1,59 @@
+import test_tabs { BrowserTab, css, open_tab }
+import ../playing { pick, rows, swear, vote }
+
+with test_tabs
+
+fn finish(tab: BrowserTab, weights: [Int], backers: Str) {
+  swear(tab, weights)
+  pick(tab, backers)
+  tab.click("Put the bill")
+  tab.click("Read the Gazette")
+}
+
+fn seals(tab: BrowserTab) -> List<Text> { tab.texts(css("h3:has(.won)")) }
+
+test "a perfect evening wins three seals, and the paper prints the secret" {
+  tab = open_tab("/")
+  for initials in ["DEFG", "ABDG", "BCEFG"] { vote(tab, initials) }
+  finish(tab, [3, 11, 0, 10, 7, 6, 19], "ABDG")
+  expect tab.is_visible("Charter Cracked, Bill Passed for a Song")
+  expect seals(tab) == ["The weights", "The bill", "The pace"]
+  expect tab.texts(css(".verdicts p")) == [
+    "Right about all 128 coalitions. Your numbers differ from the charter’s, but no vote could tell.",
+    "Passed by Ashby, Bloom, Dunn and Gupta for 30 guineas, the lowest price possible.",
+    "You put 3 motions. The clerk says that he’d have had the right weights in 11.",
+  ]
+  expect rows(tab, ".gazette") == [
+    "Miss Gupta Essential 19 19 22",
+    "Rev. Dunn ≈ Bloom 11 10 14",
+    "Mrs. Bloom ≈ Dunn 10 11 14",
+    "Capt. Finch ≈ Eze 7 6 10",
+    "Lady Eze ≈ Finch 6 7 10",
+    "Col. Ashby 3 3 2",
+    "Mayor Crumb Irrelevant 1 0 0",
+  ]
+}
+
+test "a slow and costly evening wins only the seal for the weights" {
+  tab = open_tab("/")
+  for initials in "ABCD ABCE ABCF ABCG ABDEFG ACDE ACDF ACDG ACEF ACEG ACFG BDEFG ABDE".words() {
+    vote(tab, initials)
+  }
+
+  finish(tab, [3, 10, 1, 11, 6, 7, 19], "DEFG")
+  expect tab.is_visible("Charter Cracked, Treasurer in Tears") and seals(tab) == ["The weights"]
+  expect tab.texts(css(".verdicts p"))[..2] == [
+    "Right about all 128 coalitions, with the charter’s very numbers.",
+    "Passed for 33 guineas. Ashby, Bloom, Dunn and Gupta would have passed it for 30.",
+  ]
+}
+
+test "a hasty guess wins nothing, and is shown where it went wrong" {
+  tab = open_tab("/")
+  finish(tab, [1, 10, 3, 11, 6, 7, 19], "BCDG")
+  expect tab.is_visible("Council Sits All Evening, Achieves Nothing") and seals(tab) == []
+  expect tab.texts(css(".verdicts p"))[..2] == [
+    "Wrong about 2 of the 128 coalitions. A motion backed by Ashby, Bloom, Dunn and Gupta would in fact pass.",
+    "Failed by 1 vote, for 30 guineas. Ashby, Bloom, Dunn and Gupta would have passed it for 30.",
+  ]
+}
