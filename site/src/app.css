@@ -6,9 +6,6 @@
   color: var(--paper);
 }
 
-header { display: flex; flex-wrap: wrap; align-items: center; gap: 0 1rem; min-height: 3.5rem }
-h1 { color: var(--brass); font-size: clamp(1.3rem, 4vw, 1.7rem); letter-spacing: 0 }
-
 main { display: grid; grid-template-columns: minmax(0, 1fr) 29rem; gap: 1.25rem; align-items: start }
 
 .chamber {

@@ -5,7 +5,7 @@ import ./rules/clerk { Clerk }
 import ./rules/coalition { Coalition, Seat, nobody, toggled }
 import ./rules/draft { Draft }
 import ./rules/findings { Finding }
-import ./rules/puzzle { draw_up }
+import ./rules/puzzle { Level, Number, draw_up }
 import ./rules/sitting { Sitting }
 import ./rules/voting { Weight, Weights }
 
@@ -39,9 +39,15 @@ pub live has_motions = not @is_sworn and @tonight.motions_left() > 0 and @open_c
 pub live can_put_motion = @has_motions and @rulings[@supporters] == :open
 pub live can_put_bill = @tonight.stage is :sworn(_) and @rulings[@supporters] != :must_fail
 pub live report = @tonight.report()
+pub live is_under_way = @report is none and (@is_sworn or not @minutes.is_empty())
 
 // The councilors whose paddles are up. Those who backed the real bill keep theirs up for good.
 pub live supporters: Coalition = @report?.backers else @picked
+
+pub fn begin(level: Level, number: Number) {
+  @saved.set(Saved { sitting: Sitting(draw_up(level, number)) })
+  gather(nobody)
+}
 
 pub fn gather(group: Coalition) {
   @picked = group

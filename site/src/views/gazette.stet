@@ -4,11 +4,14 @@ import extra/data_table
 import widgets/dialog
 import ../cast { full_name }
 import ../game
+import ../invitation
 import ../rules/sitting { Report }
 import ../story { Profile }
+import ./new_council { NewCouncil }
 import ./portrait { Cameo }
 
 pub view Gazette(report: Report, on.close) {
+  var is_convening = false
   live misjudged = game.tonight.misjudged()
   live is_correct = @misjudged.is_empty()
 
@@ -32,8 +35,24 @@ pub view Gazette(report: Report, on.close) {
     </p>
     <footer>
       <button on.click={on.close()}>"Back to the chamber"</button>
+      <Challenge/>
+      <button class="primary" on.click={@is_convening = true}>"Play again"</button>
     </footer>
   </dialog.Dialog>
+  if @is_convening { <NewCouncil on.close={@is_convening = false}/> }
+}
+
+view Challenge() {
+  var link = invitation.link()
+  var was_copied: Bool? = none
+
+  if @was_copied == false {
+    <input readonly autofocus aria-label="A link to this charter" value={@link}/>
+  } else {
+    <button aria-live="polite" on.click={@was_copied = await Clipboard.write(@link)}>
+      if @was_copied is none { "Copy a link to this charter" } else { "Copied" }
+    </button>
+  }
 }
 
 view Column(title: Str, is_won: Bool, children: view()) {

@@ -1,0 +1,35 @@
+// Links that let a friend play the same charter.
+import browser
+import router
+import widgets/dialog
+import ./game
+import ./rules/puzzle { Level, Number }
+
+pub fn link() -> Text {
+  "{window.location.origin}/?level={game.tonight.level().name}&charter={game.tonight.number()}"
+}
+
+fn invited() -> (Level, Number)? {
+  level = try Level.from_name(try router.query("level"))
+  number = try (try router.query("charter")).to_int()
+  (level, try Number.of(number))
+}
+
+// Opens the charter that the address names, if any. The address is then cleared, so that a reload
+// doesn't ask again.
+pub fn follow() {
+  (level, number) = invited() else return
+  is_current = level == game.tonight.level() and number == game.tonight.number()
+  if not is_current and await may_abandon() { game.begin(level, number) }
+  router.replace("/")
+}
+
+fn may_abandon() -> Bool {
+  if not game.is_under_way { return true }
+  await dialog.confirm(
+    "Open the charter in this link?",
+    detail: "That abandons the sitting that you’ve begun.",
+    accept: "Open it",
+    decline: "Keep my sitting",
+  )
+}

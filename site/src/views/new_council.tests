@@ -1,0 +1,67 @@
+import test_tabs { css, open_tab }
+import ../playing { backers, pick, swear, vote, write_weights, written_weights }
+
+with test_tabs
+
+test "a new council starts afresh, at the level and number that were chosen" {
+  set_time_limit(2m)
+  tab = open_tab("/")
+  vote(tab, "BEFG")
+  write_weights(tab, [5])
+  tab.click("Weight of 7")
+  tab.click("New council")
+  expect tab.is_visible("This abandons the sitting that you’ve begun.")
+  tab.click(css("b", text: "Chief Whip"))
+  tab.type(css("dialog input"), "3")
+  tab.click("Begin")
+  expect tab.is_visible("Chief Whip · Charter 3")
+  expect tab.texts(css(".clock figcaption *")) == ["9:30 pm", "15 motions left"]
+  expect tab.texts(css(".charter li")) == ["1", "2", "5", "7", "10", "14", "16", "17"]
+  expect tab.texts(css(".remaining")) == ["40,320 arrangements fit"]
+  tab.click("Weigh Lady Eze")
+  expect backers(tab) == "" and written_weights(tab).join("") == ""
+}
+
+test "a number that isn't a charter's starts nothing, and nor does canceling" {
+  tab = open_tab("/")
+  vote(tab, "BEFG")
+  tab.click("New council")
+  tab.type(css("dialog input"), each("", "0", "1000", "ten"))
+  tab.press("enter")
+  tab.click("Cancel")
+  expect tab.is_visible("17 motions left")
+}
+
+test "the paper offers a link to the same charter, and another game" {
+  tab = open_tab("/?level=old_hand&charter=42")
+  swear(tab, [9, 9, 9, 9, 9, 9, 9])
+  pick(tab, "ABCDEFG")
+  for target in ["Put the bill", "Read the Gazette", "Copy a link to this charter"] {
+    tab.click(target)
+  }
+
+  link = tab.copied() else panic("nothing was copied")
+  expect link.starts_with("http") and link.ends_with("/?level=old_hand&charter=42")
+  tab.click("Play again")
+  tab.click("Begin")
+  expect tab.count(css("dialog")) == 0 and tab.is_visible("Call the vote")
+}
+
+test "a link asks before it replaces a sitting, and asks only once" {
+  tab = open_tab("/")
+  vote(tab, "BEFG")
+  (answer, edition) =
+    each(("Open it", "Old Hand · Charter 42"), ("Keep my sitting", "Newcomer · Charter 1"))
+  other = open_tab("/?level=old_hand&charter=42")
+  other.click(answer)
+  other.reload()
+  expect other.is_visible(edition) and other.count(css("dialog")) == 0
+}
+
+test "a broken link, or one to the current charter, leaves the sitting alone" {
+  vote(open_tab("/"), "BEFG")
+  tab = open_tab(
+    each("/?level=whip&charter=0", "/?level=king&charter=5", "/?level=newcomer&charter=1")
+  )
+  expect tab.is_visible("17 motions left") and tab.count(css("dialog")) == 0
+}
