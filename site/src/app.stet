@@ -1,7 +1,9 @@
 import widgets/dialog
+import widgets/shortcuts
 import widgets/tooltips
 import ./game
 import ./invitation
+import ./keys
 import ./views/bench { Bench }
 import ./views/desk { Desk }
 import ./views/notebook { Notebook }
@@ -11,7 +13,12 @@ import ./views/wall { Wall }
 task follow_invitation { await invitation.follow() }
 
 view Page() {
-  <div class="page light">
+  var listener = shortcuts.Listener()
+
+  <div
+    class="page light"
+    on.keydown={if @listener.press(event, keys.commands()) is some(order) { keys.obey(order) }}
+  >
     <TitleBar/>
     <main>
       <section class="chamber" aria-label="The council chamber">

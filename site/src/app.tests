@@ -73,3 +73,16 @@ test "clicking a pane gathers its coalition" {
   expect backers(tab) == "ACDG"
   expect tab.attribute(css(".chosen"), "d") == tab.attribute(pane, "d")
 }
+
+test "the keys do what the help says, except while it's open or a field is in use" {
+  tab = open_tab("/")
+  tab.click("How to play")
+  tab.press("a")
+  tab.click("Hear, hear")
+  for letter in ["b", "e", "f", "g", "v", "v"] { tab.press(letter) }
+  expect backers(tab) == "BEFG" and tab.is_visible("17 motions left")
+  expect speech(tab).contains("That lights 11 panes")
+  tab.press("x")
+  tab.press_in("Votes of Lady Eze", "c")
+  expect backers(tab) == ""
+}
