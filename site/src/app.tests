@@ -86,3 +86,11 @@ test "the keys do what the help says, except while it's open or a field is in us
   tab.press_in("Votes of Lady Eze", "c")
   expect backers(tab) == ""
 }
+
+test "only the councilor who has just been won over speaks" {
+  tab = open_tab("/")
+  pick(tab, "AC")
+  expect tab.count(css(".quip")) == 1 and tab.count(css("[aria-label='Mayor Crumb'] .quip")) == 1
+  tab.click("Mayor Crumb")
+  expect tab.count(css(".quip")) == 0
+}

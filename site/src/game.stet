@@ -2,7 +2,7 @@
 import json { Json }
 import storage
 import ./rules/clerk { Clerk }
-import ./rules/coalition { Coalition, Seat, nobody, toggled }
+import ./rules/coalition { Coalition, Seat, includes, nobody, toggled }
 import ./rules/draft { Draft }
 import ./rules/findings { Finding }
 import ./rules/puzzle { Level, Number, draw_up }
@@ -21,6 +21,9 @@ live saved = storage.slot(
 )
 
 var picked: Coalition = nobody
+
+// Whoever has just been won over, and has a word to say about it.
+pub var recruit: Seat? = none
 
 // What the last vote taught, which is shown until the player picks other supporters.
 pub var news: News? = none
@@ -52,15 +55,20 @@ pub fn begin(level: Level, number: Number) {
 pub fn gather(group: Coalition) {
   @picked = group
   @news = none
+  @recruit = none
 }
 
-pub fn toggle(seat: Seat) { gather(toggled(@supporters, seat)) }
+pub fn toggle(seat: Seat) {
+  gather(toggled(@supporters, seat))
+  if includes(@supporters, seat) and not @is_sworn { @recruit = seat }
+}
 
 // The paddles stay up afterward, since the next experiment is often one swap away.
 pub fn put_motion() {
   if not @can_put_motion { return }
   (group, open_before, exposed_before) = (@supporters, @open_count, @exposed)
   @saved.change(it => it.sitting.put_motion(group))
+  @recruit = none
   @news = News {
     panes_lit: open_before - @open_count,
     discoveries: @exposed.filter(finding => not exposed_before.has(finding)),

@@ -1,6 +1,7 @@
 .bench { display: grid; grid-template-columns: repeat(7, minmax(0, 1fr)) }
 
 .member {
+  position: relative;
   display: grid;
   grid-template: auto 1fr / minmax(0, 1fr);
   gap: 0;
@@ -18,6 +19,7 @@
 .member:focus-visible { outline: 2px solid var(--brass); outline-offset: -2px }
 
 .panel {
+  position: relative;
   display: flex;
   flex-direction: column;
   align-items: center;
@@ -50,6 +52,35 @@
   font-size: clamp(0.68rem, 1.7cqw, 0.9rem);
   line-height: 1;
   white-space: nowrap;
+}
+
+.guess { position: absolute; bottom: calc(100% + 3px); left: 2%; width: max(30%, 1.4rem) }
+.guess :global(svg) { display: block; filter: drop-shadow(0 0 2px #000a) }
+
+.quip {
+  position: absolute;
+  z-index: 1;
+  bottom: 100%;
+  left: 50%;
+  translate: -50%;
+  padding: 0.25rem 0.7rem;
+  border-radius: 1rem;
+  background: white;
+  box-shadow: 0 2px 8px #0008;
+  color: var(--ink);
+  font-size: clamp(0.8rem, 2cqw, 1rem);
+  white-space: nowrap;
+  pointer-events: none;
+  animation: speak 2s forwards;
+}
+
+/* Those at the ends of the bench speak inward, or the wall would cut them off. */
+.seat-0, .seat-1 { left: 25%; translate: 0; border-bottom-left-radius: 0 }
+.seat-5, .seat-6 { left: 75%; translate: -100%; border-bottom-right-radius: 0 }
+
+@keyframes speak {
+  0%, 100% { opacity: 0 }
+  8%, 85% { opacity: 1 }
 }
 
 @media (width < 42rem) {

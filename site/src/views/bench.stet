@@ -3,7 +3,9 @@ import ../agenda { guineas }
 import ../cast { full_name, seated_at }
 import ../game
 import ../gossip
+import ../quips { quip }
 import ../rules/coalition { Seat, includes, seats }
+import ./brass { BrassWeight }
 import ./portrait { Portrait }
 
 pub view Bench() {
@@ -24,7 +26,13 @@ view Member(seat: Seat) {
     on.click={game.toggle(seat)}
   >
     <Portrait seat={seat} is_backing={@is_backing}/>
+    if game.recruit == seat {
+      <span class="quip seat-{seat}">{quip(seated_at(seat), game.minutes.size)}</span>
+    }
     <span class="panel">
+      if game.penciled.guess(seat) is some(votes) {
+        <span class="guess"><BrassWeight votes={votes}/></span>
+      }
       <span class="nameplate">
         <small>"{seated_at(seat).style} "</small>
         <span class="surname">{seated_at(seat).surname}</span>

@@ -16,6 +16,7 @@ test "weights are handed out in either order, swapped, and kept" {
   tab.reload()
   expect written_weights(tab) == ["3", "", "", "", "", "", "19"]
   expect tab.texts(css(".tray .used")) == ["3", "19"]
+  expect tab.texts(css("[aria-label='Miss Gupta'] .guess")) == ["19"]
 }
 
 test "a move that's given up halfway changes nothing" {
