@@ -34,6 +34,9 @@ h1, h2, h3, p, figure { margin: 0 }
   --background: var(--paper);
   --card: var(--paper);
   --border: var(--rule);
+  --secondary: #e9dab6;
+  --accent: #e9dab6;
+  --muted: #efe2c3;
   --muted-foreground: var(--faded-ink);
   background: var(--paper);
   color: var(--ink);
@@ -49,7 +52,16 @@ h1, h2, h3, p, figure { margin: 0 }
 /* A data table, ruled like a page of the clerk's book. */
 .ledger { border: 0; border-radius: 0; background: none }
 .ledger table { width: 100%; font-size: 0.95rem }
-.ledger :is(th, td) { height: auto; padding: 2px 1px; background: none; text-align: center; white-space: normal }
+
+.ledger :is(th, td) {
+  height: auto;
+  padding: 2px 1px;
+  background: none;
+  text-align: center;
+  white-space: normal;
+}
+
+.ledger :is(tr, td) { box-shadow: none }
 .ledger th button { justify-content: center; margin: 0; padding: 0 }
 .ledger td[colspan] { padding: 1rem }
 

@@ -1,5 +1,5 @@
-import test_tabs { css, open_tab }
-import ./playing { backers, pick, speech, vote }
+import test_tabs { css, open_tab, wait }
+import ./playing { backers, pick, speech, swear, vote }
 
 with test_tabs
 
@@ -93,4 +93,36 @@ test "only the councilor who has just been won over speaks" {
   expect tab.count(css(".quip")) == 1 and tab.count(css("[aria-label='Mayor Crumb'] .quip")) == 1
   tab.click("Mayor Crumb")
   expect tab.count(css(".quip")) == 0
+}
+
+test "every stage fits a small phone" {
+  tab = open_tab("/")
+  tab.resize(360, 700)
+  vote(tab, "BEFG")
+  tab.press("a")
+  expect backers(tab) == "ABEFG" and not tab.overflows_horizontally(css("html"))
+  swear(tab, [1, 1, 1, 1, 1, 1, 19])
+  expect not tab.overflows_horizontally(css(".minute-book"))
+  pick(tab, "ABCDEFG")
+  tab.click("Put the bill")
+  expect not tab.overflows_horizontally(css(".business"))
+  tab.click("Read the Gazette")
+  wait(1s)
+  expect not tab.overflows_horizontally(css(".gazette"))
+}
+
+test "a save that can't be read gives a fresh sitting" {
+  tab = open_tab("/")
+  vote(tab, "BEFG")
+  saved = tab.stored(:local, "sitting") else panic("nothing was saved")
+  tab.store(:local, "sitting", each("nonsense", saved.replace("true", "false")))
+  tab.reload()
+  expect tab.is_visible("18 motions left")
+}
+
+test "clicking at random never breaks the page" {
+  set_time_limit(3m)
+  tab = open_tab("/")
+  if each(false, true) { swear(tab, [3, 10, 1, 11, 6, 7, 19]) }
+  expect tab.run_random_steps(80) succeeds
 }

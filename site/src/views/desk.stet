@@ -80,7 +80,7 @@ view Motion() {
 view RealBill() {
   <Item heading="The real bill" wording={agenda.real_bill(game.tonight.number())}/>
   <p class="reckoning cost">
-    <strong>"{bill.cost(game.tonight.prices(), game.supporters)} "</strong>"in guineas"
+    <strong>"{bill.cost(game.tonight.prices(), game.supporters)} "</strong>"guineas in all"
   </p>
   if game.report is some(report) {
     <Stamp has_passed={report.fate != :defeated}/>

@@ -69,7 +69,7 @@ test "the real bill adds up its backers' prices, and is put once" {
   pick(tab, "BDG")
   expect tab.is_disabled("Put the bill") and speech(tab).contains("This group would fail.")
   pick(tab, "ABDG")
-  expect tab.texts(css(".reckoning")) == ["30 in guineas", "43 of 42 by your weights"]
+  expect tab.texts(css(".reckoning")) == ["30 guineas in all", "43 of 42 by your weights"]
   tab.click("Put the bill")
   tab.reload()
   expect speech(tab) == "The bill has passed. Nobody could have had it for less. We are adjourned."

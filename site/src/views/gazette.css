@@ -1,4 +1,4 @@
-.gazette { width: min(48rem, 100vw - 1rem); max-width: none; gap: 0.7rem; animation: deliver 0.6s ease-out }
+.gazette { width: min(48rem, 100vw - 1rem); max-width: none; animation: deliver 0.6s ease-out }
 
 .masthead {
   padding-bottom: 0.3rem;
@@ -10,7 +10,14 @@
   text-align: center;
 }
 
-h2 { outline: none; font-size: clamp(1.6rem, 5vw, 2.3rem); font-weight: 700; line-height: 1.05; text-align: center }
+h2 {
+  margin: 0.7rem 0;
+  outline: none;
+  font-size: clamp(1.6rem, 5vw, 2.2rem);
+  font-weight: 700;
+  line-height: 1.05;
+  text-align: center;
+}
 
 .verdicts {
   display: grid;
@@ -40,7 +47,7 @@ section p { font-size: 0.95rem; line-height: 1.3 }
 .who { display: grid; grid-template-columns: 1.9rem auto; align-items: center; gap: 0.5rem; line-height: 1.1; text-align: left }
 .who i { color: var(--nay); font-size: 0.85rem; font-weight: 400; white-space: nowrap }
 .power { display: flex; align-items: center; gap: 0.4rem; min-width: min(16rem, 22vw) }
-.bar { height: 0.8rem; background: var(--oak) }
+.bar { flex: none; height: 0.8rem; background: var(--oak) }
 .footnote { color: var(--faded-ink); font-size: 0.9rem; font-style: italic; line-height: 1.3 }
 
 @keyframes deliver {

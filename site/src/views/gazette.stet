@@ -93,7 +93,7 @@ view PowerTable(profiles: List<Profile>) {
         "votes" => <b>"{profile.votes}"</b>
         "guess" => "{profile.guess}"
         else => <span class="power">
-          <span class="bar" style.width="{80 * profile.casting_votes / @greatest}%"></span>
+          <span class="bar" style.width="{70 * profile.casting_votes / @greatest}%"></span>
           "{profile.casting_votes}"
         </span>
       }

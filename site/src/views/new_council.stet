@@ -5,7 +5,7 @@ import ../rules/puzzle { Level, Number, last_number }
 
 table description(level: Level) -> Str {
   :newcomer => "One councilor is essential, and one has never mattered."
-  :old_hand => "There’s no promise of anyone essential, or of anyone irrelevant."
+  :old_hand => "You get less time, and no promises about who matters."
   :whip     => "There are eight weights, and nobody knows which one is spare."
 }
 

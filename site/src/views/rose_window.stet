@@ -22,11 +22,12 @@ pub view RoseWindow() {
     >
       <circle class="stone" r="102.5"/>
       for pane in @panes { <Glass pane={pane}/> }
-      for pane in @panes if pane.group == game.supporters {
+      for pane in @panes if pane.group == game.supporters and pane.ring > 0 {
         <path class="chosen" d={pane.outline}/>
       }
     </svg>
     <figcaption>
+      <span class="wide-only">"Coalitions:"</span>
       for ruling in [Ruling.must_pass, Ruling.must_fail, Ruling.open] {
         <span class="key key-{ruling.name}">
           "{game.rulings.count(it => it == ruling)} {meaning(ruling)}"

@@ -8,7 +8,7 @@ button:hover { background: var(--wall) }
 button:focus-visible { outline: 2px solid var(--brass) }
 
 @media (width < 42rem) {
-  header { column-gap: 0.4rem }
+  header { align-items: center; column-gap: 0.4rem }
   h1 { width: 100% }
   .edition, button { font-size: 0.85rem }
 }

@@ -22,7 +22,7 @@
 
 .charter h2 { color: var(--nay) }
 .threshold strong { display: block; font-size: 1.8rem }
-.terms { color: var(--faded-ink); font-size: 0.875rem }
+.terms { padding-inline: 0.3rem; color: var(--faded-ink); font-size: 0.875rem }
 ul { display: flex; flex-wrap: wrap; justify-content: center; margin: 0; padding: 0; list-style: none }
 li { width: 22%; margin: 0 }
 
@@ -35,6 +35,14 @@ li { width: 22%; margin: 0 }
 figcaption { display: grid; color: var(--moonlight); font-size: 1rem; line-height: 1.25 }
 figcaption strong { color: var(--paper); font-size: 1.5rem }
 .late strong { color: #ff9d8a }
+
+/* On a short screen, the charter spreads sideways so that the desk stays in view. */
+@media (height < 49rem) and (width >= 76rem) {
+  .wall { grid-template-columns: 1fr minmax(0, 16rem) 1fr; padding-top: 0.6rem }
+  .charter { max-width: 16rem; padding: 0.6rem 0.4rem }
+  li { width: 12.5% }
+  .terms { font-size: 0.82rem }
+}
 
 @media (width < 42rem) {
   .wall {

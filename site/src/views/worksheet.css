@@ -28,6 +28,7 @@ h2 { font-size: 1.2rem }
 
 .guesses { display: grid; grid-template-columns: repeat(7, minmax(0, 1fr)); gap: 0.35rem; width: 100% }
 .guesses button { display: block; width: 100%; padding: 2px 2px 0; font-size: 0.85rem; text-align: center }
+.guesses :global(svg) { max-width: 3.75rem; margin: auto }
 .guesses :disabled { color: inherit; opacity: 1 }
 
 input {
@@ -55,3 +56,7 @@ input[aria-invalid="true"] { border-color: var(--nay); background: #fbdcd5; colo
 
 .wrong { color: var(--nay) }
 .right { color: var(--aye) }
+
+@media (width < 42rem) {
+  .assessment { min-height: 3.4rem }
+}
