@@ -1,0 +1,6 @@
+#!/bin/sh
+# This takes about a minute, so the gate leaves it out.
+set -e
+cd "$(dirname "$0")/.."
+stet build slow/every_charter.stet
+tmp/every_charter
