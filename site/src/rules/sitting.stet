@@ -103,6 +103,11 @@ pub data Report {
 pub fn Sitting.report(self) -> Report? {
   claim (result is none) == (@stage is not :adjourned(_, _))
 
+  // The bill is judged by the true weights, whatever was sworn.
+  claim if @stage is :adjourned(_, bought) {
+    result?.fate == bill.fate(@puzzle.held, @puzzle.charter.threshold, @puzzle.prices, bought)
+  }
+
   :adjourned(proposal, backers) = @stage else return none
   (held, threshold, prices) = (@puzzle.held, @puzzle.charter.threshold, @puzzle.prices)
   Report {
