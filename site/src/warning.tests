@@ -16,6 +16,11 @@ test "without a precedent, he counts heads" {
   expect why("BCDEFG", true) == "At worst, 6 councilors would muster 21 votes."
 }
 
+test "heads aren't the reason if they could just reach the threshold" {
+  known = Charter { brass: [1, 2, 3, 4, 5, 6, 7], threshold: 18 }
+  expect arithmetic(known, 3) is none
+}
+
 test "failing that, he has tried every arrangement" {
   expect why("DEFG", false)
     == "It fails with every arrangement of the weights that fits the minutes."

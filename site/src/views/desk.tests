@@ -85,3 +85,13 @@ test "the bill is decided by the true weights, whatever was sworn" {
   tab.click("Put the bill")
   expect tab.has_text(css(".stamp"), stamp) and speech(tab).contains(remark)
 }
+
+test "on the real bill, the clerk still says only what the minutes settle" {
+  tab = open_tab("/")
+  vote(tab, "BEFG")
+  swear(tab, [1, 10, 3, 11, 6, 7, 19])
+  pick(tab, "BEFG")
+  expect speech(tab).contains("This group would pass.")
+  pick(tab, "ABDG")
+  expect speech(tab).contains("This group could go either way.")
+}

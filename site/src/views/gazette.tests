@@ -32,6 +32,10 @@ test "a perfect evening wins three seals, and the paper prints the secret" {
     "Col. Ashby 3 3 2",
     "Mayor Crumb Irrelevant 1 0 0",
   ]
+
+  // The longest bar takes 70% of its cell, and the rest are in proportion.
+  expect [70, 44, 31, 6, 0].map(width => tab.count(css(".bar[style*=' {width}%']")))
+    == [1, 2, 2, 1, 1]
 }
 
 test "a slow and costly evening wins only the seal for the weights" {
@@ -56,4 +60,14 @@ test "a hasty guess wins nothing, and is shown where it went wrong" {
     "Wrong about 2 of the 128 coalitions. A motion backed by Ashby, Bloom, Dunn and Gupta would in fact pass.",
     "Failed by 1 vote, for 30 guineas. Ashby, Bloom, Dunn and Gupta would have passed it for 30.",
   ]
+}
+
+test "matching the clerk's eleven motions is quick enough" {
+  tab = open_tab("/")
+  for initials in "ABCD ABCE ABCF ABCG ABDEFG ACDE ACDF ACDG ACEF ACEG ACFG".words() {
+    vote(tab, initials)
+  }
+
+  finish(tab, [3, 10, 1, 11, 6, 7, 19], "DEFG")
+  expect seals(tab) == ["The weights", "The pace"]
 }

@@ -65,3 +65,10 @@ test "a broken link, or one to the current charter, leaves the sitting alone" {
   )
   expect tab.is_visible("17 motions left") and tab.count(css("dialog")) == 0
 }
+
+test "an oath begins a sitting, even without a motion" {
+  tab = open_tab("/")
+  swear(tab, [9, 9, 9, 9, 9, 9, 9])
+  tab.click("New council")
+  expect tab.is_visible("This abandons the sitting that you’ve begun.")
+}
