@@ -93,5 +93,5 @@ test "on the real bill, the clerk still says only what the minutes settle" {
   pick(tab, "BEFG")
   expect speech(tab).contains("This group would pass.")
   pick(tab, "ABDG")
-  expect speech(tab).contains("This group could go either way.")
+  expect speech(tab).contains("The minutes don’t settle this group")
 }

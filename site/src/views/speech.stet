@@ -71,7 +71,7 @@ view OnTheBill() {
     match game.rulings[game.supporters] {
       :must_fail => "This group would fail. You need more votes, as cheaply as you can get them."
       :must_pass => "This group would pass. Is it the cheapest? You get one try."
-      :open => "This group could go either way. You get one try."
+      :open => "The minutes don’t settle this group, so do your own sums. You get one try."
     }
   }
 }
