@@ -131,5 +131,6 @@ pub proof fn the_clerk_never_misleads(sitting: Sitting, advisor: Clerk, group: C
     every finding in found { finding.is_true_of(held, threshold) }
   }
 
+  // The real weights are always among those that the clerk thinks possible.
   prove is_possible(held, advisor.charter, advisor.minutes)
 }
