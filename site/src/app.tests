@@ -126,3 +126,12 @@ test "clicking at random never breaks the page" {
   if each(false, true) { swear(tab, [3, 10, 1, 11, 6, 7, 19]) }
   expect tab.run_random_steps(80) succeeds
 }
+
+test "the window stays clear of the clock at any width" {
+  tab = open_tab("/")
+  for width in [360, 680, 1060, 1220, 1600] {
+    tab.resize(width, 900)
+    glass = tab.bounding_box(css(".window svg"))
+    expect glass.x + glass.width <= tab.bounding_box(css(".clock")).x
+  }
+}

@@ -1,4 +1,11 @@
-.window { grid-area: window; display: grid; justify-items: center; gap: 0.3rem; width: 100% }
+.window {
+  grid-area: window;
+  display: grid;
+  grid-template-columns: minmax(0, 1fr);
+  justify-items: center;
+  gap: 0.3rem;
+  width: 100%;
+}
 
 svg {
   width: min(100%, clamp(13rem, 100vh - 31.5rem, 21rem));
@@ -19,7 +26,16 @@ svg {
 .pane-must_pass, .pane-must_fail { animation: kindle 1s backwards }
 .chosen { fill: none; stroke: white; stroke-width: 2; stroke-linejoin: round; pointer-events: none }
 
-figcaption { display: flex; gap: 0.8rem; color: var(--moonlight); font-size: 0.875rem; white-space: nowrap }
+figcaption {
+  display: flex;
+  flex-wrap: wrap;
+  justify-content: center;
+  gap: 0 0.6rem;
+  margin-inline: -0.9rem;
+  color: var(--moonlight);
+  font-size: 0.875rem;
+  white-space: nowrap;
+}
 
 .key::before {
   content: "";

@@ -27,7 +27,7 @@ ul { display: flex; flex-wrap: wrap; justify-content: center; margin: 0; padding
 li { width: 22%; margin: 0 }
 
 .clock { grid-area: clock; display: grid; justify-items: center; gap: 0.5rem; text-align: center }
-.clock svg { width: 8.5rem; filter: drop-shadow(0 6px 8px #0007) }
+.clock svg { width: min(8.5rem, 17cqw); filter: drop-shadow(0 6px 8px #0007) }
 .clock path { stroke: var(--ink); stroke-width: 1.5; stroke-linecap: round }
 .clock text { fill: var(--nay); font-size: 12px; font-weight: 700; text-anchor: middle }
 .clock .hand { stroke-width: 2; transition: rotate 0.9s ease-in-out }
@@ -35,6 +35,10 @@ li { width: 22%; margin: 0 }
 figcaption { display: grid; color: var(--moonlight); font-size: 1rem; line-height: 1.25 }
 figcaption strong { color: var(--paper); font-size: 1.5rem }
 .late strong { color: #ff9d8a }
+
+@media (width < 76rem) {
+  .wall { grid-template-columns: 1fr minmax(0, 1.45fr) auto }
+}
 
 /* On a short screen, the charter spreads sideways so that the desk stays in view. */
 @media (height < 49rem) and (width >= 76rem) {
