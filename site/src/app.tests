@@ -39,7 +39,7 @@ test "the clerk's warnings are free, and so is a double click" {
   expect tab.is_disabled("Call the vote")
   pick(tab, "ABC")
   expect speech(tab)
-    == "Save your time: this would fail. At best, 3 councilors could muster 40 votes."
+    == "Save your time: this would fail. At best, 3 councilors could muster 40 votes. Persuade some more."
   expect tab.is_disabled("Call the vote")
   expect tab.texts(css(".business h2, .stamp")) == ["Motion 2"]
   expect tab.is_visible("17 motions left")

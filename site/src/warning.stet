@@ -36,7 +36,7 @@ fn arithmetic(known: Charter, heads: Size) -> Text? {
   least = ascending[..heads].sum(weight => weight)
   most = ascending[ascending.size - heads..].sum(weight => weight)
   if most < known.threshold {
-    return "At best, {heads.with_noun("councilor", "councilors")} could muster {most} votes."
+    return "At best, {heads.with_noun("councilor", "councilors")} could muster {most} votes. Persuade some more."
   }
 
   if least < known.threshold { return none }

@@ -12,7 +12,7 @@ test "the clerk cites the motion that settles this one" {
 }
 
 test "without a precedent, he counts heads" {
-  expect why("AB", false) == "At best, 2 councilors could muster 13 votes."
+  expect why("AB", false) == "At best, 2 councilors could muster 13 votes. Persuade some more."
   expect why("BCDEFG", true) == "At worst, 6 councilors would muster 21 votes."
 }
 

@@ -32,7 +32,7 @@ pub view MinuteBook() {
     label="Minutes"
     class="ledger minute-book"
     cards={false}
-    empty="Nothing yet. A good first motion is backed by four or five councilors."
+    empty="Nothing yet. Pick councilors until the clerk says that it could go either way."
   >
     view header(index, column) {
       if Councilor.from_name(column.field) is some(who) {
