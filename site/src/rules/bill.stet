@@ -1,11 +1,15 @@
 // The real bill, for which every councilor has a price.
-import ./coalition { Coalition, coalition_count, everybody }
+import ./coalition { Coalition, coalition_count, everybody, includes, seats }
 import ./voting { Weights, passes, tally }
 
 // What each councilor asks, in guineas. Prices add up over a coalition just as votes do.
 pub type Prices = Weights
 
-pub fn cost(prices: Prices, group: Coalition) -> Int { tally(prices, group) }
+pub fn cost(prices: Prices, group: Coalition) -> Int {
+  claim result == seats.sum(seat => if includes(group, seat) { prices[seat] } else { 0 })
+
+  tally(prices, group)
+}
 
 // A coalition that carries the bill, and that no other such coalition undercuts.
 pub fn cheapest(held: Weights, threshold: Int, prices: Prices) -> Coalition {
@@ -34,6 +38,19 @@ pub fn fate(held: Weights, threshold: Int, prices: Prices, backers: Coalition) -
 
   claim (result == :defeated) == not passes(held, threshold, backers)
   claim (result == :bargain) == (passes(held, threshold, backers) and not is_undercut)
+
+  // The excess is the most that any other winning coalition would have saved.
+  claim if result is :overpaid(amount) {
+    any group: Coalition {
+      passes(held, threshold, group) and cost(prices, backers) - cost(prices, group) == amount
+    }
+  }
+
+  claim if result is :overpaid(amount) {
+    amount > 0 and every group: Coalition {
+      if passes(held, threshold, group) { cost(prices, backers) - cost(prices, group) <= amount }
+    }
+  }
 
   if not passes(held, threshold, backers) { return :defeated }
   excess = cost(prices, backers) - cost(prices, cheapest(held, threshold, prices))

@@ -87,6 +87,16 @@ pub fn Sitting.misjudged(self) -> List<Coalition> {
     }
   }
 
+  // The page counts these and quotes one, so each is listed once, and no other is.
+  claim if @stage is :sworn(sworn) | :adjourned(sworn, _) {
+    every group: Coalition {
+      result.has(group)
+        == (passes(sworn, threshold, group) != passes(@puzzle.held, threshold, group))
+    }
+  }
+
+  claim every at in 1..result.size { result[at - 1] < result[at] }
+
   proposal = @proposal() else return []
   disagreements(proposal, @puzzle.held, @puzzle.charter.threshold)
 }
@@ -106,6 +116,20 @@ pub fn Sitting.report(self) -> Report? {
   // The bill is judged by the true weights, whatever was sworn.
   claim if @stage is :adjourned(_, bought) {
     result?.fate == bill.fate(@puzzle.held, @puzzle.charter.threshold, @puzzle.prices, bought)
+  }
+
+  // The paper prints the real secret, and the oath and the backers as they were recorded.
+  claim if result is some(paper) {
+    identical(paper.puzzle, @puzzle) and @stage == :adjourned(paper.proposal, paper.backers)
+  }
+
+  // The coalition that it calls the cheapest would have passed the bill, and no cheaper one would.
+  claim if result is some(paper) {
+    passes(@puzzle.held, @puzzle.charter.threshold, paper.cheapest) and every group: Coalition {
+      if passes(@puzzle.held, @puzzle.charter.threshold, group) {
+        bill.cost(@puzzle.prices, paper.cheapest) <= bill.cost(@puzzle.prices, group)
+      }
+    }
   }
 
   :adjourned(proposal, backers) = @stage else return none

@@ -18,6 +18,10 @@ pub fn tally(weights: Weights, group: Coalition) -> Int {
 }
 
 pub fn passes(weights: Weights, threshold: Int, group: Coalition) -> Bool {
+  // Most other claims are in terms of this function, so they wouldn't notice a slip in it.
+  claim result
+    == (seats.sum(seat => if includes(group, seat) { weights[seat] } else { 0 }) >= threshold)
+
   tally(weights, group) >= threshold
 }
 
@@ -32,6 +36,9 @@ pub fn disagreements(a: Weights, b: Weights, threshold: Int) -> List<Coalition> 
   claim every group: Coalition {
     result.has(group) == (passes(a, threshold, group) != passes(b, threshold, group))
   }
+
+  // None is listed twice, so they can be counted.
+  claim every at in 1..result.size { result[at - 1] < result[at] }
 
   var found = List<Coalition>()
   for group in 0..coalition_count {

@@ -71,3 +71,24 @@ test "matching the clerk's eleven motions is quick enough" {
   finish(tab, [3, 10, 1, 11, 6, 7, 19], "DEFG")
   expect seals(tab) == ["The weights", "The pace"]
 }
+
+test "wrong weights can still buy a bargain" {
+  tab = open_tab("/")
+
+  // A second vote for Crumb would carry BCDG and ACDFG, which really have 41.
+  finish(tab, [3, 10, 2, 11, 6, 7, 19], "ABDG")
+  expect tab.is_visible("Bill Passed Cheaply, Nobody Sure How") and seals(tab) == ["The bill"]
+  expect tab.texts(css(".verdicts p"))[0]
+    == "Wrong about 2 of the 128 coalitions. A motion backed by Bloom, Crumb, Dunn and Gupta would in fact fail."
+}
+
+test "right weights can still lose the bill" {
+  tab = open_tab("/")
+  finish(tab, [1, 3, 0, 3, 2, 2, 35], "ABEG")
+  expect tab.is_visible("Genius Counts Every Vote, Loses Anyway")
+  expect seals(tab) == ["The weights", "The pace"]
+
+  // The shortfall is by the true weights. By the sworn ones it would be 1.
+  expect tab.texts(css(".verdicts p"))[1]
+    == "Failed by 4 votes, for 28 guineas. Ashby, Bloom, Dunn and Gupta would have passed it for 30."
+}
