@@ -1,7 +1,7 @@
 // The weights that the player has penciled in, and how they stand up to the evidence.
 import json { Json }
 import ./clerk { Minute, Ruling }
-import ./coalition { Coalition, Seat, coalition_count, members, seat_count, seats }
+import ./coalition { Coalition, Seat, coalition_count, includes, seat_count, seats }
 import ./voting { Weight, Weights, passes }
 
 // Each entry is kept as it was typed, so that a slip never leaves an older number in force.
@@ -10,23 +10,58 @@ pub data Draft { entries: List<Text> = List.filled(seat_count, "") }
 
 pub Draft is Json
 
-pub fn Draft.guess(self, seat: Seat) -> Weight? { Weight.of(try @entries[seat].trim().to_int()) }
+pub fn Draft.guess(self, seat: Seat) -> Weight? {
+  claim every votes: Weight {
+    if @entries[seat] == "{votes}" { result == votes }
+  }
+
+  Weight.of(try @entries[seat].trim().to_int())
+}
 
 pub fn Draft.holder(self, votes: Weight) -> Seat? {
   seats.first_where(seat => @guess(seat) == votes)
 }
 
-pub fn Draft.complete(self) -> Weights? { Weights.of(seats.filter_map(seat => @guess(seat))) }
+pub fn Draft.complete(self) -> Weights? {
+  claim (result is none) == any seat: Seat { @guess(seat) is none }
+  claim if result is some(guessed) {
+    every seat: Seat { @guess(seat) == guessed[seat] }
+  }
+
+  Weights.of(seats.filter_map(seat => @guess(seat)))
+}
+
+// Whether filling in the blanks could give these weights.
+pub spec fn Draft.could_become(self, weights: Weights) -> Bool {
+  every seat: Seat { @guess(seat) is none or @guess(seat) == weights[seat] }
+}
 
 // The group's votes, or none if any of its members has no guess yet.
 pub fn Draft.tally(self, group: Coalition) -> Int? {
+  claim (result is none) == any seat: Seat { includes(group, seat) and @guess(seat) is none }
+  claim every weights: Weights {
+    if result is not none and @could_become(weights) { result == voting.tally(weights, group) }
+  }
+
   var votes = 0
-  for seat in members(group) { votes += try @guess(seat) }
+  for seat in 0..seat_count {
+    if includes(group, seat) { votes += try @guess(seat) }
+  }
 
   votes
 }
 
 pub fn Draft.contradicts(self, threshold: Int, minute: Minute) -> Bool {
+  spec has_sum = every seat: Seat {
+    if includes(minute.supporters, seat) { @guess(seat) is not none }
+  }
+
+  claim every weights: Weights {
+    if @could_become(weights) {
+      result == (has_sum and passes(weights, threshold, minute.supporters) != minute.passed)
+    }
+  }
+
   votes = @tally(minute.supporters) else return false
   (votes >= threshold) != minute.passed
 }
@@ -39,6 +74,10 @@ pub type Standing =
   | plausible
   | certain
 
+spec fn rules_out(ruling: Ruling, passed: Bool) -> Bool {
+  if passed { ruling == :must_fail } else { ruling == :must_pass }
+}
+
 pub fn Draft.standing(self, threshold: Int, minutes: [Minute], rulings: [Ruling]) -> Standing {
   require rulings.size == coalition_count
 
@@ -49,6 +88,28 @@ pub fn Draft.standing(self, threshold: Int, minutes: [Minute], rulings: [Ruling]
         == if passes(guessed, threshold, group) { Ruling.must_pass } else { Ruling.must_fail }
     }
   }
+
+  // It lists just the motions that the guesses contradict, once each and in order.
+  claim (result is :against_minutes(_)) == any minute in minutes { @contradicts(threshold, minute) }
+  claim if result is :against_minutes(listed) {
+    listed == range_list(0, minutes.size)
+      .filter(at => @contradicts(threshold, minutes[at]))
+      .map(at => at + 1)
+  }
+
+  // A ruling that it cites really does go the other way.
+  claim if result is :against_ruling(cited) {
+    @complete() is some(guessed) and rules_out(rulings[cited], passes(guessed, threshold, cited))
+  }
+
+  // Weights are plausible only if no ruling is against them, and some coalition is still open.
+  claim if result is :plausible {
+    rulings.has(:open) and @complete() is some(guessed) and every group: Coalition {
+      not rules_out(rulings[group], passes(guessed, threshold, group))
+    }
+  }
+
+  claim if result is :unfinished { @complete() is none }
 
   var numbers = List<Int>()
   for at, minute in minutes {

@@ -2,8 +2,9 @@
 import json { Json }
 import ./bill { Fate, Prices }
 import ./charter { Charter }
-import ./clerk { Clerk, Minute, could_end, is_possible }
-import ./coalition { Coalition }
+import ./clerk { Clerk, Minute, Ruling, could_end, is_possible }
+import ./coalition { Coalition, coalition_count }
+import ./draft { Draft, Standing }
 import ./findings
 import ./puzzle { Level, Number, Puzzle }
 import ./voting { Weights, disagreements, passes }
@@ -156,5 +157,34 @@ pub proof fn the_clerk_never_misleads(sitting: Sitting, advisor: Clerk, group: C
   }
 
   // The real weights are always among those that the clerk thinks possible.
+  prove is_possible(held, advisor.charter, advisor.minutes)
+}
+
+// Nor is anything that the notebook says of the player's weights, when it goes by his rulings.
+pub proof fn the_notebook_never_misleads(
+  sitting: Sitting,
+  advisor: Clerk,
+  rulings: [Ruling],
+  penciled: Draft,
+) {
+  require advisor.charter == sitting.puzzle.charter and advisor.minutes == sitting.minutes
+  require rulings.size == coalition_count
+  require every group: Coalition { rulings[group] == advisor.ruling(group) }
+
+  spec held = sitting.puzzle.held
+  spec threshold = sitting.puzzle.charter.threshold
+  spec standing = penciled.standing(threshold, sitting.minutes, rulings)
+  spec is_right = penciled.complete() is some(guessed) and every group: Coalition {
+    passes(guessed, threshold, group) == passes(held, threshold, group)
+  }
+
+  // Nobody is talked into swearing to wrong weights.
+  claim if standing is :certain { is_right }
+
+  // Nobody is talked out of right ones, which are called certain once everything is settled.
+  claim if is_right {
+    standing == if rulings.has(:open) { Standing.plausible } else { Standing.certain }
+  }
+
   prove is_possible(held, advisor.charter, advisor.minutes)
 }
