@@ -26,7 +26,7 @@ view Page() {
         <Bench/>
         <Desk/>
       </section>
-      <Notebook key={(game.tonight.level(), game.tonight.number())}/>
+      <Notebook key={(game.tonight.level, game.tonight.number)}/>
     </main>
     <dialog.ConfirmDialog/>
     <tooltips.Tooltips/>

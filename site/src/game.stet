@@ -28,8 +28,9 @@ pub var recruit: Seat? = none
 // What the last vote taught, which is shown until the player picks other supporters.
 pub var news: News? = none
 
-pub live tonight = @saved.value.sitting
-pub live charter = @tonight.charter()
+// The views get this and never the sitting, which holds the secret.
+pub live tonight = @saved.value.sitting.proceedings()
+pub live charter = @tonight.charter
 pub live minutes = @tonight.minutes
 pub live advisor = Clerk(@charter, @minutes)
 pub live rulings = @advisor.rulings()
@@ -38,10 +39,10 @@ pub live exposed = findings.established(@advisor)
 pub live penciled = @saved.value.draft
 pub live standing = @penciled.standing(@charter.threshold, @minutes, @rulings)
 pub live is_sworn = @tonight.stage != :debating
-pub live has_motions = not @is_sworn and @tonight.motions_left() > 0 and @open_count > 0
+pub live has_motions = not @is_sworn and @tonight.motions_left > 0 and @open_count > 0
 pub live can_put_motion = @has_motions and @rulings[@supporters] == :open
 pub live can_put_bill = @tonight.stage is :sworn(_) and @rulings[@supporters] != :must_fail
-pub live report = @tonight.report()
+pub live report = @tonight.report
 pub live is_under_way = @report is none and (@is_sworn or not @minutes.is_empty())
 
 // The councilors whose paddles are up. Those who backed the real bill keep theirs up for good.

@@ -6,7 +6,7 @@ import ./game
 import ./rules/puzzle { Level, Number }
 
 pub fn link() -> Text {
-  "{window.location.origin}/?level={game.tonight.level().name}&charter={game.tonight.number()}"
+  "{window.location.origin}/?level={game.tonight.level.name}&charter={game.tonight.number}"
 }
 
 fn invited() -> (Level, Number)? {
@@ -19,7 +19,7 @@ fn invited() -> (Level, Number)? {
 // doesn't ask again.
 pub fn follow() {
   (level, number) = invited() else return
-  is_current = level == game.tonight.level() and number == game.tonight.number()
+  is_current = level == game.tonight.level and number == game.tonight.number
   if not is_current and await may_abandon() { game.begin(level, number) }
   router.replace("/")
 }

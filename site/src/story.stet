@@ -4,7 +4,7 @@ import ./agenda { guineas }
 import ./cast { surnames }
 import ./gossip
 import ./rules/bill { Fate, cost }
-import ./rules/coalition { Coalition, Seat, seats }
+import ./rules/coalition { Seat, seats }
 import ./rules/findings
 import ./rules/power
 import ./rules/sitting { Report }
@@ -19,11 +19,11 @@ pub table headline(are_weights_correct: Bool, fate: Fate) -> Str {
   false | :defeated    => "Council Sits All Evening, Achieves Nothing"
 }
 
-pub fn on_the_weights(report: Report, misjudged: [Coalition]) -> Text {
-  if misjudged.first() is some(group) {
+pub fn on_the_weights(report: Report) -> Text {
+  if report.misjudged.first() is some(group) {
     would_pass = passes(report.puzzle.held, report.puzzle.charter.threshold, group)
     truth = if would_pass { "pass" } else { "fail" }
-    "Wrong about {misjudged.size} of the 128 coalitions. A motion backed by {surnames(group)} would in fact {truth}."
+    "Wrong about {report.misjudged.size} of the 128 coalitions. A motion backed by {surnames(group)} would in fact {truth}."
   } else if report.proposal == report.puzzle.held {
     "Right about all 128 coalitions, with the charter’s very numbers."
   } else {

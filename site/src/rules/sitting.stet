@@ -16,7 +16,7 @@ pub type Stage =
 
 pub Stage is Json
 
-// The puzzle is private, so that no view can read the secret before `report` gives it out.
+// The puzzle is private, so that the page knows only what `proceedings` gives out.
 pub type Sitting { puzzle: Puzzle, pub readonly minutes: List<Minute>, pub readonly stage: Stage }
   // No motion is put after midnight.
   claim @minutes.size <= @puzzle.level.motions
@@ -29,11 +29,7 @@ pub Sitting is Json
 
 pub fn Sitting.new(puzzle: Puzzle) -> Sitting { Sitting { puzzle, minutes: [], stage: :debating } }
 
-pub fn Sitting.level(self) -> Level { @puzzle.level }
-pub fn Sitting.number(self) -> Number { @puzzle.number }
-pub fn Sitting.charter(self) -> Charter { @puzzle.charter }
-pub fn Sitting.prices(self) -> Prices { @puzzle.prices }
-pub fn Sitting.motions_left(self) -> Int { @puzzle.level.motions - @minutes.size }
+fn Sitting.motions_left(self) -> Int { @puzzle.level.motions - @minutes.size }
 
 // Takes a vote and writes it in the minutes. A motion that's already settled costs nothing.
 pub fn Sitting.put_motion(edit self, supporters: Coalition) {
@@ -72,7 +68,7 @@ pub fn Sitting.put_bill(edit self, backers: Coalition) {
   if @stage is :sworn(proposal) { @stage = :adjourned(proposal, backers) }
 }
 
-pub fn Sitting.proposal(self) -> Weights? {
+fn Sitting.proposal(self) -> Weights? {
   match @stage {
     :debating => none
     :sworn(proposal) | :adjourned(proposal, _) => proposal
@@ -80,7 +76,7 @@ pub fn Sitting.proposal(self) -> Weights? {
 }
 
 // The coalitions that the sworn weights get wrong. The weights are correct if there are none.
-pub fn Sitting.misjudged(self) -> List<Coalition> {
+fn Sitting.misjudged(self) -> List<Coalition> {
   spec threshold = @puzzle.charter.threshold
   claim if @proposal() is some(sworn) {
     result.is_empty() == every group: Coalition {
@@ -105,13 +101,14 @@ pub fn Sitting.misjudged(self) -> List<Coalition> {
 pub data Report {
   puzzle: Puzzle,
   proposal: Weights,
+  misjudged: List<Coalition>,
   backers: Coalition,
   fate: Fate,
   cheapest: Coalition,
 }
 
 // Everything that was secret, once the real bill has been put.
-pub fn Sitting.report(self) -> Report? {
+fn Sitting.report(self) -> Report? {
   claim (result is none) == (@stage is not :adjourned(_, _))
 
   // The bill is judged by the true weights, whatever was sworn.
@@ -121,7 +118,9 @@ pub fn Sitting.report(self) -> Report? {
 
   // The paper prints the real secret, and the oath and the backers as they were recorded.
   claim if result is some(paper) {
-    identical(paper.puzzle, @puzzle) and @stage == :adjourned(paper.proposal, paper.backers)
+    identical(paper.puzzle, @puzzle)
+      and @stage == :adjourned(paper.proposal, paper.backers)
+      and paper.misjudged == @misjudged()
   }
 
   // The coalition that it calls the cheapest would have passed the bill, and no cheaper one would.
@@ -138,9 +137,75 @@ pub fn Sitting.report(self) -> Report? {
   Report {
     puzzle: @puzzle,
     proposal,
+    misjudged: @misjudged(),
     backers,
     fate: bill.fate(held, threshold, prices, backers),
     cheapest: bill.cheapest(held, threshold, prices),
+  }
+}
+
+// All that the page is told about a sitting. `mistakes` is how many coalitions the oath got wrong.
+pub data Proceedings {
+  level: Level,
+  number: Number,
+  charter: Charter,
+  minutes: List<Minute>,
+  motions_left: Int,
+  stage: Stage,
+  prices: Prices?,
+  mistakes: Int?,
+  report: Report?,
+}
+
+// Nothing else tells of the puzzle, so that the two lemmas below cover any field that's added.
+pub fn Sitting.proceedings(self) -> Proceedings {
+  claim result.level == @puzzle.level and result.number == @puzzle.number
+  claim result.charter == @puzzle.charter and result.minutes == @minutes and result.stage == @stage
+  claim result.motions_left + @minutes.size == @puzzle.level.motions
+  claim result.report == @report()
+
+  // A price says a lot about a weight, so the prices wait for the oath.
+  claim if @stage == :debating {
+    result.prices is none and result.mistakes is none
+  } else {
+    result.prices == @puzzle.prices and result.mistakes == @misjudged().size
+  }
+
+  is_sworn = @stage != :debating
+  Proceedings {
+    level: @puzzle.level,
+    number: @puzzle.number,
+    charter: @puzzle.charter,
+    minutes: @minutes,
+    motions_left: @motions_left(),
+    stage: @stage,
+    prices: if is_sworn { @puzzle.prices } else { none },
+    mistakes: if is_sworn { @misjudged().size } else { none },
+    report: @report(),
+  }
+}
+
+// Such sittings may differ in who holds which weight, in the prices and in the par.
+spec fn have_same_history(one: Sitting, other: Sitting) -> Bool {
+  one.puzzle.level == other.puzzle.level
+    and one.puzzle.number == other.puzzle.number
+    and one.puzzle.charter == other.puzzle.charter
+    and one.minutes == other.minutes
+    and one.stage == other.stage
+}
+
+// Before the oath, the page learns nothing about the secret but the charter and the minutes.
+pub proof fn the_debate_keeps_the_secret(one: Sitting, other: Sitting) {
+  require have_same_history(one, other) and one.stage == :debating
+  claim one.proceedings() == other.proceedings()
+}
+
+// The oath adds only the prices and the number of mistakes, and not which coalitions those were.
+pub proof fn the_oath_keeps_the_secret(one: Sitting, other: Sitting) {
+  require have_same_history(one, other) and one.stage is :sworn(_)
+  require one.puzzle.prices == other.puzzle.prices
+  claim if one.misjudged().size == other.misjudged().size {
+    one.proceedings() == other.proceedings()
   }
 }
 

@@ -48,6 +48,13 @@ test "the bill comes after the oath, is put once, and unseals the secret" {
   expect sitting.report()?.fate == :overpaid(4)
 }
 
+test "the prices are given out at the oath, and not before" {
+  var sitting = Sitting(sample)
+  expect sitting.proceedings().prices is none
+  sitting.swear([0, 3, 4, 7, 8, 10, 20])
+  expect sitting.proceedings().prices == sample.prices and sitting.proceedings().mistakes == 4
+}
+
 test "a saved sitting whose minutes were falsified isn't read" {
   var sitting = Sitting(sample)
   sitting.put_motion(group("DFG"))

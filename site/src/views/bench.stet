@@ -38,8 +38,8 @@ view Member(seat: Seat) {
         <span class="surname">{seated_at(seat).surname}</span>
       </span>
       <span class="note" id="note-{seat}">
-        if game.is_sworn {
-          <span class="price">{guineas(game.tonight.prices()[seat])}</span>
+        if game.tonight.prices is some(prices) {
+          <span class="price">{guineas(prices[seat])}</span>
         } else if gossip.label(game.exposed, seat) is some(label) {
           <i class="reputation">{label}</i>
         }

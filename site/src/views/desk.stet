@@ -2,7 +2,7 @@
 import icons { Icon }
 import ../agenda
 import ../game
-import ../rules/bill
+import ../rules/bill { Prices }
 import ../rules/coalition { nobody }
 import ../rules/sitting { Report }
 import ./gazette { Gazette }
@@ -12,8 +12,8 @@ import ./speech { Speech }
 pub view Desk() {
   <div class="desk" id="desk" tabindex="-1">
     <div class="business paper">
-      if game.is_sworn {
-        <RealBill/>
+      if game.tonight.prices is some(prices) {
+        <RealBill prices={prices}/>
       } else if game.has_motions or game.news is not none {
         <Motion/>
       } else {
@@ -69,7 +69,7 @@ view Motion() {
   live decided = if game.news is not none { game.minutes.last() } else { none }
   live position = game.minutes.size - (if @decided is none { 0 } else { 1 })
 
-  <Item heading="Motion {@position + 1}" wording={agenda.motion(game.tonight.number(), @position)}/>
+  <Item heading="Motion {@position + 1}" wording={agenda.motion(game.tonight.number, @position)}/>
   if @decided is some(minute) {
     <Stamp has_passed={minute.passed}/>
   } else {
@@ -77,10 +77,10 @@ view Motion() {
   }
 }
 
-view RealBill() {
-  <Item heading="The real bill" wording={agenda.real_bill(game.tonight.number())}/>
+view RealBill(prices: Prices) {
+  <Item heading="The real bill" wording={agenda.real_bill(game.tonight.number)}/>
   <p class="reckoning cost">
-    <strong>"{bill.cost(game.tonight.prices(), game.supporters)} "</strong>"guineas in all"
+    <strong>"{bill.cost(prices, game.supporters)} "</strong>"guineas in all"
   </p>
   if game.report is some(report) {
     <Stamp has_passed={report.fate != :defeated}/>

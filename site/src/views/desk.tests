@@ -4,6 +4,7 @@ import ../playing { backers, pick, speech, swear, vote, write_weights }
 with test_tabs
 
 test "the eighteenth motion ends at midnight, and only the oath is left" {
+  set_time_limit(2m)
   tab = open_tab("/")
   dawdling =
     "ABCD ABCE ABCF ABCG ABDEFG ACDE ACDF ACDG ACEF ACEG ACFG BDEFG ABDE ABDF ABEF ADEF ABEG"

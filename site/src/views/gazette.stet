@@ -12,16 +12,13 @@ import ./portrait { Cameo }
 
 pub view Gazette(report: Report, on.close) {
   var is_convening = false
-  live misjudged = game.tonight.misjudged()
-  live is_correct = @misjudged.is_empty()
+  live is_correct = report.misjudged.is_empty()
 
   <dialog.Dialog class="gazette" aria-label="The Morning Gazette" on.close={on.close()}>
     <p class="masthead">"The Morning Gazette"</p>
     <h2 tabindex="-1" autofocus>{story.headline(@is_correct, report.fate)}</h2>
     <div class="verdicts">
-      <Column title="The weights" is_won={@is_correct}>
-        {story.on_the_weights(report, @misjudged)}
-      </Column>
+      <Column title="The weights" is_won={@is_correct}>{story.on_the_weights(report)}</Column>
       <Column title="The bill" is_won={report.fate == :bargain}>{story.on_the_bill(report)}</Column>
       <Column title="The pace" is_won={@is_correct and game.minutes.size <= report.puzzle.par}>
         "You put {game.minutes.size.with_noun("motion", "motions")}. "

@@ -52,7 +52,7 @@ view Cell(line: Line, field: Str) {
     <button
       class="link recall"
       aria-label="Gather the supporters of motion {line.number}"
-      data-tip={agenda.motion(game.tonight.number(), line.number - 1)}
+      data-tip={agenda.motion(game.tonight.number, line.number - 1)}
       on.click={game.gather(line.supporters)}
     >
       "{line.number}"

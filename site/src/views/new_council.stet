@@ -14,8 +14,8 @@ fn any_number_but(current: Number) -> Number {
 }
 
 pub view NewCouncil(on.close) {
-  var level = game.tonight.level()
-  var number: Number? = any_number_but(game.tonight.number())
+  var level = game.tonight.level
+  var number: Number? = any_number_but(game.tonight.number)
 
   fn begin() {
     chosen = @number else return

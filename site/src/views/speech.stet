@@ -10,8 +10,8 @@ import ../warning
 pub view Speech() {
   if game.report is some(report) {
     <Farewell fate={report.fate}/>
-  } else if game.is_sworn {
-    <OnTheBill/>
+  } else if game.tonight.mistakes is some(mistakes) {
+    <OnTheBill are_weights_correct={mistakes == 0}/>
   } else if game.news is some(news) {
     <Announcement news={news}/>
   } else if game.has_motions {
@@ -59,8 +59,8 @@ view Advice() {
   }
 }
 
-view OnTheBill() {
-  if game.tonight.misjudged().is_empty() {
+view OnTheBill(are_weights_correct: Bool) {
+  if are_weights_correct {
     <strong>"Your weights are correct. Now for the real bill. "</strong>
   } else {
     <strong>"Your weights are wrong, but the bill may yet pass. "</strong>

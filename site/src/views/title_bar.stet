@@ -9,7 +9,7 @@ pub view TitleBar() {
 
   <header>
     <h1>"The Council’s Secret Weights"</h1>
-    <p class="edition">"{game.tonight.level().title} · Charter {game.tonight.number()}"</p>
+    <p class="edition">"{game.tonight.level.title} · Charter {game.tonight.number}"</p>
     <div class="tools">
       <button on.click={@is_helping = true}>"How to play"</button>
       <button on.click={@is_convening = true}>"New council"</button>

@@ -8,7 +8,7 @@ pub view Wall() {
   <div class="wall">
     <Notice/>
     <RoseWindow/>
-    <TownClock motions_left={game.tonight.motions_left()}/>
+    <TownClock motions_left={game.tonight.motions_left}/>
   </div>
 }
 
@@ -21,7 +21,7 @@ view Notice() {
     </ul>
     <p class="terms">
       "Each councilor holds one of these weights"
-      if game.tonight.level().spare_weights > 0 { ", and one is left over" }
+      if game.tonight.level.spare_weights > 0 { ", and one is left over" }
       ". Mice have eaten the names."
     </p>
   </section>

@@ -72,8 +72,8 @@ pub view Worksheet() {
         </div>
       }
     </div>
-    if game.is_sworn {
-      <Verdict/>
+    if game.tonight.mistakes is some(mistakes) {
+      <Verdict mistakes={mistakes}/>
     } else {
       <Assessment/>
       <button
@@ -108,14 +108,12 @@ fn take_oath() {
   }
 }
 
-view Verdict() {
-  live wrong = game.tonight.misjudged().size
-
+view Verdict(mistakes: Int) {
   <p class="assessment">
-    if @wrong == 0 {
+    if mistakes == 0 {
       <b class="right">"Sworn, and right about all 128 coalitions."</b>
     } else {
-      <b class="wrong">"Sworn, and wrong about {@wrong} of the 128 coalitions."</b>
+      <b class="wrong">"Sworn, and wrong about {mistakes} of the 128 coalitions."</b>
     }
   </p>
 }
