@@ -6,9 +6,22 @@ import ./invitation
 import ./keys
 import ./views/bench { Bench }
 import ./views/desk { Desk }
+import ./views/new_council { NewCouncil }
 import ./views/notebook { Notebook }
 import ./views/title_bar { TitleBar }
 import ./views/wall { Wall }
+
+// Every handler saves by way of a move, which keeps all that the sitting has recorded, or else
+// begins a new sitting.
+claim never uses Storage.set except [game.play, game.begin]
+
+// An oath can't be taken back, so the player is always asked first.
+claim before game.swear(_) { dialog.confirm returned true }
+
+// A sitting is replaced only from the dialog for that, or by a link, which asks if one is under
+// way.
+claim never uses game.begin except [NewCouncil, invitation.accept]
+claim before invitation.accept(_, _) { invitation.may_abandon returned true }
 
 task follow_invitation { await invitation.follow() }
 

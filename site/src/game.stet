@@ -6,11 +6,47 @@ import ./rules/coalition { Coalition, Seat, includes, nobody, toggled }
 import ./rules/draft { Draft }
 import ./rules/findings { Finding }
 import ./rules/puzzle { Level, Number, draw_up }
-import ./rules/sitting { Sitting }
+import ./rules/sitting { Proceedings, Sitting }
 import ./rules/voting { Weight, Weights }
 
 data Saved { sitting: Sitting, draft: Draft = Draft {} }
 Saved is Json
+
+type Move =
+  | put_motion(Coalition)
+  | pencil_in(Seat, Text)
+  | swap_guesses(Seat, Seat)
+  | swear(Weights)
+  | put_bill(Coalition)
+
+// `seen` is what the player was looking at. The move lapses if another tab has changed that since.
+fn Saved.apply(edit self, move: Move, seen: Proceedings) -> Bool {
+  claim result == (old @sitting.proceedings() == seen)
+  claim result or identical(self, old self)
+
+  // No move alters the secret, or a minute, an oath or a bill that has been recorded.
+  claim @sitting.carries_on(old @sitting)
+
+  // And none is recorded but by the move that's meant to.
+  claim move is :put_motion(_) or @sitting.minutes == old @sitting.minutes
+  claim @sitting.stage == old @sitting.stage or match @sitting.stage {
+    :debating => false
+    :sworn(oath) => move == :swear(oath) and @draft.complete() == oath
+    :adjourned(_, bought) => move == :put_bill(bought) and old @sitting.stage is :sworn(_)
+  }
+
+  if @sitting.proceedings() != seen { return false }
+  match move {
+    :put_motion(group) => @sitting.put_motion(group)
+    :pencil_in(seat, entry) => @draft.entries[seat] = entry
+    :swap_guesses(a, b) => @draft.entries.swap(a, b)
+    // Another tab may have changed the weights, or the whole sitting, while the oath was read.
+    :swear(proposal) => if @draft.complete() == proposal { @sitting.swear(proposal) }
+    :put_bill(backers) => @sitting.put_bill(backers)
+  }
+
+  true
+}
 
 pub data News { panes_lit: Int, discoveries: List<Finding> }
 
@@ -48,6 +84,14 @@ pub live is_under_way = @report is none and (@is_sworn or not @minutes.is_empty(
 // The councilors whose paddles are up. Those who backed the real bill keep theirs up for good.
 pub live supporters: Coalition = @report?.backers else @picked
 
+// Nothing else changes a sitting, apart from `begin`, which replaces it. app.stet has that claim.
+fn play(move: Move) -> ignorable Bool {
+  seen = @tonight
+  was_made = @saved.change(it => it.apply(move, seen))
+  if not was_made { gather(nobody) }
+  was_made
+}
+
 pub fn begin(level: Level, number: Number) {
   @saved.set(Saved { sitting: Sitting(draw_up(level, number)) })
   gather(nobody)
@@ -68,7 +112,7 @@ pub fn toggle(seat: Seat) {
 pub fn put_motion() {
   if not @can_put_motion { return }
   (group, open_before, exposed_before) = (@supporters, @open_count, @exposed)
-  @saved.change(it => it.sitting.put_motion(group))
+  if not play(:put_motion(group)) { return }
   @recruit = none
   @news = News {
     panes_lit: open_before - @open_count,
@@ -76,9 +120,9 @@ pub fn put_motion() {
   }
 }
 
-pub fn pencil_in(seat: Seat, entry: Str) { @saved.change(it => it.draft.entries[seat] = entry) }
+pub fn pencil_in(seat: Seat, entry: Str) { play(:pencil_in(seat, entry)) }
 
-pub fn swap_guesses(a: Seat, b: Seat) { @saved.change(it => it.draft.entries.swap(a, b)) }
+pub fn swap_guesses(a: Seat, b: Seat) { play(:swap_guesses(a, b)) }
 
 // There's only one of each brass weight, so whoever had it gets this councilor's in exchange.
 pub fn hand_weight(seat: Seat, votes: Weight) {
@@ -88,16 +132,11 @@ pub fn hand_weight(seat: Seat, votes: Weight) {
   }
 }
 
-// Another tab may have changed the weights, or the whole sitting, while the oath was being read.
 pub fn swear(proposal: Weights) {
-  @saved.change(it => {
-    if it.draft.complete() == proposal { it.sitting.swear(proposal) }
-  })
-
+  play(:swear(proposal))
   gather(nobody)
 }
 
 pub fn put_bill() {
-  backers = @supporters
-  if @can_put_bill { @saved.change(it => it.sitting.put_bill(backers)) }
+  if @can_put_bill { play(:put_bill(@supporters)) }
 }

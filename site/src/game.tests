@@ -1,5 +1,5 @@
 import test_tabs { BrowserTab, css, open_tab }
-import ./playing { pick, vote, write_weights }
+import ./playing { backers, pick, speech, vote, write_weights }
 
 with test_tabs
 
@@ -38,4 +38,72 @@ test "two secrets that give the same results look the same until the oath" {
   for tab in tabs { tab.click("I so swear") }
   expect tabs[0].has_text(css(".assessment"), "Sworn, and right")
   expect tabs[1].has_text(css(".assessment"), "Sworn, and wrong")
+}
+
+fn saved_text(tab: BrowserTab) -> Text {
+  tab.stored(:local, "sitting") else panic("nothing was saved")
+}
+
+// Gives a tab what another has saved before it can hear of that, as when both act at once.
+fn overtake(slow: BrowserTab, quick: BrowserTab) {
+  slow.store(:local, "sitting", saved_text(quick), is_heard: false)
+}
+
+test "of two votes that are called at once, the second lapses and can be called again" {
+  (slow, quick) = (open_tab("/"), open_tab("/", browser: "quick"))
+  pick(slow, "BCDG")
+  vote(quick, "BEFG")
+  overtake(slow, quick)
+  slow.click("Call the vote")
+  expect saved_text(slow) == saved_text(quick) and backers(slow) == ""
+  vote(slow, "BCDG")
+  expect slow.texts(css(".result")) == ["Failed", "Passed"] and slow.is_visible("16 motions left")
+}
+
+test "a vote that's overtaken by an oath is neither recorded nor announced" {
+  (slow, quick) = (open_tab("/"), open_tab("/", browser: "quick"))
+  pick(slow, "BEFG")
+  playing.swear(quick, [3, 10, 1, 11, 6, 7, 19])
+  overtake(slow, quick)
+  slow.click("Call the vote")
+  expect saved_text(slow) == saved_text(quick)
+  expect speech(slow).starts_with("Your weights are correct.")
+}
+
+test "a vote that another tab has just settled isn't stamped with that tab's motion" {
+  (slow, quick) = (open_tab("/"), open_tab("/", browser: "quick"))
+  pick(slow, "ABCD")
+  vote(quick, "BEFG")
+  overtake(slow, quick)
+  slow.click("Call the vote")
+  expect saved_text(slow) == saved_text(quick)
+  expect slow.texts(css(".business h2, .stamp")) == ["Motion 2"]
+}
+
+test "of two bills that are put at once, the first stands" {
+  (slow, quick) = (open_tab("/"), open_tab("/", browser: "quick"))
+  for tab in [slow, quick] { playing.swear(tab, [3, 10, 1, 11, 6, 7, 19]) }
+  pick(slow, "ABDG")
+  pick(quick, "BCDG")
+  quick.click("Put the bill")
+  overtake(slow, quick)
+  slow.click("Put the bill")
+  expect saved_text(slow) == saved_text(quick) and speech(slow).starts_with("The bill has failed.")
+}
+
+test "a vote that was meant for one charter isn't taken under another" {
+  (slow, quick) = (open_tab("/"), open_tab("/?level=newcomer&charter=2", browser: "quick"))
+  pick(slow, "ABEFG")
+  overtake(slow, quick)
+  slow.click("Call the vote")
+  expect saved_text(slow) == saved_text(quick) and slow.is_visible("Newcomer · Charter 2")
+}
+
+test "a bill that was meant for one charter isn't put under another" {
+  (slow, quick) = (open_tab("/"), open_tab("/?level=old_hand&charter=1", browser: "quick"))
+  for tab in [slow, quick] { playing.swear(tab, [3, 10, 1, 11, 6, 7, 19]) }
+  pick(slow, "ABDG")
+  overtake(slow, quick)
+  slow.click("Put the bill")
+  expect saved_text(slow) == saved_text(quick) and slow.is_visible("Old Hand · Charter 1")
 }

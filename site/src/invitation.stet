@@ -20,11 +20,16 @@ fn invited() -> (Level, Number)? {
 pub fn follow() {
   (level, number) = invited() else return
   is_current = level == game.tonight.level and number == game.tonight.number
-  if not is_current and await may_abandon() { game.begin(level, number) }
+  if not is_current and await may_abandon() { accept(level, number) }
   router.replace("/")
 }
 
+// This has a name so that app.stet can claim when it's called.
+fn accept(level: Level, number: Number) { game.begin(level, number) }
+
 fn may_abandon() -> Bool {
+  claim if result and old game.is_under_way { dialog.confirm returned true }
+
   if not game.is_under_way { return true }
   await dialog.confirm(
     "Open the charter in this link?",

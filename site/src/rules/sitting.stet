@@ -24,10 +24,26 @@ pub type Sitting { puzzle: Puzzle, pub readonly minutes: List<Minute>, pub reado
   claim every minute in @minutes {
     minute.passed == passes(@puzzle.held, @puzzle.charter.threshold, minute.supporters)
   }
+  claim every method { @carries_on(old self) }
 
 pub Sitting is Json
 
-pub fn Sitting.new(puzzle: Puzzle) -> Sitting { Sitting { puzzle, minutes: [], stage: :debating } }
+// Whether this has the earlier sitting's secret, and all that it had recorded: each minute in its
+// place, any oath and any bill. Nothing is added to the minutes after an oath.
+pub spec fn Sitting.carries_on(self, earlier: Sitting) -> Bool {
+  identical(@puzzle, earlier.puzzle) and match earlier.stage {
+    :debating => earlier.minutes.is_prefix_of(@minutes)
+    :sworn(oath) =>
+      @minutes == earlier.minutes and @stage is :sworn(kept) | :adjourned(kept, _) and kept == oath
+    :adjourned(_, _) => @minutes == earlier.minutes and @stage == earlier.stage
+  }
+}
+
+pub fn Sitting.new(puzzle: Puzzle) -> Sitting {
+  claim identical(result.puzzle, puzzle) and result.minutes.is_empty() and result.stage == :debating
+
+  Sitting { puzzle, minutes: [], stage: :debating }
+}
 
 fn Sitting.motions_left(self) -> Int { @puzzle.level.motions - @minutes.size }
 
