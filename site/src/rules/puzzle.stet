@@ -36,6 +36,25 @@ pub Puzzle is Json
 
 // Keeps drawing until a puzzle is interesting, and can be solved with a motion to spare.
 pub fn draw_up(level: Level, number: Number) -> Puzzle {
+  claim result.level == level and result.number == number
+  claim result.charter.brass.size == if level == :whip { 8 } else { 7 }
+
+  // The charter lists its weights by size, so their order says nothing about who holds them.
+  claim every at in 1..result.charter.brass.size {
+    result.charter.brass[at - 1] <= result.charter.brass[at]
+  }
+
+  // A motion needs more than half of the votes.
+  claim 2 * result.charter.threshold > tally(result.held, everybody)
+
+  // A newcomer is promised that one councilor is essential, and that one has never mattered.
+  claim if level == :newcomer {
+    seats.count(seat => power.is_essential(result.held, result.charter.threshold, seat)) == 1
+      and seats.count(seat => power.never_matters(result.held, result.charter.threshold, seat)) == 1
+  }
+
+  claim result.par == methodical_motions(result.charter, result.held).size < level.motions
+
   var rng = random.stream(number, Int(level))
   loop {
     puzzle = draw_any(edit rng, level, number)
