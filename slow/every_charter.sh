@@ -1,5 +1,5 @@
 #!/bin/sh
-# This takes about a minute, so the gate leaves it out.
+# This takes a minute or two, so the gate leaves it out.
 set -e
 cd "$(dirname "$0")/.."
 stet build slow/every_charter.stet

@@ -72,3 +72,19 @@ test "an oath begins a sitting, even without a motion" {
   tab.click("New council")
   expect tab.is_visible("This abandons the sitting that you’ve begun.")
 }
+
+// The page draws puzzles up in JavaScript, and has to get what puzzle.tests gets in native code.
+test "a link gives the same secret and prices in the browser, at every level" {
+  set_time_limit(2m)
+  (level, held, prices) = each(
+    ("newcomer", [11, 5, 1, 16, 14, 3, 19], [8, 6, 3, 11, 11, 3, 10]),
+    ("old_hand", [11, 2, 10, 15, 1, 14, 20], [10, 2, 6, 12, 1, 12, 12]),
+    ("whip", [1, 16, 10, 5, 9, 18, 12], [2, 12, 9, 7, 6, 12, 7]),
+  )
+  tab = open_tab("/?level={level}&charter=999")
+  swear(tab, held)
+  expect tab.texts(css(".price")) == prices.map(price => price.with_noun("guinea", "guineas"))
+  pick(tab, "ABCDEFG")
+  for target in ["Put the bill", "Read the Gazette"] { tab.click(target) }
+  expect tab.is_visible("Right about all 128 coalitions, with the charter’s very numbers.")
+}
