@@ -1,3 +1,4 @@
+import ./rules/clerk { Clerk }
 import ./rules/helpers { failed, group, passed }
 
 fn why(initials: Str, would_pass: Bool) -> Text {
@@ -24,4 +25,33 @@ test "heads aren't the reason if they could just reach the threshold" {
 test "failing that, he has tried every arrangement" {
   expect why("DEFG", false)
     == "It fails with every arrangement of the weights that fits the minutes."
+}
+
+test "heads are counted from both ends of a list that has a spare weight" {
+  known = Charter { brass: [1, 2, 3, 4, 5, 6, 7, 9], threshold: 21 }
+  expect arithmetic(known, 2) == "At best, 2 councilors could muster 16 votes. Persuade some more."
+  expect arithmetic(known, 3) is none and arithmetic(known, 5) is none
+  expect arithmetic(known, 6) == "At worst, 6 councilors would muster 21 votes."
+}
+
+test "the reason always points the same way as the ruling, and a motion that it cites is enough" {
+  known = Charter { brass: [1, 2, 3, 4, 5, 6, 7], threshold: 17 }
+  minutes = [failed("ADEF"), passed("ABC"), passed("BCDE"), failed("BEFG")]
+  advisor = Clerk(known, minutes)
+  expect not advisor.possible.is_empty()
+  alone = minutes.map(minute => Clerk(known, [minute]))
+  for supporters, ruling in advisor.rulings() {
+    if ruling == :open { continue }
+    said = reason(known, minutes, supporters, ruling == :must_pass).lower_ascii()
+    opposite: List<Text> = if ruling == :must_pass {
+      ["fail", "at best"]
+    } else {
+      ["pass", "at worst"]
+    }
+
+    expect not opposite.any(word => said.contains(word))
+    for at, witness in alone {
+      if said.contains("motion {at + 1}") { expect witness.ruling(supporters) == ruling }
+    }
+  }
 }
