@@ -35,6 +35,18 @@ fn Saved.apply(edit self, move: Move, seen: Proceedings) -> Bool {
     :adjourned(_, bought) => move == :put_bill(bought) and old @sitting.stage is :sworn(_)
   }
 
+  // An oath or a bill that's in order is recorded.
+  claim if result
+      and move is :swear(oath)
+      and old @sitting.stage == :debating
+      and old @draft.complete() == oath {
+    @sitting.stage == :sworn(oath)
+  }
+
+  claim if result and move is :put_bill(bought) and old @sitting.stage is :sworn(oath) {
+    @sitting.stage == :adjourned(oath, bought)
+  }
+
   if @sitting.proceedings() != seen { return false }
   match move {
     :put_motion(group) => @sitting.put_motion(group)

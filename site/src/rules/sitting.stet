@@ -24,6 +24,7 @@ pub type Sitting { puzzle: Puzzle, pub readonly minutes: List<Minute>, pub reado
   claim every minute in @minutes {
     minute.passed == passes(@puzzle.held, @puzzle.charter.threshold, minute.supporters)
   }
+  // Nothing that has been recorded is undone, even by a method that's added later.
   claim every method { @carries_on(old self) }
 
 pub Sitting is Json
