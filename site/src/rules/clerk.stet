@@ -3,7 +3,7 @@
 import json { Json }
 import ./charter { Charter, is_drawn_from }
 import ./coalition { Coalition, coalition_count, is_within }
-import ./voting { Weights, passes }
+import ./voting { Weights, passes, support_never_hurts, tally }
 
 // One line of the minutes.
 pub data Minute { supporters: Coalition, passed: Bool }
@@ -73,4 +73,15 @@ pub proof fn the_obvious_is_settled(clerk: Clerk, minute: Minute, group: Coaliti
   }
 
   claim clerk.ruling(group) != :open
+
+  // Whoever holds the weights, the larger of the two groups has at least as many votes.
+  (part, whole) = if minute.passed {
+    (minute.supporters, group)
+  } else {
+    (group, minute.supporters)
+  }
+
+  prove every held: Weights { tally(held, part) <= tally(held, whole) } by {
+    support_never_hurts(held, part, whole)
+  }
 }
