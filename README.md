@@ -13,7 +13,7 @@ The page is HTML and SVG, written in Stet. Stet's pages are experimental, and th
     stet run --watch         # serves the page, and needs Node 22.15 or later
     stet prove               # proves the claims
     stet test                # runs the tests, some of which need Chromium
-    slow/every_charter.sh    # draws up all 2,997 puzzles, in about a minute
+    slow/every_charter.sh    # checks all 2,997 puzzles, in about two minutes
     stet release             # writes site/dist, to be served at the top of a site
 
 ## The rules
@@ -27,28 +27,65 @@ Where the brief is silent, the page decides as follows.
 - The threshold is public, and so is the list of weights. The secret is who holds which. At the hardest level the list has an eighth weight, which nobody holds.
 - A motion is *settled* if it has the same result for every way of handing out those weights that fits the minutes. So some are settled from the start. The clerk gives a settled motion's result, and it can't be put.
 - The clock moves only when a vote is taken. Midnight ends the motions, but not the oath or the bill.
+- The bill can't be put with a group that the minutes show would fail.
+- Tabs share one sitting. A move lapses if another tab has changed the sitting and this one hasn't shown that yet.
 
 ## What's proved
 
-These are claims in site/src/rules, and hold for every call that returns.
+These claims hold for every call that returns. None says what a view draws.
 
-- A group's tally is the sum of its members' votes, and every result in the minutes is the true one.
-- The clerk considers exactly the arrangements that fit the charter and the minutes, and calls a motion open just when it could still go either way. Adding supporters to a winner, or dropping some from a loser, is always settled.
-- His rulings are never false of the real weights, and nor is a finding that someone is essential, irrelevant or interchangeable, or outweighs someone else.
+**The votes and the clerk**
+
+- A motion passes exactly when the sum of its supporters' votes reaches the threshold, and every result in the minutes is the true one.
+- The clerk considers exactly the arrangements that fit the charter and the minutes, and calls a motion open just when it could still go either way. Adding supporters to a winner, or dropping some from a loser, is always settled. His rulings are never false of the real weights.
 - A settled motion changes nothing. An open one, before midnight and the oath, uses exactly one of the evening's motions. The minutes never outrun the level's limit.
-- Sworn weights are judged correct exactly when they agree with the true ones on all 128 coalitions. The notebook calls weights certain only if they match a settled ruling on all 128.
-- There's one oath and then one bill, and the report with the secret is given out only after both.
-- The true weights decide the bill. It's a bargain exactly when it passes and no cheaper coalition would have, so ties count.
 
-That the councilors hold seven different weights from the charter's list is checked each time a puzzle is made or loaded.
+**The notebook**
+
+- Someone is found essential, irrelevant or interchangeable exactly when that's so in every arrangement that fits. So no finding is false, and none is held back.
+- When one councilor is said to outweigh another, the two motions that are cited show it by themselves. No pair of motions is missed in which swapping one for the other turned a pass into a failure. Subtler rankings aren't looked for.
+- It lists exactly the motions that the player's numbers contradict, of those whose supporters all have a number. If there are none and all seven are filled in, it cites a ruling that they go against, whenever there is one.
+- Weights that it calls certain are correct. Correct weights are never said to clash, and are called certain once all 128 coalitions are settled.
+
+**The oath, the bill and the paper**
+
+- Sworn weights are judged correct exactly when they agree with the true ones on all 128 coalitions. Each coalition that they get wrong is counted once.
+- There's one oath and then one bill. The true weights decide the bill. It's a bargain exactly when it passes and no cheaper coalition would have, so ties count. The amount overpaid is just what the cheapest would have saved.
+- The paper's report has the real secret, the oath and the backers as they were recorded, and a winning coalition that no other undercuts.
+
+**The secret**
+
+- The views are given a sitting's `Proceedings`. Before the oath, those depend only on the level, the number, the charter and the minutes. The oath adds only itself, the prices and how many coalitions it got wrong. The rest comes after the bill.
+- The charter lists its weights by size, so their order gives nothing away.
+- The compiler stops every file of the page but game.stet from using storage or drawing up a puzzle. That game.stet tells the views nothing more of the secret is only tested.
+
+**The handlers.** These claims are in app.stet, game.stet and invitation.stet, and rest on Stet's experimental model of a page.
+
+- No move alters the secret, or a minute, an oath or a bill that has been recorded. Every handler saves through `game.play` or `game.begin`. That `play` does no more than apply one move is only tested.
+- The page takes an oath only after the player has confirmed it.
+- A sitting is replaced only from the New council dialog or by a link, which asks first if the sitting is under way. What counts as under way is only tested.
+
+**The puzzles**
+
+- A puzzle has the level and the number that were asked for, seven weights or at Chief Whip eight, and a threshold of more than half the votes.
+- At Newcomer, exactly one councilor is essential and exactly one has never mattered.
+- The par is the length of a run of motions that settles all 128 coalitions, with at least one to spare.
+
+The last two hold because other draws are thrown away. That the search ends isn't proved.
+
+## What's checked as it runs
+
+Each time a puzzle is made or loaded, the councilors must hold seven different weights from the charter's list, and be able to pass a motion together. A saved sitting is loaded only if its minutes are true and within the limit.
 
 ## What's only tested
 
-- All that the page draws and says, and its handlers, saving, links and keys. Page tests read the figures back, and compare them with answers that were worked out separately.
-- That findings appear once they're known, the count of arrangements, the power figures, and the reasons that the clerk gives.
-- Drawing up puzzles. One is kept only if a methodical player, who sees just the results, settles every coalition with a motion to spare. slow/every_charter.sh shows that each number yields one.
+- All that the page draws and says, and its keys, links and saving. That includes passing the right supporters, minutes and rulings to the proved rules. Page tests read the figures back, and compare them with answers that were worked out separately.
+- That two secrets with the same results look the same until the oath, by comparing the text and controls of two pages.
+- Two tabs that act at once. A browser has no lock on its storage, so two saves within a few milliseconds can still lose one.
+- The count of arrangements, the power figures, the reasons that the clerk gives, and how an entry that isn't a plain number is read.
+- That a link always gives the same puzzle. The tests pin two at each level, and play one of those in the page. slow/every_charter.sh shows that each of the 2,997 can be drawn up and hasn't changed.
 
-The secret is in the browser's storage, so anyone who wants to cheat can.
+The secret is in the browser's storage, and follows from the level and the number, so anyone who wants to cheat can.
 
 ## The code
 
