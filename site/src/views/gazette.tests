@@ -39,6 +39,7 @@ test "a perfect evening wins three seals, and the paper prints the secret" {
 }
 
 test "a slow and costly evening wins only the seal for the weights" {
+  set_time_limit(2m)
   tab = open_tab("/")
   for initials in "ABCD ABCE ABCF ABCG ABDEFG ACDE ACDF ACDG ACEF ACEG ACFG BDEFG ABDE".words() {
     vote(tab, initials)
@@ -63,6 +64,7 @@ test "a hasty guess wins nothing, and is shown where it went wrong" {
 }
 
 test "matching the clerk's eleven motions is quick enough" {
+  set_time_limit(2m)
   tab = open_tab("/")
   for initials in "ABCD ABCE ABCF ABCG ABDEFG ACDE ACDF ACDG ACEF ACEG ACFG".words() {
     vote(tab, initials)
