@@ -107,3 +107,13 @@ test "a bill that was meant for one charter isn't put under another" {
   slow.click("Put the bill")
   expect saved_text(slow) == saved_text(quick) and slow.is_visible("Old Hand · Charter 1")
 }
+
+test "a motion that passes as another tab pencils in a weight is announced as passed" {
+  (slow, quick) = (open_tab("/"), open_tab("/", browser: "quick"))
+  pick(slow, "BEFG")
+  write_weights(quick, [5])
+  overtake(slow, quick)
+  slow.click("Call the vote")
+  expect speech(slow).starts_with("The motion has passed.")
+  expect backers(slow) == "BEFG" and slow.value("Votes of Col. Ashby") == "5"
+}
