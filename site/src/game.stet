@@ -96,6 +96,9 @@ pub live is_under_way = @report is none and (@is_sworn or not @minutes.is_empty(
 // The councilors whose paddles are up. Those who backed the real bill keep theirs up for good.
 pub live supporters: Coalition = @report?.backers else @picked
 
+// While a result is being announced, the paddles that are up are those of the motion's supporters.
+tested claim @news is none or @minutes.last()?.supporters == @supporters
+
 // Nothing else changes a sitting, apart from `begin`, which replaces it. app.stet has that claim.
 fn play(move: Move) -> ignorable Bool {
   seen = @tonight

@@ -117,3 +117,48 @@ test "a motion that passes as another tab pencils in a weight is announced as pa
   expect speech(slow).starts_with("The motion has passed.")
   expect backers(slow) == "BEFG" and slow.value("Votes of Col. Ashby") == "5"
 }
+
+// Each kind of thing that another tab can save.
+table Meddling | changes_sitting: Bool {
+  pencils      | false
+  votes        | true
+  swears       | true
+  puts_bill    | true
+  moves_town   | true
+}
+
+fn meddle(tab: BrowserTab, how: Meddling) {
+  match how {
+    :pencils => write_weights(tab, [19])
+    :votes => vote(tab, "ABCDE")
+    :swears => playing.swear(tab, [9, 9, 9, 9, 9, 9, 9])
+    :puts_bill => {
+      playing.swear(tab, [9, 9, 9, 9, 9, 9, 9])
+      pick(tab, "ABDG")
+      tab.click("Put the bill")
+    }
+    :moves_town => {
+      tab.click("New council")
+      tab.type(css("dialog input"), "2")
+      tab.click("Begin")
+      write_weights(tab, [3, 10, 1, 11, 6, 7, 19])
+    }
+  }
+}
+
+test "whatever another tab has just saved, a vote is announced truly or lapses in silence" {
+  set_time_limit(3m)
+  (slow, quick) = (open_tab("/"), open_tab("/", browser: "quick"))
+  (initials, truth) = each(("BEFG", "Passed"), ("BCDG", "Failed"))
+  how = each(Meddling.all)
+  pick(slow, initials)
+  meddle(quick, how)
+  overtake(slow, quick)
+  slow.click("Call the vote")
+  if how.changes_sitting {
+    expect saved_text(slow) == saved_text(quick) and not speech(slow).contains("The motion has")
+  } else {
+    expect speech(slow).starts_with("The motion has {truth.lower_ascii()}.")
+    expect slow.texts(css(".stamp, .result")) == [truth, truth] and backers(slow) == initials
+  }
+}
