@@ -60,7 +60,7 @@ fn Saved.apply(edit self, move: Move, seen: Proceedings) -> Bool {
   true
 }
 
-pub data News { panes_lit: Int, discoveries: List<Finding> }
+pub data News { passed: Bool, panes_lit: Int, discoveries: List<Finding> }
 
 live saved = storage.slot(
   "sitting",
@@ -128,8 +128,11 @@ pub fn put_motion() {
   if not @can_put_motion { return }
   (group, open_before, exposed_before) = (@supporters, @open_count, @exposed)
   if not play(:put_motion(group)) { return }
-  @recruit = none
+
+  // Saving may have brought in another tab's notes, which lowers the paddles.
+  gather(group)
   @news = News {
+    passed: @minutes[@minutes.size - 1].passed,
     panes_lit: open_before - @open_count,
     discoveries: @exposed.filter(finding => not exposed_before.has(finding)),
   }

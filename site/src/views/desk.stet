@@ -66,12 +66,11 @@ view Item(heading: Str, wording: Str) {
 }
 
 view Motion() {
-  live decided = if game.news is not none { game.minutes.last() } else { none }
-  live position = game.minutes.size - (if @decided is none { 0 } else { 1 })
+  live position = game.minutes.size - (if game.news is none { 0 } else { 1 })
 
   <Item heading="Motion {@position + 1}" wording={agenda.motion(game.tonight.number, @position)}/>
-  if @decided is some(minute) {
-    <Stamp has_passed={minute.passed}/>
+  if game.news is some(news) {
+    <Stamp has_passed={news.passed}/>
   } else {
     <Forecast/>
   }

@@ -31,9 +31,7 @@ fn why_motions_ended() -> Str {
 }
 
 view Announcement(news: News) {
-  live has_passed = game.rulings[game.supporters] == :must_pass
-
-  <strong>"The motion has {if @has_passed { "passed" } else { "failed" }}. "</strong>
+  <strong>"The motion has {if news.passed { "passed" } else { "failed" }}. "</strong>
   "That lights {news.panes_lit.with_noun("pane", "panes")} of the window. "
   match news.discoveries {
     [] => if game.has_motions { "Who will back the next?" }
