@@ -88,3 +88,13 @@ test "a link gives the same secret and prices in the browser, at every level" {
   for target in ["Put the bill", "Read the Gazette"] { tab.click(target) }
   expect tab.is_visible("Right about all 128 coalitions, with the charter’s very numbers.")
 }
+
+test "a link asks before it discards weights that are only penciled in" {
+  write_weights(open_tab("/"), [3, 10])
+  tab = open_tab("/?level=old_hand&charter=42")
+  expect tab.is_visible("Open the charter in this link?")
+  tab.click("Keep my sitting")
+  expect written_weights(tab) == ["3", "10", "", "", "", "", ""]
+  tab.click("New council")
+  expect tab.is_visible("This abandons the sitting that you’ve begun.")
+}
