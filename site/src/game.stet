@@ -12,6 +12,18 @@ import ./rules/voting { Weight, Weights }
 data Saved { sitting: Sitting, draft: Draft = Draft {} }
 Saved is Json
 
+fn Saved.is_under_way(self) -> Bool {
+  // Until the bill, that's whenever beginning again would lose anything, even a field added later.
+  spec is_untouched = @sitting.is_as_begun() and self == Saved { sitting: @sitting }
+  claim result == (@sitting.stage is not :adjourned(_, _) and not is_untouched)
+
+  match @sitting.stage {
+    :debating => not @sitting.minutes.is_empty()
+    :sworn(_) => true
+    :adjourned(_, _) => false
+  }
+}
+
 type Move =
   | put_motion(Coalition)
   | pencil_in(Seat, Text)
@@ -91,7 +103,7 @@ pub live has_motions = not @is_sworn and @tonight.motions_left > 0 and @open_cou
 pub live can_put_motion = @has_motions and @rulings[@supporters] == :open
 pub live can_put_bill = @tonight.stage is :sworn(_) and @rulings[@supporters] != :must_fail
 pub live report = @tonight.report
-pub live is_under_way = @report is none and (@is_sworn or not @minutes.is_empty())
+pub live is_under_way = @saved.value.is_under_way()
 
 // The councilors whose paddles are up. Those who backed the real bill keep theirs up for good.
 pub live supporters: Coalition = @report?.backers else @picked

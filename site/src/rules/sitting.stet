@@ -46,6 +46,8 @@ pub fn Sitting.new(puzzle: Puzzle) -> Sitting {
   Sitting { puzzle, minutes: [], stage: :debating }
 }
 
+pub spec fn Sitting.is_as_begun(self) -> Bool { self == Sitting(@puzzle) }
+
 fn Sitting.motions_left(self) -> Int { @puzzle.level.motions - @minutes.size }
 
 // Takes a vote and writes it in the minutes. A motion that's already settled costs nothing.
