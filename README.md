@@ -63,7 +63,7 @@ These claims hold for every call that returns. None says what a view draws.
 
 - No move alters the secret, or a minute, an oath or a bill that has been recorded. Every handler saves through `game.play` or `game.begin`. That `play` does no more than apply one move is only tested.
 - The page takes an oath only after the player has confirmed it.
-- A sitting is replaced only from the New council dialog or by a link, which asks first if the sitting is under way. What counts as under way is only tested.
+- A sitting is replaced only from the New council dialog or by a link, which asks first if the sitting is under way. It's under way from the first penciled weight, motion or oath until the bill.
 
 **The puzzles**
 

@@ -18,7 +18,7 @@ fn Saved.is_under_way(self) -> Bool {
   claim result == (@sitting.stage is not :adjourned(_, _) and not is_untouched)
 
   match @sitting.stage {
-    :debating => not @sitting.minutes.is_empty()
+    :debating => not @sitting.minutes.is_empty() or @draft != Draft {}
     :sworn(_) => true
     :adjourned(_, _) => false
   }
