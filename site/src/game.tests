@@ -162,3 +162,44 @@ test "whatever another tab has just saved, a vote is announced truly or lapses i
     expect slow.texts(css(".stamp, .result")) == [truth, truth] and backers(slow) == initials
   }
 }
+
+test "an oath lapses if another tab's vote refutes it while it's being read" {
+  tab = open_tab("/")
+  write_weights(tab, [1, 10, 3, 11, 6, 7, 19])
+  tab.click("Swear to these")
+  vote(open_tab("/"), "BCDG")
+  expect tab.has_text(css("dialog"), "They fit so far")
+  tab.click("I so swear")
+  expect tab.texts(css(".assessment")) == ["These contradict motion 1."]
+}
+
+test "a link that was opened twice doesn't wipe the motions that have been put under it" {
+  vote(open_tab("/"), "BEFG")
+  link = "/?level=newcomer&charter=2"
+  (forgotten, played) = (open_tab(link), open_tab(link))
+  played.click("Open it")
+  vote(played, "ABEFG")
+  forgotten.click("Open it")
+  expect played.is_visible("Newcomer · Charter 2") and played.is_visible("17 motions left")
+}
+
+test "a new council doesn't replace a sitting that it gave no warning of" {
+  (slow, quick) = (open_tab("/"), open_tab("/", browser: "quick"))
+  slow.click("New council")
+  vote(quick, "BEFG")
+  overtake(slow, quick)
+  slow.click("Begin")
+  expect saved_text(slow) == saved_text(quick)
+  expect slow.is_visible("This abandons the sitting that you’ve begun.")
+  slow.click("Begin")
+  expect slow.is_visible("18 motions left")
+}
+
+test "a weight that another tab has just handed out is moved, and not duplicated" {
+  (slow, quick) = (open_tab("/"), open_tab("/", browser: "quick"))
+  slow.click("Weight of 19")
+  write_weights(quick, [19])
+  overtake(slow, quick)
+  slow.click("Weigh Miss Gupta")
+  expect playing.written_weights(slow) == ["", "", "", "", "", "", "19"]
+}
