@@ -4,6 +4,7 @@ import widgets/tooltips
 import ./game
 import ./invitation
 import ./keys
+import ./question
 import ./views/bench { Bench }
 import ./views/desk { Desk }
 import ./views/new_council { NewCouncil }
@@ -15,8 +16,11 @@ import ./views/wall { Wall }
 // begins a new sitting.
 claim never uses Storage.set except [game.play, game.begin]
 
+// Every question is asked in one way, whose yes holds only for the sitting that it was about.
+claim never uses dialog.confirm except [question.ask]
+
 // An oath can't be taken back, so the player is always asked first.
-claim before game.swear(_) { dialog.confirm returned true }
+claim before game.swear(_) { question.ask returned :yes }
 
 // A sitting is replaced only from the dialog for that, or by a link, which asks if one is under
 // way.

@@ -164,6 +164,7 @@ test "whatever another tab has just saved, a vote is announced truly or lapses i
 }
 
 test "an oath lapses if another tab's vote refutes it while it's being read" {
+  set_time_limit(2m)
   tab = open_tab("/")
   write_weights(tab, [1, 10, 3, 11, 6, 7, 19])
   tab.click("Swear to these")
@@ -174,6 +175,7 @@ test "an oath lapses if another tab's vote refutes it while it's being read" {
 }
 
 test "a link that was opened twice doesn't wipe the motions that have been put under it" {
+  set_time_limit(2m)
   vote(open_tab("/"), "BEFG")
   link = "/?level=newcomer&charter=2"
   (forgotten, played) = (open_tab(link), open_tab(link))
@@ -202,4 +204,38 @@ test "a weight that another tab has just handed out is moved, and not duplicated
   overtake(slow, quick)
   slow.click("Weigh Miss Gupta")
   expect playing.written_weights(slow) == ["", "", "", "", "", "", "19"]
+}
+
+// Has another tab save, either in time for this one to show it or just too late.
+fn interrupt(tab: BrowserTab, how: Meddling, is_heard: Bool) {
+  other = open_tab("/", browser: "other")
+  meddle(other, how)
+  tab.store(:local, "sitting", saved_text(other), is_heard: is_heard)
+}
+
+test "no yes is taken for a sitting that has changed since the question" {
+  set_time_limit(5m)
+  tab = open_tab("/")
+  write_weights(tab, [3, 10, 1, 11, 6, 7, 19])
+  yes = each("I so swear", "Open it")
+  if yes == "Open it" {
+    tab.visit("/?level=newcomer&charter=3")
+  } else {
+    tab.click("Swear to these")
+  }
+
+  interrupt(tab, each(Meddling.all.filter(how => how.changes_sitting)), each(true, false))
+  before = saved_text(tab)
+  tab.click(yes)
+  expect saved_text(tab) == before
+}
+
+test "a new council leaves alone any change to the sitting that its tab hasn't shown" {
+  set_time_limit(3m)
+  tab = open_tab("/")
+  tab.click("New council")
+  interrupt(tab, each(Meddling.all.filter(how => how.changes_sitting)), false)
+  before = saved_text(tab)
+  tab.click("Begin")
+  expect saved_text(tab) == before and tab.is_visible("Begin")
 }

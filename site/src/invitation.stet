@@ -3,6 +3,7 @@ import browser
 import router
 import widgets/dialog
 import ./game
+import ./question
 import ./rules/puzzle { Level, Number }
 
 pub fn link() -> Text {
@@ -31,10 +32,10 @@ fn may_abandon() -> Bool {
   claim if result and old game.is_under_way { dialog.confirm returned true }
 
   if not game.is_under_way { return true }
-  await dialog.confirm(
+  await question.ask(
     "Open the charter in this link?",
     detail: "That abandons the sitting that you’ve begun.",
     accept: "Open it",
     decline: "Keep my sitting",
-  )
+  ) == :yes
 }

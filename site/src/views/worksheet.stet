@@ -1,7 +1,7 @@
 // Where the player hands out the weights, and hears whether they fit.
-import widgets/dialog
 import ../cast { full_name, seated_at, surnames }
 import ../game
+import ../question
 import ../rules/coalition { Seat, seats }
 import ../rules/voting { Weight }
 import ./brass { BrassWeight }
@@ -96,12 +96,13 @@ fn take_oath() {
   }
 
   detail = "{caution} You can swear only once, and there are no more motions afterward."
-  if await dialog.confirm(
+  answer = await question.ask(
     "Swear to these weights?",
     detail: detail,
     accept: "I so swear",
     decline: "Not yet",
-  ) {
+  )
+  if answer == :yes {
     game.swear(proposal)
     await next_draw()
     Window.focus("desk")

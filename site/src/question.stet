@@ -1,0 +1,15 @@
+// Asks the player before a step that can't be undone.
+import widgets/dialog
+import ./game
+
+pub type Answer = yes | no
+
+pub fn ask(title: Str, detail: Str, accept: Str, decline: Str) -> Answer {
+  claim if result == :yes { dialog.confirm returned true }
+
+  // A yes is for the very sitting that the player was asked about, however long they took.
+  claim if result == :yes { game.tonight == old game.tonight }
+
+  is_accepted = await dialog.confirm(title, detail: detail, accept: accept, decline: decline)
+  if is_accepted { :yes } else { :no }
+}
