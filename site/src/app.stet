@@ -25,7 +25,7 @@ claim before game.swear(_) { question.ask returned :yes }
 // A sitting is replaced only from the dialog for that, or by a link, which asks if one is under
 // way.
 claim never uses game.begin except [NewCouncil, invitation.accept]
-claim before invitation.accept(_, _) { invitation.may_abandon returned true }
+claim before invitation.accept(_, _) { invitation.may_abandon returned :yes }
 
 task follow_invitation { await invitation.follow() }
 

@@ -5,7 +5,7 @@ import ./rules/clerk { Clerk }
 import ./rules/coalition { Coalition, Seat, includes, nobody, toggled }
 import ./rules/draft { Draft }
 import ./rules/findings { Finding }
-import ./rules/puzzle { Level, Number, draw_up }
+import ./rules/puzzle { Level, Number, Puzzle, draw_up }
 import ./rules/sitting { Proceedings, Sitting }
 import ./rules/voting { Weight, Weights }
 
@@ -28,6 +28,7 @@ type Move =
   | put_motion(Coalition)
   | pencil_in(Seat, Text)
   | swap_guesses(Seat, Seat)
+  | hand_weight(Seat, Weight)
   | swear(Weights)
   | put_bill(Coalition)
 
@@ -64,11 +65,21 @@ fn Saved.apply(edit self, move: Move, seen: Proceedings) -> Bool {
     :put_motion(group) => @sitting.put_motion(group)
     :pencil_in(seat, entry) => @draft.entries[seat] = entry
     :swap_guesses(a, b) => @draft.entries.swap(a, b)
-    // Another tab may have changed the weights, or the whole sitting, while the oath was read.
+    :hand_weight(seat, votes) => @draft.hand(seat, votes)
+    // Another tab may have changed the weights while the oath was read.
     :swear(proposal) => if @draft.complete() == proposal { @sitting.swear(proposal) }
     :put_bill(backers) => @sitting.put_bill(backers)
   }
 
+  true
+}
+
+fn Saved.start_over(edit self, drawn: Puzzle, seen: Proceedings) -> Bool {
+  claim result == (old @sitting.proceedings() == seen)
+  claim if result { self == Saved { sitting: Sitting(drawn) } } else { identical(self, old self) }
+
+  if @sitting.proceedings() != seen { return false }
+  self = Saved { sitting: Sitting(drawn) }
   true
 }
 
@@ -119,9 +130,12 @@ fn play(move: Move) -> ignorable Bool {
   was_made
 }
 
-pub fn begin(level: Level, number: Number) {
-  @saved.set(Saved { sitting: Sitting(draw_up(level, number)) })
+// Like a move, this lapses if another tab has changed the sitting and this one hasn't shown that.
+pub fn begin(level: Level, number: Number) -> ignorable Bool {
+  (drawn, seen) = (draw_up(level, number), @tonight)
+  has_begun = @saved.change(it => it.start_over(drawn, seen))
   gather(nobody)
+  has_begun
 }
 
 pub fn gather(group: Coalition) {
@@ -154,13 +168,7 @@ pub fn pencil_in(seat: Seat, entry: Str) { play(:pencil_in(seat, entry)) }
 
 pub fn swap_guesses(a: Seat, b: Seat) { play(:swap_guesses(a, b)) }
 
-// There's only one of each brass weight, so whoever had it gets this councilor's in exchange.
-pub fn hand_weight(seat: Seat, votes: Weight) {
-  match @penciled.holder(votes) {
-    some(holder) => swap_guesses(seat, holder)
-    none => pencil_in(seat, "{votes}")
-  }
-}
+pub fn hand_weight(seat: Seat, votes: Weight) { play(:hand_weight(seat, votes)) }
 
 pub fn swear(proposal: Weights) {
   play(:swear(proposal))

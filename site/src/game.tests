@@ -224,10 +224,17 @@ test "no yes is taken for a sitting that has changed since the question" {
     tab.click("Swear to these")
   }
 
-  interrupt(tab, each(Meddling.all.filter(how => how.changes_sitting)), each(true, false))
+  change = each(Meddling.all.filter(how => how.changes_sitting))
+  interrupt(tab, change, each(true, false))
   before = saved_text(tab)
   tab.click(yes)
-  expect saved_text(tab) == before
+
+  // A link needs no yes to replace a sitting that's over.
+  if yes == "Open it" and change == :puts_bill {
+    expect tab.is_visible("Newcomer · Charter 3")
+  } else {
+    expect saved_text(tab) == before
+  }
 }
 
 test "a new council leaves alone any change to the sitting that its tab hasn't shown" {

@@ -1,7 +1,6 @@
 // Links that let a friend play the same charter.
 import browser
 import router
-import widgets/dialog
 import ./game
 import ./question
 import ./rules/puzzle { Level, Number }
@@ -20,22 +19,30 @@ fn invited() -> (Level, Number)? {
 // doesn't ask again.
 pub fn follow() {
   (level, number) = invited() else return
-  is_current = level == game.tonight.level and number == game.tonight.number
-  if not is_current and await may_abandon() { accept(level, number) }
+
+  // If another tab changes the sitting meanwhile, the link is considered afresh.
+  while level != game.tonight.level or number != game.tonight.number {
+    match await may_abandon() {
+      :yes => accept(level, number)
+      :no => break
+      :lapsed => continue
+    }
+  }
+
   router.replace("/")
 }
 
 // This has a name so that app.stet can claim when it's called.
 fn accept(level: Level, number: Number) { game.begin(level, number) }
 
-fn may_abandon() -> Bool {
-  claim if result and old game.is_under_way { dialog.confirm returned true }
+fn may_abandon() -> question.Answer {
+  claim if result == :yes and old game.is_under_way { question.ask returned :yes }
 
-  if not game.is_under_way { return true }
+  if not game.is_under_way { return :yes }
   await question.ask(
     "Open the charter in this link?",
     detail: "That abandons the sitting that you’ve begun.",
     accept: "Open it",
     decline: "Keep my sitting",
-  ) == :yes
+  )
 }

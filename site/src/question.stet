@@ -2,7 +2,8 @@
 import widgets/dialog
 import ./game
 
-pub type Answer = yes | no
+// A yes has lapsed if another tab changed the sitting while the question was open.
+pub type Answer = yes | no | lapsed
 
 pub fn ask(title: Str, detail: Str, accept: Str, decline: Str) -> Answer {
   claim if result == :yes { dialog.confirm returned true }
@@ -10,6 +11,8 @@ pub fn ask(title: Str, detail: Str, accept: Str, decline: Str) -> Answer {
   // A yes is for the very sitting that the player was asked about, however long they took.
   claim if result == :yes { game.tonight == old game.tonight }
 
+  asked_about = game.tonight
   is_accepted = await dialog.confirm(title, detail: detail, accept: accept, decline: decline)
-  if is_accepted { :yes } else { :no }
+  if not is_accepted { return :no }
+  if game.tonight == asked_about { :yes } else { :lapsed }
 }

@@ -22,6 +22,14 @@ pub fn Draft.holder(self, votes: Weight) -> Seat? {
   seats.first_where(seat => @guess(seat) == votes)
 }
 
+// There's only one of each brass weight, so whoever had it gets this councilor's in exchange.
+pub fn Draft.hand(edit self, seat: Seat, votes: Weight) {
+  match @holder(votes) {
+    some(holder) => @entries.swap(seat, holder)
+    none => @entries[seat] = "{votes}"
+  }
+}
+
 pub fn Draft.complete(self) -> Weights? {
   claim (result is none) == any seat: Seat { @guess(seat) is none }
   claim if result is some(guessed) {

@@ -98,3 +98,23 @@ test "a link asks before it discards weights that are only penciled in" {
   tab.click("New council")
   expect tab.is_visible("This abandons the sitting that you’ve begun.")
 }
+
+test "a link asks again if the sitting has moved on, and can then be opened" {
+  set_time_limit(2m)
+  tab = open_tab("/")
+  vote(tab, "BEFG")
+  invited = open_tab("/?level=old_hand&charter=42")
+  vote(tab, "BCDG")
+  invited.click("Open it")
+  expect tab.is_visible("16 motions left")
+  invited.click("Open it")
+  expect tab.is_visible("Old Hand · Charter 42") and invited.address() == "/"
+}
+
+test "a link opens even if the save can't be read, or nothing can be saved" {
+  tab = open_tab("/")
+  if each(true, false) { tab.store(:local, "sitting", "nonsense") }
+  tab.set_storage_full(each(true, false))
+  tab.visit("/?level=old_hand&charter=42")
+  expect tab.is_visible("Old Hand · Charter 42")
+}
