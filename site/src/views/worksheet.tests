@@ -67,3 +67,12 @@ test "made-up numbers are checked against the clerk's rulings too" {
   expect tab.texts(css(".assessment"))
     == ["These go against the clerk’s ruling on Ashby and Bloom."]
 }
+
+test "a weight can be handed to Mrs. Bloom with Tab and Enter" {
+  tab = open_tab("/")
+  tab.press_in("Weight of 19", "enter")
+  for _ in 0..3 { tab.press("tab") }
+  expect tab.is_focused("Weigh Mrs. Bloom")
+  tab.press("enter")
+  expect written_weights(tab) == ["", "19", "", "", "", "", ""]
+}
