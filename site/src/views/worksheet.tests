@@ -1,5 +1,5 @@
 import test_tabs { css, open_tab }
-import ../playing { pick, rows, vote, write_weights, written_weights }
+import ../playing { names, pick, rows, vote, write_weights, written_weights }
 
 with test_tabs
 
@@ -75,4 +75,20 @@ test "a weight can be handed to Mrs. Bloom with Tab and Enter" {
   expect tab.is_focused("Weigh Mrs. Bloom")
   tab.press("enter")
   expect written_weights(tab) == ["", "19", "", "", "", "", ""]
+}
+
+test "a move between any face and the buttons before or after it is the same by keys as by clicks" {
+  set_time_limit(3m)
+  (mouse, keyboard) = (open_tab("/"), open_tab("/", browser: "keyboard"))
+  for tab in [mouse, keyboard] { write_weights(tab, [1, 3, 6, 7, 10, 11, 19]) }
+  (first, toward) =
+    each(("Weight of 19", "tab"), ("Weigh Col. Ashby", "tab"), ("Weigh Miss Gupta", "shift+tab"))
+  for name in names {
+    second = "Weigh {name}"
+    for target in [first, second] { mouse.click(target) }
+    keyboard.press_in(first, "enter")
+    while not keyboard.is_focused(second) { keyboard.press(toward) }
+    keyboard.press("enter")
+    expect written_weights(keyboard) == written_weights(mouse)
+  }
 }
