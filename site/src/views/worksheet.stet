@@ -27,6 +27,12 @@ pub view Worksheet() {
     @picked = none
   }
 
+  // Typing or clicking in a field gives up a move. Its focus doesn't, since Tab passes through.
+  fn write(seat: Seat, entry: Str) {
+    @picked = none
+    game.pencil_in(seat, entry)
+  }
+
   <fieldset
     class="worksheet"
     aria-label="Your weights"
@@ -66,8 +72,8 @@ pub view Worksheet() {
             aria-label="Votes of {full_name(seat)}"
             aria-invalid={game.penciled.guess(seat) is none and game.penciled.entries[seat] != ""}
             value={game.penciled.entries[seat]}
-            on.focus={@picked = none}
-            on.input={game.pencil_in(seat, value)}
+            on.click={@picked = none}
+            on.input={write(seat, value)}
           />
         </div>
       }

@@ -22,10 +22,11 @@ test "weights are handed out in either order, swapped, and kept" {
 test "a move that's given up halfway changes nothing" {
   tab = open_tab("/")
   tab.click("Weight of 7")
-  match each(0..3) {
+  match each(0..4) {
     0 => tab.click("Weight of 7")
     1 => tab.press("escape")
-    else => tab.focus("Votes of Lady Eze")
+    2 => tab.click("Votes of Lady Eze")
+    else => for stroke in ["5", "backspace"] { tab.press_in("Votes of Lady Eze", stroke) }
   }
 
   tab.click("Weigh Col. Ashby")
