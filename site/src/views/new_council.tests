@@ -118,3 +118,11 @@ test "a link opens even if the save can't be read, or nothing can be saved" {
   tab.visit("/?level=old_hand&charter=42")
   expect tab.is_visible("Old Hand · Charter 42")
 }
+
+test "a weight that was picked up isn't carried into a replay of the same charter" {
+  tab = open_tab("/")
+  for target in ["Weight of 7", "New council"] { tab.click(target) }
+  tab.type(css("dialog input"), "1")
+  for target in ["Begin", "Weigh Lady Eze"] { tab.click(target) }
+  expect written_weights(tab).join("") == ""
+}
