@@ -126,3 +126,14 @@ test "a weight that was picked up isn't carried into a replay of the same charte
   for target in ["Begin", "Weigh Lady Eze"] { tab.click(target) }
   expect written_weights(tab).join("") == ""
 }
+
+test "whatever was left half done, a new council looks just like a first visit to its charter" {
+  set_time_limit(3m)
+  tab = open_tab("/")
+  tab.click(each("Weight of 3", "Weigh Lady Eze", "Findings", "Lady Eze"))
+  number = each("1", "2")
+  tab.click("New council")
+  tab.type(css("dialog input"), number)
+  tab.click("Begin")
+  expect tab.screen() == open_tab("/?level=newcomer&charter={number}", browser: "new").screen()
+}
