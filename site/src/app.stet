@@ -43,7 +43,7 @@ view Page() {
         <Bench/>
         <Desk/>
       </section>
-      <Notebook key={(game.tonight.level, game.tonight.number)}/>
+      <Notebook key={(game.tonight.level, game.tonight.number, game.councils_begun)}/>
     </main>
     <dialog.ConfirmDialog/>
     <tooltips.Tooltips/>

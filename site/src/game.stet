@@ -99,6 +99,9 @@ pub var recruit: Seat? = none
 // What the last vote taught, which is shown until the player picks other supporters.
 pub var news: News? = none
 
+// This tells a replay of a charter from the sitting before it.
+pub var councils_begun = 0
+
 // The views get this and never the sitting, which holds the secret.
 pub live tonight = @saved.value.sitting.proceedings()
 pub live charter = @tonight.charter
@@ -134,6 +137,7 @@ fn play(move: Move) -> ignorable Bool {
 pub fn begin(level: Level, number: Number) -> ignorable Bool {
   (drawn, seen) = (draw_up(level, number), @tonight)
   has_begun = @saved.change(it => it.start_over(drawn, seen))
+  if has_begun { @councils_begun += 1 }
   gather(nobody)
   has_begun
 }
