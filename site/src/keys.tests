@@ -1,5 +1,5 @@
 import test_tabs { open_tab }
-import ./playing { backers }
+import ./playing { backers, pick }
 
 with test_tabs
 
@@ -9,4 +9,21 @@ test "holding A a little too long still picks Ashby" {
   tab.key_repeat("a")
   tab.key_up("a")
   expect backers(tab) == "A"
+}
+
+test "every shortcut does the same when it's held as when it's tapped" {
+  set_time_limit(2m)
+  (tapped, held) = (open_tab("/"), open_tab("/", browser: "slow typist"))
+
+  // This leaves an open motion once all seven councilors have changed sides.
+  for tab in [tapped, held] { pick(tab, "ACD") }
+  for command in commands() {
+    tapped.press(command.keys)
+    held.key_down(command.keys)
+    held.key_repeat(command.keys)
+    held.key_up(command.keys)
+    expect held.screen() == tapped.screen()
+  }
+
+  expect held.is_visible("17 motions left")
 }
