@@ -34,7 +34,10 @@ view Page() {
 
   <div
     class="page light"
-    on.keydown={if @listener.press(event, keys.commands()) is some(order) { keys.obey(order) }}
+    on.keydown={
+      order = @listener.press(event, keys.commands()) else return
+      if not event.repeat { keys.obey(order) }
+    }
   >
     <TitleBar/>
     <main>
