@@ -1,5 +1,5 @@
 import test_tabs { open_tab }
-import ./playing { backers, pick }
+import ./playing { backers, pick, speech, vote }
 
 with test_tabs
 
@@ -26,4 +26,11 @@ test "every shortcut does the same when it's held as when it's tapped" {
   }
 
   expect held.is_visible("17 motions left")
+}
+
+test "a key gathers a group that's still in doubt, as a click on a blue pane does" {
+  tab = open_tab("/")
+  for initials in ["DEFG", "ABDG"] { vote(tab, initials) }
+  tab.press("n")
+  expect speech(tab).starts_with("This could go either way.")
 }
