@@ -1,4 +1,4 @@
-import test_tabs { open_tab }
+import test_tabs { css, open_tab }
 import ./playing { backers, pick, speech, vote }
 
 with test_tabs
@@ -33,4 +33,22 @@ test "a key gathers a group that's still in doubt, as a click on a blue pane doe
   for initials in ["DEFG", "ABDG"] { vote(tab, initials) }
   tab.press("n")
   expect speech(tab).starts_with("This could go either way.")
+}
+
+test "N visits each blue pane once before it comes round, and does nothing if there are none" {
+  set_time_limit(3m)
+  tab = open_tab("/")
+  for initials in ["DEFG", "ABDG", "BCEFG"] {
+    var visited = Set<Text>()
+    for _ in 0..tab.count(css(".pane-open")) {
+      tab.press("n")
+      expect tab.is_enabled("Call the vote") and not visited.has(backers(tab))
+      visited.add(backers(tab))
+    }
+
+    vote(tab, initials)
+  }
+
+  tab.press("n")
+  expect backers(tab) == "BCEFG" and tab.is_visible("15 motions left")
 }
