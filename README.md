@@ -6,7 +6,7 @@ A deduction game about committee politics. Seven councilors hold different numbe
 2. **Swear to your weights.** Try numbers in the notebook, which adds up the minutes and marks any clash. You can swear once.
 3. **Pass the real bill.** Each councilor now has a price, and you get one try at the cheapest coalition that wins. The morning paper then prints the secret.
 
-The keys A to G pick councilors, X clears them and V calls the vote. There are three levels of 999 numbered charters each, and the paper has a link for a friend to play the same one. The browser keeps your sitting.
+The keys A to G pick councilors, X clears them, N gathers the next group that's still in doubt and V calls the vote. There are three levels of 999 numbered charters each, and the paper has a link for a friend to play the same one. The browser keeps your sitting.
 
 The page is HTML and SVG, written in Stet. Stet's pages are experimental, and this one has been tried only in Chromium.
 

@@ -2,9 +2,10 @@
 import widgets/shortcuts { Command }
 import ./cast { full_name }
 import ./game
+import ./rules/clerk
 import ./rules/coalition { Seat, nobody, seats }
 
-pub type Order = toggle(Seat) | call_vote | clear
+pub type Order = toggle(Seat) | next_open | call_vote | clear
 
 pub fn commands() -> List<Command<Order>> {
   var all = seats.map(seat => Command {
@@ -15,6 +16,7 @@ pub fn commands() -> List<Command<Order>> {
 
   all.push(Command { id: :call_vote, label: "Call the vote", keys: "v" })
   all.push(Command { id: :clear, label: "Lower every paddle", keys: "x" })
+  all.push(Command { id: :next_open, label: "Gather the next group that’s in doubt", keys: "n" })
   all
 }
 
@@ -22,6 +24,9 @@ pub fn commands() -> List<Command<Order>> {
 pub fn obey(order: Order) {
   match order {
     :toggle(seat) => game.toggle(seat)
+    :next_open => if clerk.next_open(game.rulings, game.supporters) is some(group) {
+      game.gather(group)
+    }
     :call_vote => game.put_motion()
     :clear => game.gather(nobody)
   }

@@ -2,7 +2,7 @@
 // player could have worked out too.
 import json { Json }
 import ./charter { Charter, is_drawn_from }
-import ./coalition { Coalition, coalition_count, is_within }
+import ./coalition { Coalition, coalition_count, coalitions, is_within }
 import ./voting { Weights, passes, support_never_hurts, tally }
 
 // One line of the minutes.
@@ -60,6 +60,16 @@ pub fn Clerk.rulings(self) -> List<Ruling> {
   claim every group: Coalition { result[group] == @ruling(group) }
 
   List.filled_by(coalition_count, group => @ruling(group))
+}
+
+// The first open coalition after this one, starting again from the first if need be.
+pub fn next_open(rulings: [Ruling], after: Coalition) -> Coalition? {
+  require rulings.size == coalition_count
+  claim (result is none) == every group: Coalition { rulings[group] != :open }
+  claim if result is some(next) { rulings[next] == :open }
+
+  open = coalitions.filter(group => rulings[group] == :open)
+  open.first_where(group => group > after) else open.first()
 }
 
 // The player is never left to spend time on the obvious: adding supporters to a motion that passed,

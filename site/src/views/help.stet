@@ -30,8 +30,8 @@ pub view Help(on.close) {
       </li>
     </ol>
     <p class="wide-only">
-      <kbd>"A"</kbd>" to "<kbd>"G"</kbd>" pick councilors, "<kbd>"X"</kbd>" clears them, and "
-      <kbd>"V"</kbd>" calls the vote."
+      <kbd>"A"</kbd>" to "<kbd>"G"</kbd>" pick councilors, "<kbd>"X"</kbd>" clears them, "
+      <kbd>"N"</kbd>" picks the next blue pane, and "<kbd>"V"</kbd>" calls the vote."
     </p>
     <footer><button class="primary" on.click={on.close()}>"Hear, hear"</button></footer>
   </dialog.Dialog>

@@ -37,7 +37,7 @@ pub view RoseWindow() {
   </figure>
 }
 
-// Panes aren't tab stops, since the bench reaches every coalition with seven buttons.
+// Panes aren't tab stops, since the bench reaches every coalition, and N finds the open ones.
 view Glass(pane: Pane) {
   live ruling = game.rulings[pane.group]
 
