@@ -20,7 +20,7 @@ claim never uses Storage.set except [game.play, game.begin]
 claim never uses dialog.confirm except [question.ask]
 
 // An oath can't be taken back, so the player is always asked first.
-claim before game.swear(_) { question.ask returned :yes }
+claim before game.play(move) { move is not :swear(_) or question.ask returned :yes }
 
 // A sitting is replaced only from the dialog for that, or by a link, which asks if one is under
 // way.

@@ -48,6 +48,28 @@ fn Saved.apply(edit self, move: Move, seen: Proceedings) -> Bool {
     :adjourned(_, bought) => move == :put_bill(bought) and old @sitting.stage is :sworn(_)
   }
 
+  // A motion that's in order is recorded, with the supporters that were picked.
+  claim if result and move is :put_motion(group) {
+    is_open = clerk.could_end(true, group, seen.charter, seen.minutes)
+      and clerk.could_end(false, group, seen.charter, seen.minutes)
+    if is_open and seen.stage == :debating and seen.motions_left > 0 {
+      @sitting.minutes.size == seen.minutes.size + 1
+        and @sitting.minutes.last()?.supporters == group
+    } else {
+      @sitting.minutes == seen.minutes
+    }
+  }
+
+  // The notebook changes only where the player wrote in it.
+  claim every seat: Seat {
+    @draft.entries[seat] == old @draft.entries[seat] or match move {
+      :pencil_in(written, entry) => seat == written and @draft.entries[seat] == entry
+      :swap_guesses(a, b) => seat == a or seat == b
+      :hand_weight(given, votes) => seat == given or old @draft.guess(seat) == votes
+      else => false
+    }
+  }
+
   // An oath or a bill that's in order is recorded.
   claim if result
       and move is :swear(oath)

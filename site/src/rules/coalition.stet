@@ -16,6 +16,12 @@ pub const everybody: Coalition = 127
 
 pub fn includes(group: Coalition, seat: Seat) -> Bool { (group >> seat) & 1 == 1 }
 
+// Nearly every claim goes by `includes`, so this pins it: the 128 are all different groups.
+pub proof fn each_coalition_is_its_own_group(one: Coalition, other: Coalition) {
+  claim every seat: Seat { includes(everybody, seat) and not includes(nobody, seat) }
+  claim one == other or any seat: Seat { includes(one, seat) != includes(other, seat) }
+}
+
 // Adds the seat to the group, or removes it if it's there already.
 pub fn toggled(group: Coalition, seat: Seat) -> Coalition {
   claim every other: Seat {

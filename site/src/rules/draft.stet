@@ -24,6 +24,19 @@ pub fn Draft.holder(self, votes: Weight) -> Seat? {
 
 // There's only one of each brass weight, so whoever had it gets this councilor's in exchange.
 pub fn Draft.hand(edit self, seat: Seat, votes: Weight) {
+  claim @guess(seat) == votes
+
+  claim every other: Seat {
+    if other != seat and @entries[other] != old @entries[other] {
+      old @guess(other) == votes and @entries[other] == old @entries[seat]
+    }
+  }
+
+  // A weight that's already in use is moved, and not duplicated.
+  claim if any holder: Seat { old @guess(holder) == votes } {
+    is_permutation(@entries, old @entries)
+  }
+
   match @holder(votes) {
     some(holder) => @entries.swap(seat, holder)
     none => @entries[seat] = "{votes}"
