@@ -16,6 +16,14 @@ The page is HTML and SVG, written in Stet. Stet's pages are experimental, and th
     slow/every_charter.sh    # checks all 2,997 puzzles, in about two minutes
     stet release             # writes site/dist, to be served at the top of a site
 
+## Open questions for the owner
+
+- **Should a link ask before it replaces a finished sitting?** It doesn't, even if the paper hasn't been read. Asking would add a click for everyone who follows a link after a game.
+- **Should the clerk know that all seven together always pass a motion?** Every puzzle is drawn that way, but the player isn't told. So in Chief Whip charters 29, 47 and 857 he calls that motion open at the start, and it costs ten minutes. The alternative is to state it in the charter.
+- **Should the page say when it can't read a link or a save?** A broken link shows the current sitting, and an unreadable save gives the first charter, both without a word.
+- **Are lost saves acceptable?** Two tabs that save within a few milliseconds can lose one move, and a browser that's killed can lose a minute of them. Stet has sturdier storage, but the saves would have to move there.
+- **Does cheating matter?** The secret is in the browser's storage, and follows from the level and the number. Hiding it would take a server.
+
 ## The rules
 
 - A motion passes exactly when its supporters' votes reach the threshold.
@@ -59,10 +67,12 @@ These claims hold for every call that returns. None says what a view draws.
 - The charter lists its weights by size, so their order gives nothing away.
 - The compiler stops every file of the page but game.stet from using storage or drawing up a puzzle. That game.stet tells the views nothing more of the secret is only tested.
 
-**The handlers.** These claims are in app.stet, game.stet and invitation.stet, and rest on Stet's experimental model of a page.
+**The handlers.** These claims are in app.stet, game.stet, invitation.stet and question.stet, and rest on Stet's experimental model of a page.
 
-- No move alters the secret, or a minute, an oath or a bill that has been recorded. Every handler saves through `game.play` or `game.begin`. That `play` does no more than apply one move is only tested.
-- The page takes an oath only after the player has confirmed it.
+- No move alters the secret, or a minute, an oath or a bill that has been recorded. Every handler saves through `game.play` or `game.begin`. That those do no more than apply one move or start over is only tested.
+- A motion is recorded with the supporters in its move. A move changes only the notebook's entries that it's about, and a weight that's handed out is moved and not duplicated.
+- The page takes an oath only after the player has confirmed it. A yes counts only if the sitting that the page shows is still the one that it asked about.
+- A move or a new council changes nothing if the saved sitting isn't the one that it was made for. The penciled weights aren't compared, except by an oath.
 - A sitting is replaced only from the New council dialog or by a link, which asks first if the sitting is under way. It's under way from the first penciled weight, motion or oath until the bill.
 
 **The puzzles**
@@ -81,11 +91,11 @@ Each time a puzzle is made or loaded, the councilors must hold seven different w
 
 - All that the page draws and says, and its keys, links and saving. That includes passing the right supporters, minutes and rulings to the proved rules. Page tests read the figures back, and compare them with answers that were worked out separately.
 - That two secrets with the same results look the same until the oath, by comparing the text and controls of two pages.
-- Two tabs that act at once. A browser has no lock on its storage, so two saves within a few milliseconds can still lose one.
+- That the clerk announces the result that was recorded.
+- Two tabs that act at once, by racing votes, oaths, links and new councils against what another tab can save.
+- That the New council dialog replaces a sitting only on Begin.
 - The count of arrangements, the power figures, the reasons that the clerk gives, and how an entry that isn't a plain number is read.
 - That a link always gives the same puzzle. The tests pin two at each level, and play one of those in the page. slow/every_charter.sh shows that each of the 2,997 can be drawn up and hasn't changed.
-
-The secret is in the browser's storage, and follows from the level and the number, so anyone who wants to cheat can.
 
 ## The code
 
