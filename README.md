@@ -36,7 +36,7 @@ Where the brief is silent, the page decides as follows.
 - A motion is *settled* if it has the same result for every way of handing out those weights that fits the minutes. So some are settled from the start. The clerk gives a settled motion's result, and it can't be put.
 - The clock moves only when a vote is taken. Midnight ends the motions, but not the oath or the bill.
 - The bill can't be put with a group that the minutes show would fail.
-- Tabs share one sitting. A move or a new council lapses if another tab has changed the sitting and this one hasn't shown that yet. An oath lapses if the sitting or the weights change while it's being read, and a link's question is asked again if the sitting does. Penciling in another tab stops nothing but an oath.
+- Tabs share one sitting. A move or a new council lapses if another tab has changed the sitting and this one hasn't shown that yet. An oath lapses if the sitting or the weights change while it's being read, and a link's question is asked again if the sitting does. Penciling in another tab lowers the paddles, but only an oath lapses for it.
 
 ## What's proved
 
