@@ -16,14 +16,6 @@ The page is HTML and SVG, written in Stet. Stet's pages are experimental, and th
     slow/every_charter.sh    # checks all 2,997 puzzles, in about two minutes
     stet release             # writes site/dist, to be served at the top of a site
 
-## Open questions for the owner
-
-- **Should a link ask before it replaces a finished sitting?** It doesn't, even if the paper hasn't been read. Asking would add a click for everyone who follows a link after a game.
-- **Should the clerk know that all seven together always pass a motion?** Every puzzle is drawn that way, but the player isn't told. So in Chief Whip charters 29, 47 and 857 he calls that motion open at the start, and it costs ten minutes. The alternative is to state it in the charter.
-- **Should the page say when it can't read a link or a save?** A broken link shows the current sitting, and an unreadable save gives the first charter, both without a word.
-- **Are lost saves acceptable?** Two tabs that save within a few milliseconds can lose one move, and a browser that's killed can lose a minute of them. Stet has sturdier storage, but the saves would have to move there.
-- **Does cheating matter?** The secret is in the browser's storage, and follows from the level and the number. Hiding it would take a server.
-
 ## The rules
 
 - A motion passes exactly when its supporters' votes reach the threshold.
@@ -34,9 +26,17 @@ Where the brief is silent, the page decides as follows.
 
 - The threshold is public, and so is the list of weights. The secret is who holds which. At the hardest level the list has an eighth weight, which nobody holds.
 - A motion is *settled* if it has the same result for every way of handing out those weights that fits the minutes. So some are settled from the start. The clerk gives a settled motion's result, and it can't be put.
-- The clock moves only when a vote is taken. Midnight ends the motions, but not the oath or the bill.
+- The clerk knows only the charter and the minutes. So he may call a unanimous motion open at the start, as in Chief Whip 29, though it always passes.
+- There's time for 18 motions at Newcomer, 14 at Old Hand and 15 at Chief Whip. The clock moves only when a vote is taken. Midnight ends the motions, but not the oath or the bill.
 - The bill can't be put with a group that the minutes show would fail.
+- The paper awards three stars. *The weights* is for a correct oath. *The bill* is for passing it at the lowest possible price, whatever was sworn. *The pace* is for a correct oath after no more motions than the charter's par, which is how many the clerk would have needed.
+- A link to another charter asks before it replaces a sitting that's under way, and replaces a finished one without asking.
 - Tabs share one sitting. A move or a new council lapses if another tab has changed the sitting and this one hasn't shown that yet. An oath lapses if the sitting or the weights change while it's being read, and a link's question is asked again if the sitting does. Penciling in another tab lowers the paddles, but only an oath lapses for it.
+
+## Limits
+
+- The sitting and the notebook are saved only in the browser's local storage, so clearing the site's data loses them. Two tabs that save within a few milliseconds can lose one move, and a browser that's killed can lose the last minute of moves.
+- A player can cheat, since the secret is in that storage, and follows from the level and the number. That doesn't matter, and there's to be no server.
 
 ## What's proved
 
