@@ -45,6 +45,16 @@ test "the clerk's warnings are free, and so is a double click" {
   expect tab.is_visible("17 motions left")
 }
 
+test "the clerk doesn't assume that all seven together pass a motion" {
+  set_time_limit(2m)
+  tab = open_tab("/?level=whip&charter=29")
+  expect tab.texts(css(".threshold")) == ["A motion needs 42 votes"]
+  pick(tab, "ABCDEFG")
+  expect speech(tab).starts_with("This could go either way.")
+  tab.click("Call the vote")
+  expect speech(tab).starts_with("The motion has passed.") and tab.is_visible("14 motions left")
+}
+
 test "a sitting outlasts a reload, and two tabs share one clock" {
   tab = open_tab("/")
   other = open_tab("/")

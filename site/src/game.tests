@@ -1,4 +1,4 @@
-import test_tabs { BrowserTab, css, open_tab }
+import test_tabs { BrowserTab, css, open_blank_tab, open_tab }
 import ./playing { backers, pick, speech, vote, write_weights }
 
 with test_tabs
@@ -245,4 +245,29 @@ test "a new council leaves alone any change to the sitting that its tab hasn't s
   before = saved_text(tab)
   tab.click("Begin")
   expect saved_text(tab) == before and tab.is_visible("Begin")
+}
+
+// A save of the first charter after one motion, as the first version of the page wrote it.
+fn first_version(stage: Str) -> Text {
+  [
+    `{"sitting":{"puzzle":{"level":"newcomer","number":1,`,
+    `"charter":{"brass":[1,3,6,7,10,11,19],"threshold":42},`,
+    `"held":[3,10,1,11,6,7,19],"prices":[3,6,3,7,5,7,14],"par":11},`,
+    `"minutes":[{"supporters":63,"passed":false}],"stage":`,
+    stage,
+    `},"draft":{"entries":["3","10","1","11","6","7","19"]}}`,
+  ].join("")
+}
+
+test "a sitting that the first version saved still loads, at every stage" {
+  (stage, next_step) = each(
+    (`"debating"`, "Call the vote"),
+    (`{"sworn":[3,10,1,11,6,7,19]}`, "Put the bill"),
+    (`{"adjourned":[[3,10,1,11,6,7,19],75]}`, "Read the Gazette"),
+  )
+  tab = open_blank_tab()
+  tab.store(:local, "sitting", first_version(stage))
+  tab.visit("/")
+  expect tab.is_visible(next_step) and tab.is_visible("17 motions left")
+  expect playing.written_weights(tab) == ["3", "10", "1", "11", "6", "7", "19"]
 }

@@ -6,6 +6,7 @@ test "a number always gives the same puzzle, so that links keep working" {
   expect puzzle.held == [3, 10, 1, 11, 6, 7, 19]
   expect puzzle.prices == [3, 6, 3, 7, 5, 7, 14]
   expect draw_up(:newcomer, 2).held == [2, 8, 3, 1, 15, 9, 19]
+  expect draw_up(:whip, 29).par == 14
 }
 
 // The charter's weights and threshold, who holds what, the prices, and the par.
