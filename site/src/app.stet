@@ -27,6 +27,15 @@ claim before game.play(move) { move is not :swear(_) or question.ask returned :y
 claim never uses game.begin except [NewCouncil, invitation.accept]
 claim before invitation.accept(_, _) { invitation.may_abandon returned :yes }
 
+// A link opens only the charter that it names, and one that can't be read saves nothing at all.
+claim before invitation.accept(level, number) {
+  invitation.read_link returned :to_charter(level, number)
+}
+
+claim before Storage.set(_, _, _) inside invitation.follow {
+  invitation.read_link returned :to_charter(_, _)
+}
+
 task follow_invitation { await invitation.follow() }
 
 view Page() {

@@ -9,16 +9,37 @@ pub fn link() -> Text {
   "{window.location.origin}/?level={game.tonight.level.name}&charter={game.tonight.number}"
 }
 
-fn invited() -> (Level, Number)? {
-  level = try Level.from_name(try router.query("level"))
-  number = try (try router.query("charter")).to_int()
-  (level, try Number.of(number))
+pub type Link = absent | unreadable | to_charter(Level, Number)
+
+fn read_link(level_text: Text?, charter_text: Text?) -> Link {
+  // A broken link is never mistaken for no link.
+  claim (result == :absent) == (level_text is none and charter_text is none)
+
+  // The link that the paper offers always names its puzzle.
+  claim every named: Level {
+    every numbered: Number {
+      if level_text == named.name and charter_text == "{numbered}" {
+        result == :to_charter(named, numbered)
+      }
+    }
+  }
+
+  // Nothing is guessed, so the whole of each part has to name the puzzle.
+  claim if result is :to_charter(named, numbered) {
+    level_text == named.name and charter_text is some(digits) and digits.to_int() == numbered
+  }
+
+  (some(name), some(charter)) = (level_text, charter_text) else return :absent
+  level = Level.from_name(name) else return :absent
+  written = charter.to_int() else return :absent
+  number = Number.of(written) else return :absent
+  :to_charter(level, number)
 }
 
 // Opens the charter that the address names, if any. The address is then cleared, so that a reload
 // doesn't ask again.
 pub fn follow() {
-  (level, number) = invited() else return
+  :to_charter(level, number) = read_link(router.query("level"), router.query("charter")) else return
 
   // If another tab changes the sitting meanwhile, the link is considered afresh.
   while level != game.tonight.level or number != game.tonight.number {
