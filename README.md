@@ -31,6 +31,7 @@ Where the brief is silent, the page decides as follows.
 - The bill can't be put with a group that the minutes show would fail.
 - The paper awards three stars. *The weights* is for a correct oath. *The bill* is for passing it at the lowest possible price, whatever was sworn. *The pace* is for a correct oath after no more motions than the charter's par, which is how many the clerk would have needed.
 - A link to another charter asks before it replaces a sitting that's under way, and replaces a finished one without asking.
+- If an address has a level or a charter and names no real puzzle, a message says that the link couldn't be read, and which charter the page opened at. Nothing is guessed, the sitting and the notebook are left alone, and the address is cleared.
 - Tabs share one sitting. A move or a new council lapses if another tab has changed the sitting and this one hasn't shown that yet. An oath lapses if the sitting or the weights change while it's being read, and a link's question is asked again if the sitting does. Penciling in another tab lowers the paddles, but only an oath lapses for it.
 
 ## Limits
@@ -101,4 +102,4 @@ Each time a puzzle is made or loaded, the councilors must hold seven different w
 
 site/src/rules has the rules, with no vars or views. site/src/game.stet has the state, and site/src/views draws it. The other files in site/src are mostly the game's words.
 
-It uses Stet's look, icons, data table, dialogs, tabs, tooltips and shortcuts. It leaves out extra/sortable, since a weight is swapped, left blank or typed over, and sorting would shift everyone else's. It leaves out toasts, since the clerk gives the news, and the shortcuts' help sheet, since one sentence covers the keys.
+It uses Stet's look, icons, data table, dialogs, tabs, toasts, tooltips and shortcuts. It leaves out extra/sortable, since a weight is swapped, left blank or typed over, and sorting would shift everyone else's. It leaves out the shortcuts' help sheet, since one sentence covers the keys.

@@ -30,7 +30,7 @@ html, body {
 
 h1, h2, h3, p, figure { margin: 0 }
 
-.paper, dialog {
+.paper, dialog, .toast {
   --background: var(--paper);
   --card: var(--paper);
   --border: var(--rule);
@@ -41,6 +41,8 @@ h1, h2, h3, p, figure { margin: 0 }
   background: var(--paper);
   color: var(--ink);
 }
+
+.toast { border: 2px solid var(--nay); box-shadow: 0 4px 20px #000a; line-height: 1.3 }
 
 .caption {
   font-size: 0.75rem;

@@ -1,5 +1,6 @@
 import widgets/dialog
 import widgets/shortcuts
+import widgets/toasts
 import widgets/tooltips
 import ./game
 import ./invitation
@@ -27,13 +28,9 @@ claim before game.play(move) { move is not :swear(_) or question.ask returned :y
 claim never uses game.begin except [NewCouncil, invitation.accept]
 claim before invitation.accept(_, _) { invitation.may_abandon returned :yes }
 
-// A link opens only the charter that it names, and one that can't be read saves nothing at all.
+// A link opens only the charter that it names, so one that can't be read opens none.
 claim before invitation.accept(level, number) {
   invitation.read_link returned :to_charter(level, number)
-}
-
-claim before Storage.set(_, _, _) inside invitation.follow {
-  invitation.read_link returned :to_charter(_, _)
 }
 
 task follow_invitation { await invitation.follow() }
@@ -48,6 +45,8 @@ view Page() {
       if not event.repeat { keys.obey(order) }
     }
   >
+    // Messages come first, so that Tab and a screen reader reach them first.
+    <toasts.ToastList/>
     <TitleBar/>
     <main>
       <section class="chamber" aria-label="The council chamber">

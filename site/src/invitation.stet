@@ -2,6 +2,7 @@
 import browser
 import router
 import ./game
+import ./mishap
 import ./question
 import ./rules/puzzle { Level, Number }
 
@@ -29,18 +30,35 @@ fn read_link(level_text: Text?, charter_text: Text?) -> Link {
     level_text == named.name and charter_text is some(digits) and digits.to_int() == numbered
   }
 
-  (some(name), some(charter)) = (level_text, charter_text) else return :absent
-  level = Level.from_name(name) else return :absent
-  written = charter.to_int() else return :absent
-  number = Number.of(written) else return :absent
+  if level_text is none and charter_text is none { return :absent }
+  (some(name), some(charter)) = (level_text, charter_text) else return :unreadable
+  level = Level.from_name(name) else return :unreadable
+  written = charter.to_int() else return :unreadable
+  number = Number.of(written) else return :unreadable
   :to_charter(level, number)
 }
 
-// Opens the charter that the address names, if any. The address is then cleared, so that a reload
-// doesn't ask again.
+// Opens the charter that the address names, or says that it can't. The address is then cleared, so
+// that a reload doesn't ask or complain again.
 pub fn follow() {
-  :to_charter(level, number) = read_link(router.query("level"), router.query("charter")) else return
+  match read_link(router.query("level"), router.query("charter")) {
+    :absent => return
+    :unreadable => report_unreadable_link()
+    :to_charter(level, number) => await consider(level, number)
+  }
 
+  router.replace("/")
+}
+
+// This is worded to stay true if a new council is begun before it's dismissed.
+fn report_unreadable_link() {
+  claim never uses Storage.set
+
+  shown = "{game.tonight.level.title}, charter {game.tonight.number}"
+  mishap.report("That link couldn’t be read, so the page opened at {shown} instead.")
+}
+
+fn consider(level: Level, number: Number) {
   // If another tab changes the sitting meanwhile, the link is considered afresh.
   while level != game.tonight.level or number != game.tonight.number {
     match await may_abandon() {
@@ -49,8 +67,6 @@ pub fn follow() {
       :lapsed => continue
     }
   }
-
-  router.replace("/")
 }
 
 // This has a name so that app.stet can claim when it's called.

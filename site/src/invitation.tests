@@ -7,7 +7,7 @@ const complaint = "That link couldn’t be read, so the page opened at Newcomer,
 
 test "a link with a full stop after it is said to be unreadable" {
   tab = open_tab("/?level=whip&charter=12.")
-  expect tab.is_visible(complaint) and tab.is_visible("Newcomer · Charter 1")
+  expect messages(tab) == [complaint] and tab.is_visible("Newcomer · Charter 1")
   expect tab.address() == "/"
 }
 

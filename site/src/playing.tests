@@ -31,9 +31,7 @@ pub fn vote(tab: BrowserTab, initials: Str) {
 pub fn speech(tab: BrowserTab) -> Text { tab.texts(css(".speech")).join("") }
 
 // What the page is saying about things that it couldn't read.
-pub fn messages(tab: BrowserTab) -> List<Text> {
-  tab.texts(css(".toast")).map(text => "{text.replace("×", "").trim()}")
-}
+pub fn messages(tab: BrowserTab) -> List<Text> { tab.texts(css(".toast > :not(button)")) }
 
 // Each row of a table, with a space between its cells.
 pub fn rows(tab: BrowserTab, selector: Str) -> List<Text> {
