@@ -3,6 +3,8 @@ import ./playing { messages }
 
 with test_tabs
 
+const lost_sitting = "Your earlier sitting couldn’t be read, so this one is new."
+
 fn arrive_on_a_phone() -> BrowserTab {
   tab = open_blank_tab()
   tab.resize(320, 480)
@@ -29,4 +31,15 @@ test "a message is dismissed by mouse or keyboard" {
   }
 
   expect messages(tab) == []
+}
+
+test "an unreadable save is reported, until a new sitting has been saved" {
+  tab = open_blank_tab()
+  tab.store(:local, "sitting", `{broken`)
+  tab.visit("/")
+  expect messages(tab) == [lost_sitting] and tab.is_visible("Newcomer · Charter 1")
+  tab.type("Votes of Col. Ashby", "3")
+  expect messages(tab) == [lost_sitting]
+  tab.reload()
+  expect messages(tab) == [] and tab.value("Votes of Col. Ashby") == "3"
 }
