@@ -1,5 +1,5 @@
-import test_tabs { BrowserTab, css, open_blank_tab, wait }
-import ./playing { messages }
+import test_tabs { BrowserTab, css, open_blank_tab, open_tab, wait }
+import ./playing { messages, vote }
 
 with test_tabs
 
@@ -42,4 +42,53 @@ test "an unreadable save is reported, until a new sitting has been saved" {
   expect messages(tab) == [lost_sitting]
   tab.reload()
   expect messages(tab) == [] and tab.value("Votes of Col. Ashby") == "3"
+}
+
+test "a save is reported whatever is wrong with it, and a sound one isn't" {
+  set_time_limit(2m)
+  tab = open_tab("/")
+  vote(tab, "BEFG")
+  sound = tab.stored(:local, "sitting") else panic("nothing was saved")
+  saves: List<Text> = [
+    sound,
+    "",
+    "null",
+    `{}`,
+    sound[..sound.size - 1],
+    sound.replace("true", "false"),
+    sound.replace("newcomer", "king"),
+    sound.replace(`["",`, "["),
+  ]
+  for save in saves {
+    tab.store(:local, "sitting", save, is_heard: false)
+    tab.reload()
+    expect messages(tab).join("") == if save == sound { "" } else { lost_sitting }
+  }
+}
+
+test "an unreadable save is reported however the player arrives" {
+  set_time_limit(2m)
+  (query, edition, message_count) = each(
+    ("level=whip&charter=12", "Chief Whip · Charter 12", 1),
+    ("level=newcomer&charter=1", "Newcomer · Charter 1", 1),
+    ("level=x&charter=5", "Newcomer · Charter 1", 2),
+  )
+  tab = open_blank_tab()
+  tab.store(:local, "sitting", `{broken`)
+  tab.visit("/?{query}")
+  expect messages(tab).has(lost_sitting) and messages(tab).size == message_count
+  expect tab.has_text(css("body"), "That link couldn’t be read") == (message_count == 2)
+  expect tab.is_visible(edition)
+}
+
+test "a save that's spoiled while the page is open is reported once, even if a move finds it" {
+  set_time_limit(2m)
+  tab = open_tab("/")
+  if each(true, false) { vote(tab, "BEFG") }
+  tab.type("Votes of Miss Gupta", "19")
+  is_heard = each(true, false)
+  tab.store(:local, "sitting", `{broken`, is_heard: is_heard)
+  if is_heard { expect messages(tab) == [lost_sitting] }
+  tab.type("Votes of Col. Ashby", "10")
+  expect messages(tab) == [lost_sitting] and tab.value("Votes of Miss Gupta") == ""
 }
