@@ -32,6 +32,7 @@ Where the brief is silent, the page decides as follows.
 - The paper awards three stars. *The weights* is for a correct oath. *The bill* is for passing it at the lowest possible price, whatever was sworn. *The pace* is for a correct oath after no more motions than the charter's par, which is how many the clerk would have needed.
 - A link to another charter asks before it replaces a sitting that's under way, and replaces a finished one without asking.
 - If an address has a level or a charter and names no real puzzle, a message says that the link couldn't be read, and which charter the page opened at. Nothing is guessed, the sitting and the notebook are left alone, and the address is cleared.
+- If the save can't be read when the page opens, a message says so, and that this sitting is new. That's so after any link too, and at each visit until a new sitting has been saved. Both messages stay until they're dismissed.
 - Tabs share one sitting. A move or a new council lapses if another tab has changed the sitting and this one hasn't shown that yet. An oath lapses if the sitting or the weights change while it's being read, and a link's question is asked again if the sitting does. Penciling in another tab lowers the paddles, but only an oath lapses for it.
 
 ## Limits

@@ -1,6 +1,7 @@
 // The page's state, and everything that the player can do to it.
 import json { Json }
 import storage
+import ./mishap
 import ./rules/clerk { Clerk }
 import ./rules/coalition { Coalition, Seat, includes, nobody, toggled }
 import ./rules/draft { Draft }
@@ -112,6 +113,13 @@ live saved = storage.slot(
   Saved { sitting: Sitting(draw_up(:newcomer, 1)) },
   on.outside_change: gather(nobody),
 )
+
+// A file's tasks start before its importers', so this runs before a link can replace the save.
+task report_unreadable_save {
+  if @saved.is_unreadable {
+    mishap.report("Your earlier sitting couldn’t be read, so this one is new.")
+  }
+}
 
 var picked: Coalition = nobody
 

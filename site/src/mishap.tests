@@ -1,36 +1,41 @@
 import test_tabs { BrowserTab, css, open_blank_tab, open_tab, wait }
-import ./playing { messages, vote }
+import ./playing { messages, vote, written_weights }
 
 with test_tabs
 
 const lost_sitting = "Your earlier sitting couldn’t be read, so this one is new."
 
+// Neither the save nor the link can be read.
 fn arrive_on_a_phone() -> BrowserTab {
   tab = open_blank_tab()
   tab.resize(320, 480)
+  tab.store(:local, "sitting", `{broken`)
   tab.visit("/?level=x&charter=5")
   tab
 }
 
-test "a message is in view on a small phone, is announced, and doesn't fade" {
+test "both messages are in view on a small phone, are announced, and don't fade" {
   tab = arrive_on_a_phone()
   wait(10m)
-  expect tab.count(css("[aria-live] .toast")) == 1
+  expect tab.count(css("[aria-live] .toast")) == 2
   for box in tab.bounding_boxes(css(".toast")) {
     expect 0.0 <= box.x <= 320.0 - box.width and 0.0 <= box.y <= 480.0 - box.height
   }
 }
 
-test "a message is dismissed by mouse or keyboard" {
+test "each message is dismissed by mouse or keyboard" {
   tab = arrive_on_a_phone()
-  expect messages(tab).size == 1
-  if each(true, false) {
-    tab.click("Dismiss")
-  } else {
-    for stroke in ["tab", "enter"] { tab.press(stroke) }
-  }
+  has_mouse = each(true, false)
+  for left in [1, 0] {
+    if has_mouse {
+      tab.click(css(".toast:first-child button"))
+    } else {
+      if not tab.is_focused(css(".toast:first-child button")) { tab.press("tab") }
+      tab.press("enter")
+    }
 
-  expect messages(tab) == []
+    expect messages(tab).size == left
+  }
 }
 
 test "an unreadable save is reported, until a new sitting has been saved" {
@@ -81,14 +86,14 @@ test "an unreadable save is reported however the player arrives" {
   expect tab.is_visible(edition)
 }
 
-test "a save that's spoiled while the page is open is reported once, even if a move finds it" {
-  set_time_limit(2m)
+test "a page that's open when its save is spoiled loses nothing, and so says nothing" {
   tab = open_tab("/")
-  if each(true, false) { vote(tab, "BEFG") }
+  vote(tab, "BEFG")
   tab.type("Votes of Miss Gupta", "19")
-  is_heard = each(true, false)
-  tab.store(:local, "sitting", `{broken`, is_heard: is_heard)
-  if is_heard { expect messages(tab) == [lost_sitting] }
-  tab.type("Votes of Col. Ashby", "10")
-  expect messages(tab) == [lost_sitting] and tab.value("Votes of Miss Gupta") == ""
+  tab.store(:local, "sitting", `{broken`, is_heard: each(true, false))
+  tab.type("Votes of Col. Ashby", "3")
+  expect messages(tab) == []
+  tab.reload()
+  expect messages(tab) == [] and tab.is_visible("17 motions left")
+  expect written_weights(tab) == ["3", "", "", "", "", "", "19"]
 }
