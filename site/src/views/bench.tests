@@ -1,5 +1,5 @@
-import test_tabs { css, open_tab }
-import ../playing { swear }
+import test_tabs { BrowserTab, css, open_tab }
+import ../playing { swear, vote }
 
 with test_tabs
 
@@ -9,4 +9,34 @@ test "Gupta's price is clear of Finch's on a small phone" {
   swear(tab, [3, 10, 1, 11, 6, 7, 19])
   prices = tab.bounding_boxes(css(".price"))
   expect not prices[5].overlaps(prices[6]) and not tab.overflows_horizontally(css(".bench"))
+}
+
+// Each price and label has to stay 2 px inside its councilor's place, and so 4 px from the next
+// one's. The widths include both sides of each change of layout.
+fn expect_notes_in_place(tab: BrowserTab) {
+  for width in [320, 340, 375, 480, 671, 672, 1055, 1056, 1280, 1920] {
+    tab.resize(width, 800)
+    places = tab.bounding_boxes(css(".member .panel"))
+    notes = tab.bounding_boxes(css(".note > *"))
+    for at, note in notes {
+      expect places.any(place => {
+        place.x + 2.0 <= note.x <= place.x + place.width - 2.0 - note.width
+          and place.y <= note.y <= place.y + place.height - note.height
+      })
+
+      expect not notes[..at].any(earlier => earlier.overlaps(note))
+    }
+
+    expect not tab.overflows_horizontally(css("html, .bench, .note > *"))
+  }
+}
+
+test "at any width, each price and label is whole and apart from the others" {
+  set_time_limit(2m)
+  tab = open_tab("/")
+
+  // These motions bring out every kind of label.
+  for initials in ["DEFG", "ABDG", "BCEFG"] { vote(tab, initials) }
+  if each(true, false) { swear(tab, [3, 10, 1, 11, 6, 7, 19]) }
+  expect_notes_in_place(tab)
 }
