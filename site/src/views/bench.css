@@ -47,11 +47,17 @@
 .nameplate small { color: inherit; font-size: 0.85em; font-weight: 400 }
 [aria-pressed="true"] .nameplate { background: var(--brass); color: var(--ink) }
 
+/* A word that's too wide in some device's font is broken, and never runs into the next place. */
 .note {
+  display: grid;
+  justify-items: center;
   color: #ffe08a;
   font-size: clamp(0.68rem, 1.7cqw, 0.9rem);
   line-height: 1;
-  white-space: nowrap;
+  text-align: center;
+  white-space: normal;
+  hyphens: auto;
+  overflow-wrap: anywhere;
 }
 
 .guess { position: absolute; bottom: calc(100% + 3px); left: 2%; width: max(30%, 1.4rem) }
@@ -85,4 +91,11 @@
 
 @media (width < 42rem) {
   .nameplate small { display: none }
+
+  /* The wide space puts "guineas" on a line below the figure. */
+  .price { word-spacing: 100vw }
+  .price::first-line { font-size: 1rem; font-weight: 700 }
+
+  /* Times is narrow enough for "Irrelevant" to fit at 320 px. */
+  .note { font-family: "Times New Roman", "Liberation Serif", serif; font-size: min(0.68rem, 3.15cqw) }
 }

@@ -27,6 +27,12 @@ fn expect_notes_in_place(tab: BrowserTab) {
       expect not notes[..at].any(earlier => earlier.overlaps(note))
     }
 
+    // A word that had to be broken would add a line.
+    expect notes.all(note => note.height < 30.0)
+    if tab.count(css(".reputation")) > 0 {
+      expect tab.bounding_boxes(css(".reputation")).all(label => label.height < 16.0)
+    }
+
     expect not tab.overflows_horizontally(css("html, .bench, .note > *"))
   }
 }
