@@ -1,5 +1,5 @@
 import test_tabs { BrowserTab, css, open_tab }
-import ../playing { swear, vote }
+import ../playing { pick, swear, vote }
 
 with test_tabs
 
@@ -44,5 +44,19 @@ test "at any width, each price and label is whole and apart from the others" {
   // These motions bring out every kind of label.
   for initials in ["DEFG", "ABDG", "BCEFG"] { vote(tab, initials) }
   if each(true, false) { swear(tab, [3, 10, 1, 11, 6, 7, 19]) }
+  expect_notes_in_place(tab)
+}
+
+test "on the bill, Gupta is still essential, and a group's votes are told from those needed" {
+  set_time_limit(2m)
+  tab = open_tab("/")
+  vote(tab, "ABCDEF")
+  gupta = css("[aria-label='Miss Gupta'] .note > *")
+  expect tab.texts(css(".stamp")) == ["Failed"] and tab.texts(gupta) == ["Essential"]
+  swear(tab, [3, 10, 1, 11, 6, 7, 19])
+  expect tab.texts(gupta) == ["14 guineas", "Essential"]
+  pick(tab, "ABDG")
+  expect tab.texts(css(".reckoning"))
+    == ["30 guineas in all", "43 votes by your weights, with 42 needed"]
   expect_notes_in_place(tab)
 }
