@@ -60,3 +60,21 @@ test "on the bill, Gupta is still essential, and a group's votes are told from t
     == ["30 guineas in all", "43 votes by your weights, with 42 needed"]
   expect_notes_in_place(tab)
 }
+
+fn labels(tab: BrowserTab) -> List<Text> {
+  seats.map(seat => tab.texts(css("#note-{seat} .reputation")).join(""))
+}
+
+test "everyone keeps their label through the oath and the bill, and gains none" {
+  set_time_limit(2m)
+  tab = open_tab("/")
+  (motions, label_count) = each(("", 0), ("ABCDEF", 1), ("DEFG ABDG BCEFG", 6))
+  for initials in motions.words() { vote(tab, initials) }
+  learned = labels(tab)
+  expect learned.count(label => label != "") == label_count
+  swear(tab, [9, 9, 9, 9, 9, 9, 9])
+  expect labels(tab) == learned and tab.count(css(".price")) == 7
+  pick(tab, "ABDG")
+  tab.click("Put the bill")
+  expect labels(tab) == learned and tab.count(css(".price")) == 7
+}
