@@ -51,6 +51,7 @@
 .note {
   display: grid;
   justify-items: center;
+  gap: 4px;
   color: #ffe08a;
   font-size: clamp(0.68rem, 1.7cqw, 0.9rem);
   line-height: 1;
@@ -59,6 +60,8 @@
   hyphens: auto;
   overflow-wrap: anywhere;
 }
+
+.price { color: var(--paper) }
 
 .guess { position: absolute; bottom: calc(100% + 3px); left: 2%; width: max(30%, 1.4rem) }
 .guess :global(svg) { display: block; filter: drop-shadow(0 0 2px #000a) }

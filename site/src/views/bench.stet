@@ -40,7 +40,8 @@ view Member(seat: Seat) {
       <span class="note" id="note-{seat}">
         if game.tonight.prices is some(prices) {
           <span class="price">{guineas(prices[seat])}</span>
-        } else if gossip.label(game.exposed, seat) is some(label) {
+        }
+        if gossip.label(game.exposed, seat) is some(label) {
           <i class="reputation">{label}</i>
         }
       </span>

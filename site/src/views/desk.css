@@ -75,4 +75,9 @@ h2 { color: var(--faded-ink) }
   .speech { align-content: center; min-height: 5rem; font-size: 0.9rem }
   .speech :global(strong) { font-size: 1rem }
   .gavel { grid-column: 1 / -1 }
+
+  /* A motion's forecast is narrow, to fit beside it. The bill's two figures go below it. */
+  .item + .forecast span { display: block }
+  .business:has(.cost) { flex-wrap: wrap; justify-content: space-between; row-gap: 0.4rem }
+  .item:has(+ .cost) { flex-basis: 100% }
 }

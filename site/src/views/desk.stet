@@ -97,7 +97,8 @@ view Stamp(has_passed: Bool) {
 view Forecast() {
   if game.supporters != nobody and game.penciled.tally(game.supporters) is some(votes) {
     <p class="reckoning forecast" class.enough={votes >= game.charter.threshold}>
-      <strong>"{votes} of {game.charter.threshold} "</strong>"by your weights"
+      <strong>"{votes.with_noun("vote", "votes")} "</strong>"by your weights, "
+      <span>"with {game.charter.threshold} needed"</span>
     </p>
   }
 }

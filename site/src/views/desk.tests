@@ -70,7 +70,8 @@ test "the real bill adds up its backers' prices, and is put once" {
   pick(tab, "BDG")
   expect tab.is_disabled("Put the bill") and speech(tab).contains("This group would fail.")
   pick(tab, "ABDG")
-  expect tab.texts(css(".reckoning")) == ["30 guineas in all", "43 of 42 by your weights"]
+  expect tab.texts(css(".reckoning"))
+    == ["30 guineas in all", "43 votes by your weights, with 42 needed"]
   tab.click("Put the bill")
   tab.reload()
   expect speech(tab) == "The bill has passed. Nobody could have had it for less. We are adjourned."
@@ -95,4 +96,17 @@ test "on the real bill, the clerk still says only what the minutes settle" {
   expect speech(tab).contains("This group would pass.")
   pick(tab, "ABDG")
   expect speech(tab).contains("The minutes don’t settle this group")
+}
+
+test "the smallest and largest forecasts read properly, and fit a small phone" {
+  set_time_limit(2m)
+  tab = open_tab("/")
+  tab.resize(320, 640)
+  weights = [1, 999, 999, 999, 999, 999, 999]
+  if each(true, false) { swear(tab, weights) } else { write_weights(tab, weights) }
+  for (initials, votes) in [("A", "1 vote"), ("ABCDEFG", "5,995 votes")] {
+    pick(tab, initials)
+    expect tab.texts(css(".forecast")) == ["{votes} by your weights, with 42 needed"]
+    expect not tab.overflows_horizontally(css(".business"))
+  }
 }

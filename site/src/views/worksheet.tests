@@ -57,9 +57,9 @@ test "the minutes are added up with the player's weights, and clashes are marked
   tab.type("Votes of Capt. Finch", "7")
   expect tab.texts(css(".assessment")) == ["These contradict motion 2."]
   pick(tab, "BEFG")
-  expect tab.texts(css(".forecast.enough")) == ["42 of 42 by your weights"]
+  expect tab.texts(css(".forecast.enough")) == ["42 votes by your weights, with 42 needed"]
   pick(tab, "BEG")
-  expect tab.texts(css(".forecast:not(.enough)")) == ["35 of 42 by your weights"]
+  expect tab.texts(css(".forecast:not(.enough)")) == ["35 votes by your weights, with 42 needed"]
 }
 
 test "made-up numbers are checked against the clerk's rulings too" {
