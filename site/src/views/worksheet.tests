@@ -93,3 +93,23 @@ test "a move between any face and the buttons before or after it is the same by 
     expect written_weights(keyboard) == written_weights(mouse)
   }
 }
+
+const prompt = "Pick a weight, then a face, or type any whole number. Pick two faces to swap them."
+
+fn complaint(whom: Str) -> Text {
+  "What’s written for {whom} can’t be read. A weight is a whole number from 0 to 999."
+}
+
+test "the notebook names those whose entries can't be read, until they're mended" {
+  set_time_limit(2m)
+  tab = open_tab("/")
+  write_weights(tab, [3, 10, 1, 11, 6, 7, 19])
+  tab.type("Votes of Mrs. Bloom", "-1")
+  tab.type("Votes of Lady Eze", "1.5")
+  expect tab.texts(css(".assessment")) == [complaint("Bloom and Eze")]
+  expect tab.is_disabled("Swear to these")
+  tab.type("Votes of Mrs. Bloom", "")
+  expect tab.texts(css(".assessment")) == [complaint("Eze")]
+  tab.type("Votes of Lady Eze", "006")
+  expect tab.texts(css(".assessment")) == [prompt]
+}
