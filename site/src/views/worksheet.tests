@@ -113,3 +113,20 @@ test "the notebook names those whose entries can't be read, until they're mended
   tab.type("Votes of Lady Eze", "006")
   expect tab.texts(css(".assessment")) == [prompt]
 }
+
+test "an entry is named and marked just when it's neither a weight nor blank, beside any clash" {
+  set_time_limit(3m)
+  tab = open_tab("/")
+  clash: List<Text> = if each(false, true) { ["These contradict motion 1."] } else { [] }
+  if not clash.is_empty() { vote(tab, "BEFG") }
+  write_weights(tab, [1, 1, 1, 1, 1, 1, 1])
+  tab.type("Votes of Col. Ashby", "")
+  bad: List<Text> = ["-1", "1.5", "abc", "1 2", "1e2", "-", "7."]
+  fine: List<Text> = ["", "   ", "\u{a0}", "0", "999", " 7 ", "007", "+7", "-0"]
+  for entry in bad + fine {
+    tab.type("Votes of Mayor Crumb", entry)
+    said = if bad.has(entry) { [complaint("Crumb")] + clash } else { clash }
+    expect tab.texts(css(".assessment")) == [if said.is_empty() { prompt } else { said.join(" ") }]
+    expect tab.count(css("[aria-invalid=true]")) == (if bad.has(entry) { 1 } else { 0 })
+  }
+}
