@@ -28,6 +28,7 @@ Where the brief is silent, the page decides as follows.
 - A motion is *settled* if it has the same result for every way of handing out those weights that fits the minutes. So some are settled from the start. The clerk gives a settled motion's result, and it can't be put.
 - The clerk knows only the charter and the minutes. So he may call a unanimous motion open at the start, as in Chief Whip 29, though it always passes.
 - There's time for 18 motions at Newcomer, 14 at Old Hand and 15 at Chief Whip. The clock moves only when a vote is taken. Midnight ends the motions, but not the oath or the bill.
+- The notebook names each councilor whose entry can't be read as a weight, and gives the range. It still lists any motions that the other entries contradict. An entry that's empty, or only spaces, is merely unfinished.
 - From the oath on, each councilor's place shows their price as well as any label that the minutes have earned them. The bill can't be put with a group that the minutes show would fail.
 - The paper awards three stars. *The weights* is for a correct oath. *The bill* is for passing it at the lowest possible price, whatever was sworn. *The pace* is for a correct oath after no more motions than the charter's par, which is how many the clerk would have needed.
 - A link to another charter asks before it replaces a sitting that's under way, and replaces a finished one without asking.

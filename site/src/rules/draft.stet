@@ -18,6 +18,20 @@ pub fn Draft.guess(self, seat: Seat) -> Weight? {
   Weight.of(try @entries[seat].trim().to_int())
 }
 
+// Those whose entry is neither a weight nor blank.
+pub fn Draft.unreadable(self) -> List<Seat> {
+  claim every seat: Seat {
+    result.has(seat) == (@guess(seat) is none and not @entries[seat].is_blank())
+  }
+
+  // The oath is never held up without a blank to fill in or somebody to name.
+  claim if @complete() is none {
+    not result.is_empty() or any entry in @entries { entry.is_blank() }
+  }
+
+  seats.filter(seat => @guess(seat) is none and not @entries[seat].is_blank())
+}
+
 pub fn Draft.holder(self, votes: Weight) -> Seat? {
   seats.first_where(seat => @guess(seat) == votes)
 }

@@ -70,7 +70,7 @@ pub view Worksheet() {
             maxlength="3"
             placeholder="?"
             aria-label="Votes of {full_name(seat)}"
-            aria-invalid={game.penciled.guess(seat) is none and game.penciled.entries[seat] != ""}
+            aria-invalid={game.penciled.unreadable().has(seat)}
             value={game.penciled.entries[seat]}
             on.click={@picked = none}
             on.input={write(seat, value)}
@@ -126,9 +126,17 @@ view Verdict(mistakes: Int) {
 }
 
 view Assessment() {
+  live unreadable = game.penciled.unreadable().map(seat => "{seated_at(seat).surname}")
+
   <p class="assessment" role="status">
+    if not @unreadable.is_empty() {
+      <b class="wrong">"What’s written for {cast.listed(@unreadable)} can’t be read. "</b>
+      "A weight is a whole number from 0 to 999. "
+    }
     match game.standing {
-      :unfinished => "Pick a weight, then a face, or type any whole number. Pick two faces to swap them."
+      :unfinished => if @unreadable.is_empty() {
+        "Pick a weight, then a face, or type any whole number. Pick two faces to swap them."
+      }
       :against_minutes([only]) => <b class="wrong">"These contradict motion {only}."</b>
       :against_minutes(numbers) => <b class="wrong">
         "These contradict motions {cast.listed(numbers.map(number => "{number}"))}."

@@ -33,13 +33,14 @@ test "a move that's given up halfway changes nothing" {
   expect written_weights(tab).join("") == ""
 }
 
-test "anything but a whole number counts as blank" {
+test "anything but a whole number holds up the oath" {
   tab = open_tab("/")
   write_weights(tab, [3, 10, 1, 11, 6, 7, 19])
   expect tab.texts(css(".assessment")) == ["These fit so far, with 63 coalitions still unknown."]
   entry = each("", "x", "-1", "2.5")
   tab.type("Votes of Lady Eze", entry)
-  expect tab.has_text(css(".assessment"), "type any whole number")
+  expect tab.texts(css(".assessment")) == [if entry == "" { prompt } else { complaint("Eze") }]
+  expect tab.is_disabled("Swear to these")
   expect tab.count(css("[aria-invalid=true]")) == (if entry == "" { 0 } else { 1 })
 }
 
