@@ -131,3 +131,10 @@ test "an entry is named and marked just when it's neither a weight nor blank, be
     expect tab.count(css("[aria-invalid=true]")) == (if bad.has(entry) { 1 } else { 0 })
   }
 }
+
+test "a weight that was picked up is put down at the oath" {
+  tab = open_tab("/")
+  write_weights(tab, [3, 10, 1, 11, 6, 7, 19])
+  for target in ["Weight of 3", "Swear to these", "I so swear"] { tab.click(target) }
+  expect tab.attribute("Weight of 3", "aria-pressed") == "false"
+}
