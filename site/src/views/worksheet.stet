@@ -12,6 +12,7 @@ type Pick = weight(Weight) | councilor(Seat)
 
 pub view Worksheet() {
   var picked: Pick? = none
+  tested claim @picked is none or not game.is_sworn
 
   fn choose(second: Pick) {
     match (@picked, second) {

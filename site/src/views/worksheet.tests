@@ -138,3 +138,19 @@ test "a weight that was picked up is put down at the oath" {
   for target in ["Weight of 3", "Swear to these", "I so swear"] { tab.click(target) }
   expect tab.attribute("Weight of 3", "aria-pressed") == "false"
 }
+
+test "any pick ends for good with an oath, whichever tab takes it" {
+  set_time_limit(3m)
+  tab = open_tab("/")
+  write_weights(tab, [3, 10, 1, 11, 6, 7, 19])
+  tab.click(each("Weight of 3", "Weigh Lady Eze"))
+  pressed = css(".worksheet [aria-pressed=true]")
+  expect tab.count(pressed) == 1
+  swearer = if each(true, false) { tab } else { open_tab("/") }
+  for target in ["Swear to these", "I so swear"] { swearer.click(target) }
+  expect tab.count(pressed) == 0
+  swearer.click("New council")
+  swearer.type(css("dialog input"), "1")
+  swearer.click("Begin")
+  expect tab.is_enabled("Weight of 3") and tab.count(pressed) == 0
+}
