@@ -14,6 +14,13 @@ pub view Worksheet() {
   var picked: Pick? = none
   tested claim @picked is none or not game.is_sworn
 
+  // The oath may be taken in another tab, so this isn't left to its button.
+  task drop_pick {
+    run while game.is_sworn
+
+    @picked = none
+  }
+
   fn choose(second: Pick) {
     match (@picked, second) {
       (some(:weight(votes)), :councilor(seat)) | (some(:councilor(seat)), :weight(votes)) =>
