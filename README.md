@@ -33,7 +33,7 @@ Where the brief is silent, the page decides as follows.
 - The paper awards three stars. *The weights* is for a correct oath. *The bill* is for passing it at the lowest possible price, whatever was sworn. *The pace* is for a correct oath after no more motions than the charter's par, which is how many the clerk would have needed.
 - A link to another charter asks before it replaces a sitting that's under way, and replaces a finished one without asking.
 - If an address has a level or a charter and names no real puzzle, a message says that the link couldn't be read, and which charter the page opened at. Nothing is guessed, the sitting and the notebook are left alone, and the address is cleared.
-- If the save can't be read when the page opens, a message says so, and that this sitting is new. That's so after any link too, and at each visit until a new sitting has been saved. Both messages stay until they're dismissed.
+- If the save can't be read when the page opens, a message says so, and that this sitting is new. It's given however the player arrives, until a new sitting has been saved. This message and a link's stay until they're dismissed.
 - Tabs share one sitting. A move or a new council lapses if another tab has changed the sitting and this one hasn't shown that yet. An oath lapses if the sitting or the weights change while it's being read, and a link's question is asked again if the sitting does. Penciling in another tab lowers the paddles, but only an oath lapses for it.
 
 ## Limits
@@ -56,6 +56,7 @@ These claims hold for every call that returns. None says what a view draws.
 - Someone is found essential, irrelevant or interchangeable exactly when that's so in every arrangement that fits. So no finding is false, and none is held back.
 - When one councilor is said to outweigh another, the two motions that are cited show it by themselves. No pair of motions is missed in which swapping one for the other turned a pass into a failure. Subtler rankings aren't looked for.
 - It lists exactly the motions that the player's numbers contradict, of those whose supporters all have a number. If there are none and all seven are filled in, it cites a ruling that they go against, whenever there is one.
+- An entry is found unreadable exactly when it isn't blank and isn't read as a weight, and every plain number from 0 to 999 is read as itself. So if the weights are incomplete, some entry is blank or found unreadable.
 - Weights that it calls certain are correct. Correct weights are never said to clash, and are called certain once all 128 coalitions are settled.
 
 **The oath, the bill and the paper**
@@ -77,8 +78,8 @@ These claims hold for every call that returns. None says what a view draws.
 - The page takes an oath only after the player has confirmed it. A yes counts only if the sitting that the page shows is still the one that it asked about.
 - A move or a new council changes nothing if the saved sitting isn't the one that it was made for. The penciled weights aren't compared, except by an oath.
 - A sitting is replaced only from the New council dialog or by a link, which asks first if the sitting is under way. It's under way from the first penciled weight, motion or oath until the bill.
-
-**The puzzles**
+- An address counts as a link exactly when it has a level or a charter. A level's name and a number from 1 to 999 are always read as that puzzle, and a link names one only if the whole of each part does.
+- A link opens only the charter that it names, so one that can't be read opens none. Reporting it saves nothing.
 
 - A puzzle has the level and the number that were asked for, seven weights or at Chief Whip eight, and a threshold of more than half the votes.
 - At Newcomer, exactly one councilor is essential and exactly one has never mattered.
@@ -94,10 +95,14 @@ Each time a puzzle is made or loaded, the councilors must hold seven different w
 
 - All that the page draws and says, and its keys, links and saving. That includes passing the right supporters, minutes and rulings to the proved rules. Page tests read the figures back, and compare them with answers that were worked out separately.
 - That two secrets with the same results look the same until the oath, by comparing the text and controls of two pages.
+- That an unreadable link or save always gets its message, and that nothing else on the way to it changes the sitting or the notebook. The messages are in a live region, but no real screen reader has been tried.
+- That prices and labels are whole and apart, at ten widths from 320 to 1,920 px.
+- That nothing in the notebook is picked after the oath.
 - That the clerk announces the result that was recorded.
 - Two tabs that act at once, by racing votes, oaths, links and new councils against what another tab can save.
 - That the New council dialog replaces a sitting only on Begin.
 - The count of arrangements, the power figures, the reasons that the clerk gives, and how an entry that isn't a plain number is read.
+- That a sitting that the first version saved still loads.
 - That a link always gives the same puzzle. The tests pin two at each level, and play one of those in the page. slow/every_charter.sh shows that each of the 2,997 can be drawn up and hasn't changed.
 
 ## The code
