@@ -4,7 +4,9 @@ A deduction game about committee politics. Seven councilors hold different numbe
 
 1. **Put silly motions.** Pick supporters and call the vote, which takes ten minutes of the evening. The rose window has a pane for each of the 128 coalitions, which lights up once its result is settled.
 2. **Swear to your weights.** Try numbers in the notebook, which adds up the minutes and marks any clash. You can swear once.
-3. **Pass the real bill.** Each councilor now has a price, and you get one try at the cheapest coalition that wins. The morning paper then prints the secret.
+3. **Pass the real bill.** Each councilor now has a price, and you get one try at the cheapest coalition that wins. The morning paper then prints the secret, and reviews your motions.
+
+If you're stuck, cross out weights in the notebook's grid, or ask the clerk a favor: he'll suggest a motion, or look into a councilor.
 
 The keys A to G pick councilors, X clears them, N gathers the next group that's still in doubt and V calls the vote. There are three levels of 999 numbered charters each, and the paper has a link for a friend to play the same one. The browser keeps your sitting.
 
@@ -27,14 +29,24 @@ Where the brief is silent, the page decides as follows.
 - The threshold is public, and so is the list of weights. The secret is who holds which. At the hardest level the list has an eighth weight, which nobody holds.
 - A motion is *settled* if it has the same result for every way of handing out those weights that fits the minutes. So some are settled from the start. The clerk gives a settled motion's result, and it can't be put.
 - The clerk knows only the charter and the minutes. So he may call a unanimous motion open at the start, as in Chief Whip 29, though it always passes.
-- There's time for 18 motions at Newcomer, 14 at Old Hand and 15 at Chief Whip. The clock moves only when a vote is taken. Midnight ends the motions, but not the oath or the bill.
+- There's time for 18 motions at Newcomer, 14 at Old Hand and 15 at Chief Whip. The clock moves only when a vote is taken. Midnight ends the motions, but not the oath or the bill. From the oath on, the clock says that the motions are over.
 - The notebook names each councilor whose entry can't be read as a weight, and gives the range. It still lists any motions that the other entries contradict. An entry that's empty, or only spaces, is merely unfinished.
 - From the oath on, each councilor's place shows their price as well as any label that the minutes have earned them. The bill can't be put with a group that the minutes show would fail.
-- The paper awards three stars. *The weights* is for a correct oath. *The bill* is for passing it at the lowest possible price, whatever was sworn. *The pace* is for a correct oath after no more motions than the charter's par, which is how many the clerk would have needed.
+- The paper awards three stars. *The weights* is for a correct oath. *The bill* is for passing it at the lowest possible price, whatever was sworn. *The pace* is for a correct oath with motions plus favors at most the charter's par, which is how many motions the clerk would have needed.
 - A link to another charter asks before it replaces a sitting that's under way, and replaces a finished one without asking.
 - If an address has a level or a charter and names no real puzzle, a message says that the link couldn't be read, and which charter the page opened at. Nothing is guessed, the sitting and the notebook are left alone, and the address is cleared.
 - If the save can't be read when the page opens, a message says so, and that this sitting is new. It's given however the player arrives, until a new sitting has been saved. This message and a link's stay until they're dismissed.
-- Tabs share one sitting. A move or a new council lapses if another tab has changed the sitting and this one hasn't shown that yet. An oath lapses if the sitting or the weights change while it's being read, and a link's question is asked again if the sitting does. Penciling in another tab lowers the paddles, but only an oath lapses for it.
+- Tabs share one sitting. A move or a new council lapses if another tab has changed the sitting and this one hasn't shown that yet. An oath lapses if the sitting or the weights change while it's being read, and a link's question is asked again if the sitting does. Penciling in another tab lowers the paddles, but only an oath lapses for it. A favor is a move like a vote. A cross is like penciling, except that no oath lapses for it.
+
+### The grid, favors and the review
+
+- The grid has a cell for each councilor and each of the charter's weights. Until the oath, the player can cross out any cell or restore it, for free. Crosses are saved and put a sitting under way. They limit nothing, and the clerk doesn't reason from them.
+- Favors can be asked until the oath. One takes no time, but counts as a motion against par, and puts a sitting under way. A new sitting has no favors or crosses, and nor does one that was saved before there were any.
+- *Suggest a motion.* The clerk raises the open group that splits the fitting arrangements most evenly, and says in how many it passes. Among ties he leaves out Gupta if he can, then Finch, and so on. Asking again before the next vote is free. At midnight, or with everything settled, there's no suggestion.
+- *Look into a councilor.* He strikes from that row the weights that the councilor holds in no fitting arrangement, and keeps it up to date for free. There he flags as unproven each cross that he hasn't struck. If he can strike nothing yet, he says so, charges nothing and doesn't take on the row. This is still offered after midnight.
+- Asking about a row that he already keeps is free. A cell that he has struck can still be crossed out and restored, and his strike stays.
+- After each vote, he says in how many of the arrangements that fitted before it the motion would have passed. Before a vote, he gives odds only with a suggestion.
+- The paper gives motions and favors separately, and reviews each motion with those odds. It says that the motion was as even as any, or else gives the group that he'd have suggested.
 
 ## Limits
 
