@@ -260,14 +260,14 @@ fn first_version(stage: Str) -> Text {
 }
 
 test "a sitting that the first version saved still loads, at every stage" {
-  (stage, next_step) = each(
-    (`"debating"`, "Call the vote"),
-    (`{"sworn":[3,10,1,11,6,7,19]}`, "Put the bill"),
-    (`{"adjourned":[[3,10,1,11,6,7,19],75]}`, "Read the Gazette"),
+  (stage, next_step, clock) = each(
+    (`"debating"`, "Call the vote", "17 motions left"),
+    (`{"sworn":[3,10,1,11,6,7,19]}`, "Put the bill", "The motions are over"),
+    (`{"adjourned":[[3,10,1,11,6,7,19],75]}`, "Read the Gazette", "The motions are over"),
   )
   tab = open_blank_tab()
   tab.store(:local, "sitting", first_version(stage))
   tab.visit("/")
-  expect tab.is_visible(next_step) and tab.is_visible("17 motions left")
+  expect tab.is_visible(next_step) and tab.texts(css(".clock figcaption *")) == ["9:10 pm", clock]
   expect playing.written_weights(tab) == ["3", "10", "1", "11", "6", "7", "19"]
 }

@@ -36,6 +36,13 @@ test "numbers that aren't the charter's are correct if they decide everything al
   expect tab.is_focused(css("#desk"))
 }
 
+test "from the oath on, the clock says that the motions are over" {
+  tab = open_tab("/")
+  vote(tab, "BEFG")
+  swear(tab, [3, 10, 1, 11, 6, 7, 19])
+  expect tab.texts(css(".clock figcaption *")) == ["9:10 pm", "The motions are over"]
+}
+
 test "swapping the two lightest councilors is wrong about just two coalitions" {
   tab = open_tab("/")
   swear(tab, [1, 10, 3, 11, 6, 7, 19])

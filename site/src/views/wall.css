@@ -34,6 +34,7 @@ li { width: 22%; margin: 0 }
 .clock .hours { stroke-width: 4 }
 figcaption { display: grid; color: var(--moonlight); font-size: 1rem; line-height: 1.25 }
 figcaption strong { color: var(--paper); font-size: 1.5rem }
+.over { max-width: 6em; margin-inline: auto }
 .late strong { color: #ff9d8a }
 
 @media (width < 76rem) {

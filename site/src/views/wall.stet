@@ -44,7 +44,11 @@ view TownClock(motions_left: Int) {
     </svg>
     <figcaption>
       <strong>{agenda.time_text(motions_left)}</strong>
-      <span>"{motions_left.with_noun("motion", "motions")} left"</span>
+      if game.is_sworn {
+        <span class="over">"The motions are over"</span>
+      } else {
+        <span>"{motions_left.with_noun("motion", "motions")} left"</span>
+      }
     </figcaption>
   </figure>
 }
