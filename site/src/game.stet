@@ -6,6 +6,7 @@ import ./rules/clerk { Clerk }
 import ./rules/coalition { Coalition, Seat, includes, nobody, toggled }
 import ./rules/draft { Draft }
 import ./rules/findings { Finding }
+import ./rules/odds { Odds }
 import ./rules/puzzle { Level, Number, Puzzle, draw_up }
 import ./rules/sitting { Proceedings, Sitting }
 import ./rules/voting { Weight, Weights }
@@ -106,7 +107,8 @@ fn Saved.start_over(edit self, drawn: Puzzle, seen: Proceedings) -> Bool {
   true
 }
 
-pub data News { passed: Bool, panes_lit: Int, discoveries: List<Finding> }
+// `odds` are those of the motion before it was put.
+pub data News { passed: Bool, odds: Odds, panes_lit: Int, discoveries: List<Finding> }
 
 live saved = storage.slot(
   "sitting",
@@ -187,12 +189,14 @@ pub fn toggle(seat: Seat) {
 pub fn put_motion() {
   if not @can_put_motion { return }
   (group, open_before, exposed_before) = (@supporters, @open_count, @exposed)
+  odds = @advisor.odds(group)
   if not play(:put_motion(group)) { return }
 
   // Saving may have brought in another tab's notes, which lowers the paddles.
   gather(group)
   @news = News {
     passed: @minutes[@minutes.size - 1].passed,
+    odds,
     panes_lit: open_before - @open_count,
     discoveries: @exposed.filter(finding => not exposed_before.has(finding)),
   }

@@ -3,6 +3,7 @@
 import json { Json }
 import ./charter { Charter, is_drawn_from }
 import ./coalition { Coalition, coalition_count, coalitions, is_within }
+import ./odds { Odds, odds_of }
 import ./voting { Weights, passes, support_never_hurts, tally }
 
 // One line of the minutes.
@@ -61,6 +62,8 @@ pub fn Clerk.rulings(self) -> List<Ruling> {
 
   List.filled_by(coalition_count, group => @ruling(group))
 }
+
+pub fn Clerk.odds(self, group: Coalition) -> Odds { odds_of(@possible, @charter.threshold, group) }
 
 // The first open coalition after this one, starting again from the first if need be.
 pub fn next_open(rulings: [Ruling], after: Coalition) -> Coalition? {

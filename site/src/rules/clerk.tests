@@ -32,3 +32,11 @@ test "the clerk also sees what takes arithmetic" {
   // They hold 4, 6 and 7 or 5, 6 and 7, in any of 6 orders, and the rest are in any of 24.
   expect clerk.possible.size == 2 * 6 * 24
 }
+
+test "the odds count only the arrangements that fit" {
+  expect Clerk(one_to_seven, []).odds(group("ABC")) == Odds { passing: 2 * 6 * 24, total: 5040 }
+
+  // D can stand in for C only if A and B hold 6 and 7. Then D needs the 4 or 5 that C hasn't got.
+  expect Clerk(one_to_seven, [passed("ABC")]).odds(group("ABD"))
+    == Odds { passing: 2 * 2 * 6, total: 2 * 6 * 24 }
+}

@@ -18,10 +18,11 @@ test "each vote says what it settled, and narrows the arrangements" {
   expect tab.texts(css(".remaining")) == ["5,040 arrangements fit"]
   vote(tab, "BEFG")
   expect speech(tab)
-    == "The motion has passed. That lights 11 panes of the window. Who will back the next?"
+    == "The motion has passed. It would have passed in 720 of 5,040 arrangements. That lights 11 panes of the window. Who will back the next?"
   expect tab.texts(css(".remaining")) == ["720 arrangements fit"]
   vote(tab, "ABCDEF")
   expect speech(tab).ends_with("Miss Gupta is essential.")
+  expect speech(tab).starts_with("The motion has failed. It would have passed in 540 of 720 ")
 }
 
 test "the findings expose the councilors as the results come in" {

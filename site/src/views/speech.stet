@@ -32,6 +32,7 @@ fn why_motions_ended() -> Str {
 
 view Announcement(news: News) {
   <strong>"The motion has {if news.passed { "passed" } else { "failed" }}. "</strong>
+  "It would have passed in {news.odds.text()} arrangements. "
   "That lights {news.panes_lit.with_noun("pane", "panes")} of the window. "
   match news.discoveries {
     [] => if game.has_motions { "Who will back the next?" }
