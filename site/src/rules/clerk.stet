@@ -3,7 +3,7 @@
 import json { Json }
 import ./charter { Charter, is_drawn_from }
 import ./coalition { Coalition, coalition_count, coalitions, is_within }
-import ./odds { Odds, odds_of }
+import ./odds { Odds, Suggestion, closest_call, odds_of }
 import ./voting { Weights, passes, support_never_hurts, tally }
 
 // One line of the minutes.
@@ -64,6 +64,9 @@ pub fn Clerk.rulings(self) -> List<Ruling> {
 }
 
 pub fn Clerk.odds(self, group: Coalition) -> Odds { odds_of(@possible, @charter.threshold, group) }
+
+// The open motion that's nearest to a toss-up.
+pub fn Clerk.suggestion(self) -> Suggestion? { closest_call(@possible, @charter.threshold) }
 
 // The first open coalition after this one, starting again from the first if need be.
 pub fn next_open(rulings: [Ruling], after: Coalition) -> Coalition? {

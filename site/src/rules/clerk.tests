@@ -1,4 +1,5 @@
-import ./helpers { failed, group, passed }
+import ./coalition { includes, seats }
+import ./helpers { failed, first_charter, group, minutes_of, passed }
 
 const one_to_seven = Charter { brass: [1, 2, 3, 4, 5, 6, 7], threshold: 17 }
 
@@ -39,4 +40,37 @@ test "the odds count only the arrangements that fit" {
   // D can stand in for C only if A and B hold 6 and 7. Then D needs the 4 or 5 that C hasn't got.
   expect Clerk(one_to_seven, [passed("ABC")]).odds(group("ABD"))
     == Odds { passing: 2 * 2 * 6, total: 2 * 6 * 24 }
+}
+
+test "he suggests the most even motion, and gives its odds" {
+  expect Clerk(first_charter, []).suggestion()
+    == Suggestion { group: group("ABCDE"), odds: Odds { passing: 2400, total: 5040 } }
+  expect Clerk(first_charter, [failed("ABCDE")]).suggestion()
+    == Suggestion { group: group("ABCDF"), odds: Odds { passing: 1056, total: 2640 } }
+  expect Clerk(first_charter, ["DEFG", "ABDG", "BCEFG"].map(passed)).suggestion() is none
+}
+
+// This follows the rule's words, and knows nothing of how coalitions are numbered.
+fn slow_suggestion(clerk: Clerk) -> Coalition? {
+  open = coalitions.filter(backers => clerk.ruling(backers) == :open)
+  gaps = open.map(backers => (backers, lopsidedness(clerk, backers)))
+  least = try gaps.map(((_, gap)) => gap).min()
+  var tied = gaps.filter(((_, gap)) => gap == least).map(((backers, _)) => backers)
+  for seat in seats.reversed() {
+    without = tied.filter(backers => not includes(backers, seat))
+    if not without.is_empty() { tied = without }
+  }
+
+  tied.first()
+}
+
+fn lopsidedness(clerk: Clerk, backers: Coalition) -> Int {
+  threshold = clerk.charter.threshold
+  clerk.possible.sum(held => if passes(held, threshold, backers) { 1 } else { -1 }).abs()
+}
+
+test "his suggestion is the one that a slow model picks" (a: Coalition, b: Coalition) {
+  set_time_limit(2m)
+  clerk = Clerk(first_charter, minutes_of([group("ABCDEF"), a, b]))
+  expect clerk.suggestion()?.group == slow_suggestion(clerk)
 }

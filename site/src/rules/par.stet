@@ -1,6 +1,7 @@
 // A methodical player, who shows that a puzzle can be solved in time and sets a score to beat.
 import ./charter { Charter, is_drawn_from }
-import ./coalition { Coalition, coalition_count }
+import ./coalition { Coalition }
+import ./odds { closest_call }
 import ./voting { Weights, passes }
 
 spec fn agree_on(motions: [Coalition], a: Weights, b: Weights, threshold: Int) -> Bool {
@@ -29,39 +30,9 @@ pub fn methodical_motions(charter: Charter, secret: Weights) -> List<Coalition> 
         == (is_drawn_from(held, charter.brass) and agree_on(motions, held, secret, threshold))
     }
 
-    group = closest_call(possible, threshold) else return motions
+    group = closest_call(possible, threshold)?.group else return motions
     passed = passes(secret, threshold, group)
     possible.retain(held => passes(held, threshold, group) == passed)
     motions.push(group)
   }
-}
-
-spec fn is_agreed(possible: [Weights], threshold: Int, group: Coalition) -> Bool {
-  every a in possible {
-    every b in possible { passes(a, threshold, group) == passes(b, threshold, group) }
-  }
-}
-
-// The coalition that splits the possibilities most evenly, or none if they all agree.
-fn closest_call(possible: [Weights], threshold: Int) -> Coalition? {
-  claim if result is none {
-    every group: Coalition { is_agreed(possible, threshold, group) }
-  }
-
-  var best: Coalition? = none, largest_minority = 0
-  for group in 0..coalition_count {
-    invariant if best is none {
-      largest_minority == 0
-        and every earlier in 0..group { is_agreed(possible, threshold, earlier) }
-    }
-
-    passing = possible.count(held => passes(held, threshold, group))
-    minority = min(passing, possible.size - passing)
-    if minority > largest_minority {
-      best = group
-      largest_minority = minority
-    }
-  }
-
-  best
 }

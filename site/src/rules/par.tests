@@ -1,4 +1,5 @@
 import ./clerk { Clerk, Minute }
+import ./helpers { first_charter, first_secret, minutes_of }
 
 test "the methodical player wastes no motion, and leaves nothing open" {
   known = Charter { brass: [1, 3, 4, 7, 8, 11, 20], threshold: 38 }
@@ -10,4 +11,15 @@ test "the methodical player wastes no motion, and leaves nothing open" {
   }
 
   expect not Clerk(known, minutes).rulings().has(:open)
+}
+
+test "the clerk's suggestions are the methodical player's motions" {
+  var motions = List<Coalition>()
+  while Clerk(first_charter, minutes_of(motions)).suggestion() is some(next) {
+    motions.push(next.group)
+  }
+
+  wanted = "ABCDE ABCDF ABCEG ABDEF CEFG CDFG ABCDG DEFG ABDG ADEG BDEG".words().list()
+  expect motions == wanted.map(helpers.group)
+  expect motions == methodical_motions(first_charter, first_secret)
 }
