@@ -8,7 +8,7 @@ import ./rules/draft { Draft }
 import ./rules/findings { Finding }
 import ./rules/odds { Odds }
 import ./rules/puzzle { Level, Number, Puzzle, draw_up }
-import ./rules/sitting { Proceedings, Sitting }
+import ./rules/sitting { Favor, Proceedings, Sitting }
 import ./rules/voting { Weight, Weights }
 
 data Saved { sitting: Sitting, draft: Draft = Draft {} }
@@ -20,7 +20,9 @@ fn Saved.is_under_way(self) -> Bool {
   claim result == (@sitting.stage is not :adjourned(_, _) and not is_untouched)
 
   match @sitting.stage {
-    :debating => not @sitting.minutes.is_empty() or @draft != Draft {}
+    :debating => not @sitting.minutes.is_empty()
+      or not @sitting.favors.is_empty()
+      or @draft != Draft {}
     :sworn(_) => true
     :adjourned(_, _) => false
   }
@@ -28,6 +30,7 @@ fn Saved.is_under_way(self) -> Bool {
 
 type Move =
   | put_motion(Coalition)
+  | ask(Favor)
   | pencil_in(Seat, Text)
   | swap_guesses(Seat, Seat)
   | hand_weight(Seat, Weight)
@@ -39,7 +42,7 @@ fn Saved.apply(edit self, move: Move, seen: Proceedings) -> Bool {
   claim result == (old @sitting.proceedings() == seen)
   claim result or identical(self, old self)
 
-  // No move alters the secret, or a minute, an oath or a bill that has been recorded.
+  // No move alters the secret, or a minute, a favor, an oath or a bill that has been recorded.
   claim @sitting.carries_on(old @sitting)
 
   // And none is recorded but by the move that's meant to.
@@ -61,6 +64,14 @@ fn Saved.apply(edit self, move: Move, seen: Proceedings) -> Bool {
       @sitting.minutes == seen.minutes
     }
   }
+
+  // A favor is counted just when it's asked for and given.
+  claim @sitting.favors
+    == if result and move is :ask(favor) and seen.would_count(favor) {
+      seen.favors + [favor]
+    } else {
+      old @sitting.favors
+    }
 
   // The notebook changes only where the player wrote in it.
   claim every seat: Seat {
@@ -87,6 +98,7 @@ fn Saved.apply(edit self, move: Move, seen: Proceedings) -> Bool {
   if @sitting.proceedings() != seen { return false }
   match move {
     :put_motion(group) => @sitting.put_motion(group)
+    :ask(favor) => @sitting.ask(favor)
     :pencil_in(seat, entry) => @draft.entries[seat] = entry
     :swap_guesses(a, b) => @draft.entries.swap(a, b)
     :hand_weight(seat, votes) => @draft.hand(seat, votes)
@@ -131,6 +143,9 @@ pub var recruit: Seat? = none
 // What the last vote taught, which is shown until the player picks other supporters.
 pub var news: News? = none
 
+// The odds of the group whose paddles are up, if it's the clerk who raised them.
+pub var suggested: Odds? = none
+
 // This tells a replay of a charter from the sitting before it.
 pub var councils_begun = 0
 
@@ -157,6 +172,9 @@ pub live supporters: Coalition = @report?.backers else @picked
 // While a result is being announced, the paddles that are up are those of the motion's supporters.
 tested claim @news is none or @minutes.last()?.supporters == @supporters
 
+// Before a vote, odds are given only with a suggestion that has been counted.
+tested claim @suggested is none or @tonight.favors.has(:suggestion(@minutes.size))
+
 // Nothing else changes a sitting, apart from `begin`, which replaces it. app.stet has that claim.
 fn play(move: Move) -> ignorable Bool {
   seen = @tonight
@@ -177,6 +195,7 @@ pub fn begin(level: Level, number: Number) -> ignorable Bool {
 pub fn gather(group: Coalition) {
   @picked = group
   @news = none
+  @suggested = none
   @recruit = none
 }
 
@@ -200,6 +219,13 @@ pub fn put_motion() {
     panes_lit: open_before - @open_count,
     discoveries: @exposed.filter(finding => not exposed_before.has(finding)),
   }
+}
+
+pub fn ask_for_motion() {
+  if not @has_motions or not play(:ask(:suggestion(@minutes.size))) { return }
+  suggestion = @advisor.suggestion() else panic("a motion is open, so there's one to suggest")
+  gather(suggestion.group)
+  @suggested = suggestion.odds
 }
 
 pub fn pencil_in(seat: Seat, entry: Str) { play(:pencil_in(seat, entry)) }

@@ -1,5 +1,5 @@
 import test_tabs { BrowserTab, css, open_blank_tab, open_tab }
-import ./playing { backers, pick, speech, vote, write_weights }
+import ./playing { backers, favors, pick, speech, vote, write_weights }
 
 with test_tabs
 
@@ -22,6 +22,9 @@ test "two secrets that give the same results look the same until the oath" {
     for tab in tabs { vote(tab, initials) }
     expect tabs[0].screen() == tabs[1].screen()
   }
+
+  for tab in tabs { tab.click("Suggest a motion") }
+  expect tabs[0].screen() == tabs[1].screen()
 
   // These weights are right in just one of the towns, and each of these groups would pass in one.
   for tab in tabs { write_weights(tab, [3, 10, 1, 11, 6, 7, 19]) }
@@ -122,6 +125,7 @@ test "a motion that passes as another tab pencils in a weight is announced as pa
 table Meddling | changes_sitting: Bool {
   pencils      | false
   votes        | true
+  asks_favor   | true
   swears       | true
   puts_bill    | true
   moves_town   | true
@@ -131,6 +135,7 @@ fn meddle(tab: BrowserTab, how: Meddling) {
   match how {
     :pencils => write_weights(tab, [19])
     :votes => vote(tab, "ABCDE")
+    :asks_favor => tab.click("Suggest a motion")
     :swears => playing.swear(tab, [9, 9, 9, 9, 9, 9, 9])
     :puts_bill => {
       playing.swear(tab, [9, 9, 9, 9, 9, 9, 9])
@@ -245,6 +250,26 @@ test "a new council leaves alone any change to the sitting that its tab hasn't s
   before = saved_text(tab)
   tab.click("Begin")
   expect saved_text(tab) == before and tab.is_visible("Begin")
+}
+
+test "two tabs that each ask for a motion both show one favor" {
+  (one, other) = (open_tab("/"), open_tab("/"))
+  for tab in [one, other] { tab.click("Suggest a motion") }
+  expect favors(one) == 1 and favors(other) == 1 and backers(other) == "ABCDE"
+}
+
+test "whatever another tab has just saved, a suggestion is given and counted, or is neither" {
+  set_time_limit(3m)
+  tab = open_tab("/")
+  how = each(Meddling.all)
+  interrupt(tab, how, false)
+  before = saved_text(tab)
+  tab.click("Suggest a motion")
+  if how.changes_sitting {
+    expect saved_text(tab) == before and not speech(tab).contains("I suggest")
+  } else {
+    expect favors(tab) == 1 and backers(tab) == "ABCDE" and speech(tab).contains("I suggest")
+  }
 }
 
 // A save of the first charter after one motion, as the first version of the page wrote it.

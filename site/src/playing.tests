@@ -30,6 +30,11 @@ pub fn vote(tab: BrowserTab, initials: Str) {
 
 pub fn speech(tab: BrowserTab) -> Text { tab.texts(css(".speech")).join("") }
 
+// How many favors the desk says have been asked.
+pub fn favors(tab: BrowserTab) -> Int {
+  tab.texts(css(".favors .favor-count"))[0].cut(' ').0.to_int() else panic("there's no count")
+}
+
 // What the page is saying about things that it couldn't read.
 pub fn messages(tab: BrowserTab) -> List<Text> { tab.texts(css(".toast > :not(button)")) }
 

@@ -16,32 +16,51 @@ pub type Stage =
 
 pub Stage is Json
 
+// A suggestion is known by how many motions came before it, so that asking again is the same favor.
+pub type Favor = suggestion(motions_before: Int)
+
+pub Favor is Json
+
 // The puzzle is private, so that the page knows only what `proceedings` gives out.
-pub type Sitting { puzzle: Puzzle, pub readonly minutes: List<Minute>, pub readonly stage: Stage }
+pub type Sitting {
+  puzzle: Puzzle,
+  pub readonly minutes: List<Minute>,
+  pub readonly stage: Stage,
+  pub readonly favors: List<Favor> = [],
+}
   // No motion is put after midnight.
   claim @minutes.size <= @puzzle.level.motions
   // Every result in the minutes is the true one.
   claim every minute in @minutes {
     minute.passed == passes(@puzzle.held, @puzzle.charter.threshold, minute.supporters)
   }
+  // No favor is counted twice.
+  // allow(slow-guard): An evening has room for only 25 favors.
+  claim every later in 0..@favors.size {
+    every earlier in 0..later { @favors[earlier] != @favors[later] }
+  }
   // Nothing that has been recorded is undone, even by a method that's added later.
   claim every method { @carries_on(old self) }
 
 pub Sitting is Json
 
-// Whether this has the earlier sitting's secret, and all that it had recorded: each minute in its
-// place, any oath and any bill. Nothing is added to the minutes after an oath.
+// Whether this has the earlier sitting's secret, and all that it had recorded: each minute and
+// favor in its place, any oath and any bill. No minute or favor is added after an oath.
 pub spec fn Sitting.carries_on(self, earlier: Sitting) -> Bool {
   identical(@puzzle, earlier.puzzle) and match earlier.stage {
-    :debating => earlier.minutes.is_prefix_of(@minutes)
-    :sworn(oath) =>
-      @minutes == earlier.minutes and @stage is :sworn(kept) | :adjourned(kept, _) and kept == oath
-    :adjourned(_, _) => @minutes == earlier.minutes and @stage == earlier.stage
+    :debating => earlier.minutes.is_prefix_of(@minutes) and earlier.favors.is_prefix_of(@favors)
+    :sworn(oath) => @minutes == earlier.minutes
+      and @favors == earlier.favors
+      and @stage is :sworn(kept) | :adjourned(kept, _)
+      and kept == oath
+    :adjourned(_, _) =>
+      @minutes == earlier.minutes and @favors == earlier.favors and @stage == earlier.stage
   }
 }
 
 pub fn Sitting.new(puzzle: Puzzle) -> Sitting {
   claim identical(result.puzzle, puzzle) and result.minutes.is_empty() and result.stage == :debating
+  claim result.favors.is_empty()
 
   Sitting { puzzle, minutes: [], stage: :debating }
 }
@@ -63,6 +82,7 @@ pub fn Sitting.put_motion(edit self, supporters: Coalition) {
 
   claim if not is_in_order { identical(self, old self) }
   claim identical(@puzzle, old @puzzle) and identical(@stage, old @stage)
+  claim identical(@favors, old @favors)
 
   if @stage != :debating or @motions_left() == 0 { return }
   if Clerk(@puzzle.charter, @minutes).ruling(supporters) != :open { return }
@@ -70,10 +90,28 @@ pub fn Sitting.put_motion(edit self, supporters: Coalition) {
   @minutes.push(Minute { supporters, passed })
 }
 
+// Counts a favor, unless the clerk has done it already or has nothing to give.
+pub fn Sitting.ask(edit self, favor: Favor) {
+  spec is_given = old @proceedings().would_count(favor)
+  claim @favors == if is_given { old @favors + [favor] } else { old @favors }
+  claim identical(@puzzle, old @puzzle) and identical(@minutes, old @minutes)
+  claim identical(@stage, old @stage)
+
+  if @stage != :debating or @favors.has(favor) { return }
+  advisor = Clerk(@puzzle.charter, @minutes)
+  can_help = match favor {
+    :suggestion(motions_before) =>
+      motions_before == @minutes.size and @motions_left() > 0 and advisor.suggestion() is not none
+  }
+
+  if can_help { @favors.push(favor) }
+}
+
 // Proposes the weights, which can be done only once.
 pub fn Sitting.swear(edit self, proposal: Weights) {
   claim @stage == if old @stage == :debating { Stage.sworn(proposal) } else { old @stage }
   claim identical(@puzzle, old @puzzle) and identical(@minutes, old @minutes)
+  claim identical(@favors, old @favors)
 
   if @stage == :debating { @stage = :sworn(proposal) }
 }
@@ -83,6 +121,7 @@ pub fn Sitting.put_bill(edit self, backers: Coalition) {
   claim @stage
     == if old @stage is :sworn(sworn) { Stage.adjourned(sworn, backers) } else { old @stage }
   claim identical(@puzzle, old @puzzle) and identical(@minutes, old @minutes)
+  claim identical(@favors, old @favors)
 
   if @stage is :sworn(proposal) { @stage = :adjourned(proposal, backers) }
 }
@@ -169,6 +208,7 @@ pub data Proceedings {
   number: Number,
   charter: Charter,
   minutes: List<Minute>,
+  favors: List<Favor>,
   motions_left: Int,
   stage: Stage,
   prices: Prices?,
@@ -176,12 +216,23 @@ pub data Proceedings {
   report: Report?,
 }
 
+// Whether asking for this would be a new favor, and one that tells the player something.
+pub spec fn Proceedings.would_count(self, favor: Favor) -> Bool {
+  @stage == :debating and not @favors.has(favor) and match favor {
+    :suggestion(motions_before) => motions_before == @minutes.size
+      and @motions_left > 0
+      and any group: Coalition {
+        could_end(true, group, @charter, @minutes) and could_end(false, group, @charter, @minutes)
+      }
+  }
+}
+
 // Nothing else tells of the puzzle, so that the two lemmas below cover any field that's added.
 pub fn Sitting.proceedings(self) -> Proceedings {
   claim result.level == @puzzle.level and result.number == @puzzle.number
   claim result.charter == @puzzle.charter and result.minutes == @minutes and result.stage == @stage
   claim result.motions_left + @minutes.size == @puzzle.level.motions
-  claim result.report == @report()
+  claim result.favors == @favors and result.report == @report()
 
   // A price says a lot about a weight, so the prices wait for the oath.
   claim if @stage == :debating {
@@ -196,6 +247,7 @@ pub fn Sitting.proceedings(self) -> Proceedings {
     number: @puzzle.number,
     charter: @puzzle.charter,
     minutes: @minutes,
+    favors: @favors,
     motions_left: @motions_left(),
     stage: @stage,
     prices: if is_sworn { @puzzle.prices } else { none },
@@ -210,6 +262,7 @@ spec fn have_same_history(one: Sitting, other: Sitting) -> Bool {
     and one.puzzle.number == other.puzzle.number
     and one.puzzle.charter == other.puzzle.charter
     and one.minutes == other.minutes
+    and one.favors == other.favors
     and one.stage == other.stage
 }
 

@@ -1,5 +1,6 @@
 import ./coalition { coalitions }
 import ./helpers { failed, group, passed }
+import ./par
 
 const sample = Puzzle {
   level: :old_hand,
@@ -61,4 +62,27 @@ test "a saved sitting whose minutes were falsified isn't read" {
   saved = json.encode(sitting)
   expect json.try_decode<Sitting>(saved) == sitting
   expect json.try_decode<Sitting>(saved.replace("true", "false")) is none
+}
+
+test "a suggestion is counted once for each motion, and takes no time" {
+  var sitting = Sitting(sample)
+  for motions_before in [0, 0, 1] { sitting.ask(:suggestion(motions_before)) }
+  expect sitting.favors == [:suggestion(0)] and sitting.motions_left() == 14
+  sitting.put_motion(group("DFG"))
+  sitting.ask(:suggestion(1))
+  expect sitting.favors == [:suggestion(0), :suggestion(1)]
+}
+
+test "there's no suggestion at midnight, with everything settled, or after the oath" {
+  settling = par.methodical_motions(sample.charter, sample.held)
+  (motions, stage) = each(
+    (List.filled(14, group("DEG")), Stage.debating),
+    (settling, Stage.debating),
+    (List<Coalition>(), Stage.sworn(sample.held)),
+  )
+  minutes =
+    motions.map(supporters => Minute { supporters, passed: passes(sample.held, 38, supporters) })
+  var sitting = Sitting { puzzle: sample, minutes, stage }
+  sitting.ask(:suggestion(minutes.size))
+  expect sitting.favors == []
 }

@@ -5,6 +5,7 @@ import ../game
 import ../rules/bill { Prices }
 import ../rules/coalition { nobody }
 import ../rules/sitting { Report }
+import ./favors { Favors }
 import ./gazette { Gazette }
 import ./portrait { ClerkPortrait }
 import ./speech { Speech }
@@ -26,6 +27,7 @@ pub view Desk() {
     <div class="clerk"><ClerkPortrait/></div>
     <p class="speech" role="status"><Speech/></p>
     <NextStep/>
+    <Favors/>
   </div>
 }
 

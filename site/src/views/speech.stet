@@ -14,6 +14,9 @@ pub view Speech() {
     <OnTheBill are_weights_correct={mistakes == 0}/>
   } else if game.news is some(news) {
     <Announcement news={news}/>
+  } else if game.suggested is some(odds) {
+    <strong>"I suggest {surnames(game.supporters)}. "</strong>
+    "It passes in {odds.text()} arrangements, and no group splits them more evenly."
   } else if game.has_motions {
     <Advice/>
   } else {

@@ -1,0 +1,16 @@
+.favors {
+  grid-column: 1 / -1;
+  display: flex;
+  flex-wrap: wrap;
+  align-items: center;
+  gap: 0.4rem 0.5rem;
+  padding-top: 0.6rem;
+  border-top: 1px solid #e2b65344;
+}
+
+button { border: 1px solid #e2b65399; background: #0003; color: var(--paper) }
+button:enabled:hover { background: #e2b65322 }
+button:focus-visible { outline: 2px solid var(--paper); outline-offset: 2px }
+button :global(svg) { color: var(--brass) }
+
+p { flex: 1 1 14rem; color: #e3d3b3; font-size: 0.875rem; line-height: 1.25 }

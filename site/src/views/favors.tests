@@ -1,0 +1,47 @@
+import test_tabs { css, open_tab }
+import ../playing { backers, favors, pick, speech, swear, vote }
+
+with test_tabs
+
+test "a suggestion is one favor, however often it's asked for before the next vote" {
+  set_time_limit(2m)
+  tab = open_tab("/")
+  expect tab.texts(css(".favors p"))
+    == ["0 favors asked. Each takes no time, but counts as a motion against par."]
+  tab.click("Suggest a motion")
+  expect speech(tab)
+    == "I suggest Ashby, Bloom, Crumb, Dunn and Eze. It passes in 2,400 of 5,040 arrangements, and no group splits them more evenly."
+  expect backers(tab) == "ABCDE" and favors(tab) == 1 and tab.is_visible("18 motions left")
+  tab.press("x")
+  tab.reload()
+  expect backers(tab) == "" and favors(tab) == 1
+  tab.click("Suggest a motion")
+  expect backers(tab) == "ABCDE" and favors(tab) == 1
+  tab.click("Call the vote")
+  expect speech(tab).starts_with("The motion has failed.")
+  tab.click("Suggest a motion")
+  expect backers(tab) == "ABCDF" and speech(tab).contains(" 1,056 of 2,640 ") and favors(tab) == 2
+
+  // Another group gets no odds until it has been put.
+  pick(tab, "ABCDEF")
+  expect speech(tab).starts_with("This could go either way.")
+  expect not speech(tab).bytes.any(byte => byte.is_digit())
+  tab.click("Call the vote")
+  expect favors(tab) == 2 and tab.is_visible("16 motions left")
+}
+
+test "a favor alone puts a sitting under way" {
+  tab = open_tab("/")
+  tab.click("Suggest a motion")
+  tab.visit("/?level=old_hand&charter=42")
+  expect tab.is_visible("Open the charter in this link?")
+}
+
+test "nothing is suggested once everything is settled, or after the oath" {
+  set_time_limit(2m)
+  tab = open_tab("/")
+  for initials in ["DEFG", "ABDG", "BCEFG"] { vote(tab, initials) }
+  expect tab.is_disabled("Suggest a motion")
+  swear(tab, [3, 10, 1, 11, 6, 7, 19])
+  expect not tab.is_visible("Suggest a motion") and favors(tab) == 0
+}
