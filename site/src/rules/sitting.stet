@@ -163,6 +163,7 @@ pub data Report {
   backers: Coalition,
   fate: Fate,
   cheapest: Coalition,
+  is_on_pace: Bool,
 }
 
 // Everything that was secret, once the real bill has been put.
@@ -190,15 +191,22 @@ fn Sitting.report(self) -> Report? {
     }
   }
 
+  // The pace is for a correct oath, with motions plus favors at most par.
+  claim if result is some(paper) {
+    paper.is_on_pace == (paper.misjudged.is_empty() and @minutes.size + @favors.size <= @puzzle.par)
+  }
+
   :adjourned(proposal, backers) = @stage else return none
   (held, threshold, prices) = (@puzzle.held, @puzzle.charter.threshold, @puzzle.prices)
+  misjudged = @misjudged()
   Report {
     puzzle: @puzzle,
     proposal,
-    misjudged: @misjudged(),
+    misjudged,
     backers,
     fate: bill.fate(held, threshold, prices, backers),
     cheapest: bill.cheapest(held, threshold, prices),
+    is_on_pace: misjudged.is_empty() and @minutes.size + @favors.size <= @puzzle.par,
   }
 }
 

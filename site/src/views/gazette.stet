@@ -20,8 +20,10 @@ pub view Gazette(report: Report, on.close) {
     <div class="verdicts">
       <Column title="The weights" is_won={@is_correct}>{story.on_the_weights(report)}</Column>
       <Column title="The bill" is_won={report.fate == :bargain}>{story.on_the_bill(report)}</Column>
-      <Column title="The pace" is_won={@is_correct and game.minutes.size <= report.puzzle.par}>
-        "You put {game.minutes.size.with_noun("motion", "motions")}. "
+      <Column title="The pace" is_won={report.is_on_pace}>
+        "You put {game.minutes.size.with_noun("motion", "motions")} "
+        "and asked {game.tonight.favors.size.with_noun("favor", "favors")}. "
+        if not game.tonight.favors.is_empty() { "A favor counts as a motion. " }
         "The clerk says that he’d have had the right weights in {report.puzzle.par}."
       </Column>
     </div>

@@ -1,11 +1,11 @@
 import test_tabs { BrowserTab, css, open_tab }
-import ../playing { pick, rows, swear, vote }
+import ../playing { backers, pick, rows, swear, vote }
 
 with test_tabs
 
-fn finish(tab: BrowserTab, weights: [Int], backers: Str) {
+fn finish(tab: BrowserTab, weights: [Int], bought: Str) {
   swear(tab, weights)
-  pick(tab, backers)
+  pick(tab, bought)
   tab.click("Put the bill")
   tab.click("Read the Gazette")
 }
@@ -21,7 +21,7 @@ test "a perfect evening wins three seals, and the paper prints the secret" {
   expect tab.texts(css(".verdicts p")) == [
     "Right about all 128 coalitions. Your numbers differ from the charter’s, but no vote could tell.",
     "Passed by Ashby, Bloom, Dunn and Gupta for 30 guineas, the lowest price possible.",
-    "You put 3 motions. The clerk says that he’d have had the right weights in 11.",
+    "You put 3 motions and asked 0 favors. The clerk says that he’d have had the right weights in 11.",
   ]
   expect rows(tab, ".gazette") == [
     "Miss Gupta Essential 19 19 22",
@@ -93,4 +93,23 @@ test "right weights can still lose the bill" {
   // The shortfall is by the true weights. By the sworn ones it would be 1.
   expect tab.texts(css(".verdicts p"))[1]
     == "Failed by 4 votes, for 28 guineas. Ashby, Bloom, Dunn and Gupta would have passed it for 30."
+}
+
+const clerks_motions = "ABCDE ABCDF ABCEG ABDEF CEFG CDFG ABCDG DEFG ABDG ADEG BDEG"
+
+test "taking every suggestion settles everything in par motions, but misses the pace" {
+  set_time_limit(3m)
+  tab = open_tab("/")
+  for initials in clerks_motions.words() {
+    tab.click("Suggest a motion")
+    expect backers(tab) == initials
+    tab.click("Call the vote")
+  }
+
+  expect tab.has_text(css(".speech"), "Every coalition is now settled.")
+  expect tab.is_disabled("Suggest a motion")
+  finish(tab, [3, 10, 1, 11, 6, 7, 19], "DEFG")
+  expect seals(tab) == ["The weights"]
+  expect tab.texts(css(".verdicts p"))[2]
+    == "You put 11 motions and asked 11 favors. A favor counts as a motion. The clerk says that he’d have had the right weights in 11."
 }
