@@ -6,12 +6,14 @@ import ./rules/clerk { Clerk }
 import ./rules/coalition { Coalition, Seat, includes, nobody, toggled }
 import ./rules/draft { Draft }
 import ./rules/findings { Finding }
+import ./rules/grid { Square }
 import ./rules/odds { Odds }
 import ./rules/puzzle { Level, Number, Puzzle, draw_up }
 import ./rules/sitting { Favor, Proceedings, Sitting }
 import ./rules/voting { Weight, Weights }
 
-data Saved { sitting: Sitting, draft: Draft = Draft {} }
+// The crosses are kept out of the sitting, so that neither the clerk nor an oath can notice them.
+data Saved { sitting: Sitting, draft: Draft = Draft {}, crosses: List<Square> = [] }
 Saved is Json
 
 fn Saved.is_under_way(self) -> Bool {
@@ -23,6 +25,7 @@ fn Saved.is_under_way(self) -> Bool {
     :debating => not @sitting.minutes.is_empty()
       or not @sitting.favors.is_empty()
       or @draft != Draft {}
+      or not @crosses.is_empty()
     :sworn(_) => true
     :adjourned(_, _) => false
   }
@@ -34,6 +37,8 @@ type Move =
   | pencil_in(Seat, Text)
   | swap_guesses(Seat, Seat)
   | hand_weight(Seat, Weight)
+  | cross_out(Square)
+  | restore(Square)
   | swear(Weights)
   | put_bill(Coalition)
 
@@ -83,6 +88,21 @@ fn Saved.apply(edit self, move: Move, seen: Proceedings) -> Bool {
     }
   }
 
+  // So does the grid, and only until the oath.
+  spec can_cross = result and seen.stage == :debating
+  claim every square: Square {
+    @crosses.has(square)
+      == if can_cross and move == :cross_out(square) {
+        true
+      } else if can_cross and move == :restore(square) {
+        false
+      } else {
+        old @crosses.has(square)
+      }
+  }
+
+  claim if move is :cross_out(_) | :restore(_) { identical(@sitting, old @sitting) }
+
   // An oath or a bill that's in order is recorded.
   claim if result
       and move is :swear(oath)
@@ -102,6 +122,10 @@ fn Saved.apply(edit self, move: Move, seen: Proceedings) -> Bool {
     :pencil_in(seat, entry) => @draft.entries[seat] = entry
     :swap_guesses(a, b) => @draft.entries.swap(a, b)
     :hand_weight(seat, votes) => @draft.hand(seat, votes)
+    :cross_out(square) => if @sitting.stage == :debating and not @crosses.has(square) {
+      @crosses.push(square)
+    }
+    :restore(square) => if @sitting.stage == :debating { @crosses.retain(other => other != square) }
     // Another tab may have changed the weights while the oath was read.
     :swear(proposal) => if @draft.complete() == proposal { @sitting.swear(proposal) }
     :put_bill(backers) => @sitting.put_bill(backers)
@@ -158,6 +182,7 @@ pub live rulings = @advisor.rulings()
 pub live open_count = @rulings.count(ruling => ruling == :open)
 pub live exposed = findings.established(@advisor)
 pub live penciled = @saved.value.draft
+pub live crosses = @saved.value.crosses
 pub live standing = @penciled.standing(@charter.threshold, @minutes, @rulings)
 pub live is_sworn = @tonight.stage != :debating
 pub live has_motions = not @is_sworn and @tonight.motions_left > 0 and @open_count > 0
@@ -233,6 +258,11 @@ pub fn pencil_in(seat: Seat, entry: Str) { play(:pencil_in(seat, entry)) }
 pub fn swap_guesses(a: Seat, b: Seat) { play(:swap_guesses(a, b)) }
 
 pub fn hand_weight(seat: Seat, votes: Weight) { play(:hand_weight(seat, votes)) }
+
+// The move says which way it goes, so that two tabs that cross one square don't cancel out.
+pub fn toggle_cross(square: Square) {
+  play(if @crosses.has(square) { :restore(square) } else { :cross_out(square) })
+}
 
 pub fn swear(proposal: Weights) {
   play(:swear(proposal))

@@ -1,5 +1,5 @@
 import test_tabs { BrowserTab, css, open_blank_tab, open_tab }
-import ./playing { backers, favors, pick, speech, vote, write_weights }
+import ./playing { backers, cross, crosses, favors, pick, speech, vote, write_weights }
 
 with test_tabs
 
@@ -124,6 +124,7 @@ test "a motion that passes as another tab pencils in a weight is announced as pa
 // Each kind of thing that another tab can save.
 table Meddling | changes_sitting: Bool {
   pencils      | false
+  crosses_out  | false
   votes        | true
   asks_favor   | true
   swears       | true
@@ -134,6 +135,10 @@ table Meddling | changes_sitting: Bool {
 fn meddle(tab: BrowserTab, how: Meddling) {
   match how {
     :pencils => write_weights(tab, [19])
+    :crosses_out => {
+      tab.click("Grid")
+      cross(tab, "Dunn", 7)
+    }
     :votes => vote(tab, "ABCDE")
     :asks_favor => tab.click("Suggest a motion")
     :swears => playing.swear(tab, [9, 9, 9, 9, 9, 9, 9])
@@ -270,6 +275,31 @@ test "whatever another tab has just saved, a suggestion is given and counted, or
   } else {
     expect favors(tab) == 1 and backers(tab) == "ABCDE" and speech(tab).contains("I suggest")
   }
+}
+
+test "an oath doesn't lapse for another tab's cross, and the cross is kept" {
+  set_time_limit(2m)
+  tab = open_tab("/")
+  write_weights(tab, [3, 10, 1, 11, 6, 7, 19])
+  tab.click("Swear to these")
+  other = open_tab("/", browser: "other")
+  overtake(other, tab)
+  other.reload()
+  meddle(other, :crosses_out)
+  tab.store(:local, "sitting", saved_text(other), is_heard: each(true, false))
+  for target in ["I so swear", "Grid"] { tab.click(target) }
+  expect speech(tab).starts_with("Your weights are correct.") and crosses(tab) == "D7"
+}
+
+test "a cross lapses if the sitting has changed, and two tabs' crosses don't cancel out" {
+  set_time_limit(3m)
+  tab = open_tab("/")
+  tab.click("Grid")
+  how = each(Meddling.all)
+  interrupt(tab, how, false)
+  before = saved_text(tab)
+  cross(tab, "Dunn", 7)
+  if how.changes_sitting { expect saved_text(tab) == before } else { expect crosses(tab) == "D7" }
 }
 
 // A save of the first charter after one motion, as the first version of the page wrote it.

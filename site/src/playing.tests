@@ -35,6 +35,31 @@ pub fn favors(tab: BrowserTab) -> Int {
   tab.texts(css(".favors .favor-count"))[0].cut(' ').0.to_int() else panic("there's no count")
 }
 
+// Crosses out a square of the grid, or restores it.
+pub fn cross(tab: BrowserTab, surname: Str, votes: Int) {
+  tab.click(css(".square[aria-label^='Cross out {votes} for'][aria-label*='{surname}']"))
+}
+
+// The grid's squares that match a selector, as in "A3 G19".
+fn squares(tab: BrowserTab, selector: Str) -> Text {
+  var found = List<Text>()
+  brass = tab.texts(css(".weight-grid .weight"))
+  expect brass.size >= 7
+  for seat, name in names {
+    row = ".square{selector}[aria-label*='{name}']"
+    if tab.count(css(row)) == 0 { continue }
+    for votes in brass {
+      if tab.count(css("{row}[aria-label*=' {votes} for']")) == 1 {
+        found.push("{"ABCDEFG"[seat..seat + 1]}{votes}")
+      }
+    }
+  }
+
+  found.join(" ")
+}
+
+pub fn crosses(tab: BrowserTab) -> Text { squares(tab, "[aria-pressed=true]") }
+
 // What the page is saying about things that it couldn't read.
 pub fn messages(tab: BrowserTab) -> List<Text> { tab.texts(css(".toast > :not(button)")) }
 

@@ -2,12 +2,14 @@
 import widgets/tabs
 import ../game
 import ./findings_page { FindingsPage }
+import ./grid_page { GridPage }
 import ./minute_book { MinuteBook }
 import ./worksheet { Worksheet }
 
 table Leaf | title: Str {
   minutes  | "Minutes"
   findings | "Findings"
+  grid     | "Grid"
 }
 
 pub view Notebook() {
@@ -35,6 +37,7 @@ pub view Notebook() {
       match @leaf {
         :minutes => <MinuteBook/>
         :findings => <FindingsPage/>
+        :grid => <GridPage/>
       }
     </tabs.Panel>
   </section>
