@@ -2,9 +2,9 @@
 // player could have worked out too.
 import json { Json }
 import ./charter { Charter, is_drawn_from }
-import ./coalition { Coalition, coalition_count, coalitions, is_within }
+import ./coalition { Coalition, Seat, coalition_count, coalitions, is_within }
 import ./odds { Odds, Suggestion, closest_call, odds_of }
-import ./voting { Weights, passes, support_never_hurts, tally }
+import ./voting { Weight, Weights, passes, support_never_hurts, tally }
 
 // One line of the minutes.
 pub data Minute { supporters: Coalition, passed: Bool }
@@ -67,6 +67,20 @@ pub fn Clerk.odds(self, group: Coalition) -> Odds { odds_of(@possible, @charter.
 
 // The open motion that's nearest to a toss-up.
 pub fn Clerk.suggestion(self) -> Suggestion? { closest_call(@possible, @charter.threshold) }
+
+pub spec fn could_hold(seat: Seat, votes: Weight, charter: Charter, minutes: [Minute]) -> Bool {
+  any held: Weights { is_possible(held, charter, minutes) and held[seat] == votes }
+}
+
+// The charter's weights that this councilor holds in no arrangement that fits.
+pub fn Clerk.ruled_out(self, seat: Seat) -> List<Weight> {
+  claim every votes: Weight {
+    result.has(votes)
+      == (@charter.brass.has(votes) and not could_hold(seat, votes, @charter, @minutes))
+  }
+
+  @charter.brass.filter(votes => not @possible.any(held => held[seat] == votes))
+}
 
 // The first open coalition after this one, starting again from the first if need be.
 pub fn next_open(rulings: [Ruling], after: Coalition) -> Coalition? {

@@ -1,7 +1,33 @@
-// The notebook's grid of councilors against weights.
+// The notebook's grid of councilors against weights, and what the clerk writes in it.
 import json { Json }
-import ./coalition { Seat }
+import ./clerk { Clerk, could_hold }
+import ./coalition { Seat, seats }
+import ./sitting { Favor }
 import ./voting { Weight }
 
 pub data Square { seat: Seat, votes: Weight }
 pub Square is Json
+
+// Only the favors are saved, so his rows are always up to date with the minutes.
+pub fn strikes(advisor: Clerk, favors: [Favor]) -> List<Square> {
+  claim every square: Square {
+    result.has(square)
+      == (favors.has(:inquiry(square.seat))
+        and advisor.charter.brass.has(square.votes)
+        and not could_hold(square.seat, square.votes, advisor.charter, advisor.minutes))
+  }
+
+  rows = seats.filter(seat => favors.has(:inquiry(seat)))
+  rows.flat_map(seat => advisor.ruled_out(seat).map(votes => Square { seat, votes }))
+}
+
+// The crosses in the clerk's rows that he hasn't struck.
+pub fn unproven(crosses: [Square], favors: [Favor], struck: [Square]) -> List<Square> {
+  // A flag in any other row would be a favor that was never counted.
+  claim every square: Square {
+    result.has(square)
+      == (crosses.has(square) and favors.has(:inquiry(square.seat)) and not struck.has(square))
+  }
+
+  crosses.filter(square => favors.has(:inquiry(square.seat)) and not struck.has(square))
+}

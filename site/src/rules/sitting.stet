@@ -2,8 +2,8 @@
 import json { Json }
 import ./bill { Fate, Prices }
 import ./charter { Charter }
-import ./clerk { Clerk, Minute, Ruling, could_end, is_possible }
-import ./coalition { Coalition, coalition_count }
+import ./clerk { Clerk, Minute, Ruling, could_end, could_hold, is_possible }
+import ./coalition { Coalition, Seat, coalition_count }
 import ./draft { Draft, Standing }
 import ./findings
 import ./puzzle { Level, Number, Puzzle }
@@ -17,7 +17,7 @@ pub type Stage =
 pub Stage is Json
 
 // A suggestion is known by how many motions came before it, so that asking again is the same favor.
-pub type Favor = suggestion(motions_before: Int)
+pub type Favor = suggestion(motions_before: Int) | inquiry(Seat)
 
 pub Favor is Json
 
@@ -102,6 +102,7 @@ pub fn Sitting.ask(edit self, favor: Favor) {
   can_help = match favor {
     :suggestion(motions_before) =>
       motions_before == @minutes.size and @motions_left() > 0 and advisor.suggestion() is not none
+    :inquiry(seat) => not advisor.ruled_out(seat).is_empty()
   }
 
   if can_help { @favors.push(favor) }
@@ -232,6 +233,9 @@ pub spec fn Proceedings.would_count(self, favor: Favor) -> Bool {
       and any group: Coalition {
         could_end(true, group, @charter, @minutes) and could_end(false, group, @charter, @minutes)
       }
+    :inquiry(seat) => any votes in @charter.brass {
+      not could_hold(seat, votes, @charter, @minutes)
+    }
   }
 }
 
@@ -300,6 +304,9 @@ pub proof fn the_clerk_never_misleads(sitting: Sitting, advisor: Clerk, group: C
   claim if findings.established(advisor) returns found {
     every finding in found { finding.is_true_of(held, threshold) }
   }
+
+  // He never strikes a councilor's true weight.
+  claim every seat: Seat { not advisor.ruled_out(seat).has(held[seat]) }
 
   // The real weights are always among those that the clerk thinks possible.
   prove is_possible(held, advisor.charter, advisor.minutes)

@@ -86,3 +86,14 @@ test "there's no suggestion at midnight, with everything settled, or after the o
   sitting.ask(:suggestion(minutes.size))
   expect sitting.favors == []
 }
+
+test "an inquiry is counted once, if it strikes something before the oath" {
+  var sitting = Sitting(sample)
+  sitting.ask(:inquiry(6))
+  expect sitting.favors == []
+  sitting.put_motion(group("DFG"))
+  for _ in 0..2 { sitting.ask(:inquiry(6)) }
+  sitting.swear(sample.held)
+  sitting.ask(:inquiry(5))
+  expect sitting.favors == [:inquiry(6)]
+}
