@@ -146,6 +146,9 @@ fn Saved.start_over(edit self, drawn: Puzzle, seen: Proceedings) -> Bool {
 // `odds` are those of the motion before it was put.
 pub data News { passed: Bool, odds: Odds, panes_lit: Int, discoveries: List<Finding> }
 
+// The clerk's answer about a councilor. It's free if it's fruitless, or he already keeps the row.
+pub data Reply { seat: Seat, was_charged: Bool }
+
 live saved = storage.slot(
   "sitting",
   Saved { sitting: Sitting(draw_up(:newcomer, 1)) },
@@ -170,6 +173,8 @@ pub var news: News? = none
 // The odds of the group whose paddles are up, if it's the clerk who raised them.
 pub var suggested: Odds? = none
 
+pub var reply: Reply? = none
+
 // This tells a replay of a charter from the sitting before it.
 pub var councils_begun = 0
 
@@ -183,6 +188,8 @@ pub live open_count = @rulings.count(ruling => ruling == :open)
 pub live exposed = findings.established(@advisor)
 pub live penciled = @saved.value.draft
 pub live crosses = @saved.value.crosses
+pub live struck = grid.strikes(@advisor, @tonight.favors)
+pub live unproven = grid.unproven(@crosses, @tonight.favors, @struck)
 pub live standing = @penciled.standing(@charter.threshold, @minutes, @rulings)
 pub live is_sworn = @tonight.stage != :debating
 pub live has_motions = not @is_sworn and @tonight.motions_left > 0 and @open_count > 0
@@ -221,6 +228,7 @@ pub fn gather(group: Coalition) {
   @picked = group
   @news = none
   @suggested = none
+  @reply = none
   @recruit = none
 }
 
@@ -251,6 +259,12 @@ pub fn ask_for_motion() {
   suggestion = @advisor.suggestion() else panic("a motion is open, so there's one to suggest")
   gather(suggestion.group)
   @suggested = suggestion.odds
+}
+
+pub fn look_into(seat: Seat) {
+  favors_before = @tonight.favors.size
+  if @is_sworn or not play(:ask(:inquiry(seat))) { return }
+  @reply = Reply { seat, was_charged: @tonight.favors.size > favors_before }
 }
 
 pub fn pencil_in(seat: Seat, entry: Str) { play(:pencil_in(seat, entry)) }

@@ -23,8 +23,10 @@ test "two secrets that give the same results look the same until the oath" {
     expect tabs[0].screen() == tabs[1].screen()
   }
 
-  for tab in tabs { tab.click("Suggest a motion") }
-  expect tabs[0].screen() == tabs[1].screen()
+  for target in ["Suggest a motion", "Grid", "Look into Miss Gupta", "Look into Mayor Crumb"] {
+    for tab in tabs { tab.click(target) }
+    expect tabs[0].screen() == tabs[1].screen()
+  }
 
   // These weights are right in just one of the towns, and each of these groups would pass in one.
   for tab in tabs { write_weights(tab, [3, 10, 1, 11, 6, 7, 19]) }
@@ -275,6 +277,23 @@ test "whatever another tab has just saved, a suggestion is given and counted, or
   } else {
     expect favors(tab) == 1 and backers(tab) == "ABCDE" and speech(tab).contains("I suggest")
   }
+}
+
+test "of two inquiries that are made at once, the first is kept and the second lapses" {
+  set_time_limit(2m)
+  (slow, quick) = (open_tab("/"), open_tab("/", browser: "quick"))
+  for tab in [slow, quick] {
+    vote(tab, "ABCDEF")
+    tab.click("Grid")
+  }
+
+  quick.click("Look into Col. Ashby")
+  overtake(slow, quick)
+  slow.click("Look into Mrs. Bloom")
+  expect saved_text(slow) == saved_text(quick) and playing.strikes(slow) == "A19"
+  expect not slow.has_text(css("#grid-remark"), "Bloom")
+  slow.click("Look into Mrs. Bloom")
+  expect playing.strikes(slow) == "A19 B19" and favors(slow) == 2
 }
 
 test "an oath doesn't lapse for another tab's cross, and the cross is kept" {

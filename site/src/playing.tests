@@ -60,6 +60,17 @@ fn squares(tab: BrowserTab, selector: Str) -> Text {
 
 pub fn crosses(tab: BrowserTab) -> Text { squares(tab, "[aria-pressed=true]") }
 
+// A strike or a flag has to be both drawn and named.
+pub fn strikes(tab: BrowserTab) -> Text { marked(tab, ".strike", "struck by the clerk") }
+
+pub fn flags(tab: BrowserTab) -> Text { marked(tab, ".flag", "unproven") }
+
+fn marked(tab: BrowserTab, drawing: Str, words: Str) -> Text {
+  found = squares(tab, ":has({drawing})")
+  expect found == squares(tab, "[aria-label$='{words}']")
+  found
+}
+
 // What the page is saying about things that it couldn't read.
 pub fn messages(tab: BrowserTab) -> List<Text> { tab.texts(css(".toast > :not(button)")) }
 

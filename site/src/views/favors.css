@@ -14,3 +14,8 @@ button:focus-visible { outline: 2px solid var(--paper); outline-offset: 2px }
 button :global(svg) { color: var(--brass) }
 
 p { flex: 1 1 14rem; color: #e3d3b3; font-size: 0.875rem; line-height: 1.25 }
+
+@media (width < 42rem) {
+  button { flex: 1 1 auto; gap: 0.3rem; padding-inline: 0.4rem; font-size: 0.9rem }
+  p { flex-basis: 100% }
+}

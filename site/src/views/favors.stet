@@ -1,6 +1,7 @@
 // Where the player asks favors of the clerk, and sees what they cost.
 import icons { Icon }
 import ../game
+import ./notebook
 
 pub view Favors() {
   <div class="favors" role="group" aria-label="Favors of the clerk">
@@ -12,12 +13,15 @@ pub view Favors() {
       >
         <Icon name={icons.lightbulb}/>"Suggest a motion"
       </button>
+      <button aria-describedby="favor-terms" on.click={await notebook.turn_to_grid()}>
+        <Icon name={icons.search}/>"Look into a councilor…"
+      </button>
     }
     <p id="favor-terms"><Terms/></p>
   </div>
 }
 
-view Terms() {
+pub view Terms() {
   <b class="favor-count">"{game.tonight.favors.size.with_noun("favor", "favors")} asked. "</b>
   "Each takes no time, but counts as a motion against par."
 }

@@ -113,3 +113,16 @@ test "taking every suggestion settles everything in par motions, but misses the 
   expect tab.texts(css(".verdicts p"))[2]
     == "You put 11 motions and asked 11 favors. A favor counts as a motion. The clerk says that he’d have had the right weights in 11."
 }
+
+test "the pace goes by motions plus favors" {
+  set_time_limit(4m)
+  (motion_count, has_looked, is_won) = each((11, false, true), (11, true, false), (10, true, true))
+  tab = open_tab("/")
+  for initials in clerks_motions.words().list()[..motion_count] { vote(tab, initials) }
+  if has_looked {
+    for target in ["Grid", "Look into Rev. Dunn"] { tab.click(target) }
+  }
+
+  finish(tab, [3, 10, 1, 11, 6, 7, 19], "DEFG")
+  expect seals(tab).has("The pace") == is_won
+}

@@ -1,5 +1,5 @@
 import test_tabs { BrowserTab, css, open_tab }
-import ../playing { cross, crosses, favors, speech, swear }
+import ../playing { cross, crosses, favors, flags, speech, strikes, swear, vote }
 
 with test_tabs
 
@@ -53,4 +53,83 @@ test "the grid is one stop for Tab, and the arrows go round it" {
   expect crosses(tab) == "B6 B19"
   expect tab.count(css(".square[tabindex='0']")) == 1
     and tab.is_focused(css(".square[tabindex='0']"))
+}
+
+fn remark(tab: BrowserTab) -> Text { tab.texts(css("#grid-remark")).join("") }
+
+test "the clerk takes on a row only if he can strike something, and then keeps it up for free" {
+  set_time_limit(2m)
+  tab = open_tab("/")
+  tab.click("Look into a councilor…")
+  expect tab.is_focused(css("#grid"))
+  tab.click("Look into Col. Ashby")
+  expect remark(tab) == "I can strike nothing for Col. Ashby yet. There’s no charge."
+  vote(tab, "BCDEFG")
+  expect speech(tab).starts_with("The motion has passed. It would have passed in 4,320 of 5,040 ")
+  expect strikes(tab) == "" and not remark(tab).contains("nothing")
+  tab.click("Look into Mrs. Bloom")
+  expect remark(tab) == "I can strike nothing for Mrs. Bloom yet. There’s no charge."
+  expect strikes(tab) == "" and favors(tab) == 0
+  tab.click("Look into Col. Ashby")
+  expect remark(tab) == "For Col. Ashby, I strike 19. I’ll keep the row up to date."
+  expect strikes(tab) == "A19" and favors(tab) == 1 and tab.is_visible("17 motions left")
+  for initials in ["ABCDEF", "ABDG"] { vote(tab, initials) }
+  expect strikes(tab) == "A1 A19" and favors(tab) == 1
+  tab.reload()
+  for target in ["Grid", "Look into Col. Ashby again, for free"] { tab.click(target) }
+  expect remark(tab)
+    == "For Col. Ashby, I strike 1 and 19. I keep this row already, so there’s no charge."
+  expect tab.texts(css(".favor-count")) == ["1 favor asked.", "1 favor asked."]
+
+  // Crossing a struck square and restoring it doesn't lift his strike.
+  for crossed in ["A19", ""] {
+    cross(tab, "Ashby", 19)
+    expect crosses(tab) == crossed and strikes(tab) == "A1 A19" and flags(tab) == ""
+  }
+}
+
+test "he flags an unproven cross in his own row, and a new sitting has none of it" {
+  set_time_limit(2m)
+  tab = open_grid("/")
+  cross(tab, "Gupta", 19)
+  cross(tab, "Ashby", 3)
+  vote(tab, "ABCDEF")
+  expect flags(tab) == ""
+  tab.click("Look into Miss Gupta")
+  expect remark(tab).contains("Your crossing out of 19 is unproven.")
+  swear(tab, [3, 10, 1, 11, 6, 7, 19])
+  expect strikes(tab) == "G1 G3 G6 G7 G10 G11" and flags(tab) == "G19" and crosses(tab) == "A3 G19"
+  expect tab.count(css(".look:disabled")) == 7 and tab.count(css(".favors button")) == 0
+  expect favors(tab) == 1 and tab.is_visible("The motions are over")
+  tab.click("New council")
+  tab.type(css("dialog input"), "1")
+  for target in ["Begin", "Grid"] { tab.click(target) }
+  expect [strikes(tab), flags(tab), crosses(tab)] == ["", "", ""] and favors(tab) == 0
+}
+
+test "after midnight there's no suggestion, but he still looks into councilors" {
+  set_time_limit(2m)
+  tab = open_grid("/?level=old_hand&charter=7")
+  for _ in 0..14 {
+    for key in ["n", "v"] { tab.press(key) }
+  }
+
+  expect tab.is_visible("Midnight") and tab.texts(css(".remaining")) == ["12 arrangements fit"]
+  expect tab.texts(css(".key"))[2] == "3 unknown" and tab.is_disabled("Suggest a motion")
+  for name in ["Rev. Dunn", "Mrs. Bloom"] { tab.click("Look into {name}") }
+  struck = strikes(tab).words().list()
+  brass = tab.texts(css(".weight"))
+  expect brass.filter(votes => not struck.has("D{votes}")) == ["20"]
+  expect brass.filter(votes => not struck.has("B{votes}")) == ["9", "10", "11"]
+  expect favors(tab) == 2
+}
+
+test "the grid follows a new council with fewer weights, from any tab" {
+  set_time_limit(2m)
+  tab = open_grid("/?level=whip&charter=29")
+  tab.focus("Cross out 16 for Miss Gupta")
+  _ = open_tab("/?level=newcomer&charter=1")
+  tab.click("Grid")
+  expect tab.count(css(".square")) == 49 and tab.count(css(".square[tabindex='0']")) == 1
+  expect tab.browser_messages() == []
 }

@@ -130,7 +130,16 @@ test "a weight that was picked up isn't carried into a replay of the same charte
 test "whatever was left half done, a new council looks just like a first visit to its charter" {
   set_time_limit(3m)
   tab = open_tab("/")
-  tab.click(each("Weight of 3", "Weigh Lady Eze", "Findings", "Lady Eze"))
+  tab.click(
+    each(
+      "Weight of 3",
+      "Weigh Lady Eze",
+      "Findings",
+      "Lady Eze",
+      "Suggest a motion",
+      "Look into a councilor…",
+    )
+  )
   number = each("1", "2")
   tab.click("New council")
   tab.type(css("dialog input"), number)

@@ -12,9 +12,19 @@ table Leaf | title: Str {
   grid     | "Grid"
 }
 
+var leaf = Leaf.minutes
+
+pub fn turn_to_grid() {
+  @leaf = :grid
+  await next_draw()
+  Window.focus("grid")
+}
+
 pub view Notebook() {
-  var leaf = Leaf.minutes
   live possible = game.advisor.possible.size
+
+  // Each sitting has a new notebook.
+  task open_at_minutes { @leaf = :minutes }
 
   <section class="notebook paper" aria-label="Your notebook">
     <Worksheet/>
