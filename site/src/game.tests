@@ -345,3 +345,14 @@ test "a sitting that the first version saved still loads, at every stage" {
   expect tab.is_visible(next_step) and tab.texts(css(".clock figcaption *")) == ["9:10 pm", clock]
   expect playing.written_weights(tab) == ["3", "10", "1", "11", "6", "7", "19"]
 }
+
+test "a finished sitting from before there were favors keeps its stars, and gains a review" {
+  tab = open_blank_tab()
+  tab.store(:local, "sitting", first_version(`{"adjourned":[[3,10,1,11,6,7,19],75]}`))
+  tab.visit("/")
+  tab.click("Grid")
+  expect favors(tab) == 0 and crosses(tab) == "" and playing.strikes(tab) == ""
+  tab.click("Read the Gazette")
+  expect tab.count(css(".won")) == 3 and tab.texts(css(".review h4")) == ["Motion 1 failed"]
+  expect tab.texts(css(".review b")) == ["4,320 of 5,040", "2,400 of 5,040"]
+}

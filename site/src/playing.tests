@@ -96,3 +96,11 @@ pub fn swear(tab: BrowserTab, weights: [Int]) {
   tab.click("Swear to these")
   tab.click("I so swear")
 }
+
+// Swears, puts the bill and opens the paper.
+pub fn finish(tab: BrowserTab, weights: [Int], bought: Str) {
+  swear(tab, weights)
+  pick(tab, bought)
+  tab.click("Put the bill")
+  tab.click("Read the Gazette")
+}

@@ -35,6 +35,15 @@ pub fn Clerk.new(charter: Charter, minutes: [Minute]) -> Clerk {
   Clerk { charter, minutes, possible }
 }
 
+// This is quicker than starting again from the charter.
+pub fn Clerk.hear(edit self, minute: Minute) {
+  claim @charter == old @charter and @minutes == old @minutes + [minute]
+
+  threshold = @charter.threshold
+  @possible.retain(held => passes(held, threshold, minute.supporters) == minute.passed)
+  @minutes.push(minute)
+}
+
 // Whether a motion with these supporters could still have this result.
 pub spec fn could_end(passed: Bool, group: Coalition, charter: Charter, minutes: [Minute]) -> Bool {
   any held: Weights {

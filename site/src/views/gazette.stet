@@ -9,6 +9,7 @@ import ../rules/sitting { Report }
 import ../story { Profile }
 import ./new_council { NewCouncil }
 import ./portrait { Cameo }
+import ./review { Review }
 
 pub view Gazette(report: Report, on.close) {
   var is_convening = false
@@ -32,6 +33,7 @@ pub view Gazette(report: Report, on.close) {
       "Votes aren’t power. The other six can vote in 64 ways, and a councilor’s power is how many of "
       "those leave the result up to them."
     </p>
+    if not game.minutes.is_empty() { <Review/> }
     <footer>
       <button on.click={on.close()}>"Back to the chamber"</button>
       <Challenge/>

@@ -1,14 +1,7 @@
 import test_tabs { BrowserTab, css, open_tab }
-import ../playing { backers, pick, rows, swear, vote }
+import ../playing { backers, finish, rows, vote }
 
 with test_tabs
-
-fn finish(tab: BrowserTab, weights: [Int], bought: Str) {
-  swear(tab, weights)
-  pick(tab, bought)
-  tab.click("Put the bill")
-  tab.click("Read the Gazette")
-}
 
 fn seals(tab: BrowserTab) -> List<Text> { tab.texts(css("h3:has(.won)")) }
 
