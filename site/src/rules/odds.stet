@@ -1,6 +1,6 @@
 // How a motion would split the arrangements of the weights.
-import ./coalition { Coalition, coalition_count }
-import ./voting { Weights, passes }
+import ./coalition { Coalition, coalition_count, seat_count }
+import ./voting { Weights, passes, tally }
 
 // A motion passes in `passing` arrangements, out of `total`.
 pub data Odds { passing: Int, total: Int }
@@ -23,6 +23,7 @@ pub fn closest_call(possible: [Weights], threshold: Int) -> Suggestion? {
     every group: Coalition { is_agreed(possible, threshold, group) }
   }
 
+  passing = passing_counts(possible, threshold)
   var best: Suggestion? = none, largest_minority = 0
   for group in 0..coalition_count {
     invariant if best is none {
@@ -30,7 +31,7 @@ pub fn closest_call(possible: [Weights], threshold: Int) -> Suggestion? {
         and every earlier in 0..group { is_agreed(possible, threshold, earlier) }
     }
 
-    odds = odds_of(possible, threshold, group)
+    odds = Odds { passing: passing[group], total: possible.size }
     if odds.minority() > largest_minority {
       best = Suggestion { group, odds }
       largest_minority = odds.minority()
@@ -38,6 +39,35 @@ pub fn closest_call(possible: [Weights], threshold: Int) -> Suggestion? {
   }
 
   best
+}
+
+// In how many arrangements each coalition passes. Asking `odds_of` 128 times is too slow at Chief
+// Whip.
+fn passing_counts(possible: [Weights], threshold: Int) -> List<Int> {
+  claim result.size == coalition_count
+  claim every group: Coalition { result[group] == odds_of(possible, threshold, group).passing }
+
+  var counts = List.filled(coalition_count, 0), tallies = List.filled(coalition_count, 0)
+  for held in possible {
+    tally_all(held, edit tallies)
+    for group in 0..coalition_count {
+      if tallies[group] >= threshold { counts[group] += 1 }
+    }
+  }
+
+  counts
+}
+
+// Each coalition's votes are those of its last member, added to those of the rest.
+fn tally_all(held: Weights, edit tallies: [Int]) {
+  require tallies.size == coalition_count
+  claim every group: Coalition { tallies[group] == tally(held, group) }
+
+  tallies[0] = 0
+  for seat in 0..seat_count {
+    (alone, votes) = (1 << seat, held[seat])
+    for rest in 0..alone { tallies[alone + rest] = tallies[rest] + votes }
+  }
 }
 
 spec fn is_agreed(possible: [Weights], threshold: Int, group: Coalition) -> Bool {
