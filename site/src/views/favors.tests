@@ -45,3 +45,17 @@ test "nothing is suggested once everything is settled, or after the oath" {
   swear(tab, [3, 10, 1, 11, 6, 7, 19])
   expect not tab.is_visible("Suggest a motion") and favors(tab) == 0
 }
+
+test "How to play explains the grid, both favors, their cost and the review" {
+  tab = open_tab("/")
+  tab.click("How to play")
+  for words in [
+    "Use the grid",
+    "suggest a motion",
+    "look into a councilor",
+    "against par",
+    "paper reviews",
+  ] {
+    expect tab.has_text(css(".help"), words)
+  }
+}

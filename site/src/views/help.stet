@@ -29,9 +29,36 @@ pub view Help(on.close) {
         "Now each councilor has a price. Buy the cheapest coalition that wins."
       </li>
     </ol>
+    <h3>"If you’re stuck"</h3>
+    <ul>
+      <li>
+        <b>"Use the grid. "</b>
+        "In your notebook, cross out weights that you think a councilor can’t hold. Crosses are free, "
+        "and bind nobody."
+      </li>
+      <li>
+        <b>"Ask the clerk to suggest a motion. "</b>
+        "He raises the group that splits the possible arrangements most evenly. You needn’t put it."
+      </li>
+      <li>
+        <b>"Ask him to look into a councilor. "</b>
+        "He strikes from their row the weights that they can’t hold, keeps it up to date, and flags "
+        "any cross there that’s unproven. If he can strike nothing yet, there’s no charge."
+      </li>
+    </ul>
+    <p>
+      "You can ask these two favors until the oath. Each takes no time, but counts as a motion "
+      "against par, which is how many the clerk would have needed. The star for pace takes a correct "
+      "oath, with motions plus favors at most par."
+    </p>
+    <p>
+      "After each vote he gives that motion’s odds for free, and the morning paper reviews how even "
+      "each one was."
+    </p>
     <p class="wide-only">
       <kbd>"A"</kbd>" to "<kbd>"G"</kbd>" pick councilors, "<kbd>"X"</kbd>" clears them, "
-      <kbd>"N"</kbd>" picks the next blue pane, and "<kbd>"V"</kbd>" calls the vote."
+      <kbd>"N"</kbd>" picks the next blue pane, and "<kbd>"V"</kbd>" calls the vote. "
+      "In the grid, the arrow keys move and "<kbd>"Space"</kbd>" crosses out or restores."
     </p>
     <footer><button class="primary" on.click={on.close()}>"Hear, hear"</button></footer>
   </dialog.Dialog>
