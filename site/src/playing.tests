@@ -97,6 +97,18 @@ pub fn swear(tab: BrowserTab, weights: [Int]) {
   tab.click("I so swear")
 }
 
+// At each width, every one of the parts is inside the frame, and nothing scrolls sideways.
+pub fn expect_to_fit(tab: BrowserTab, frame: Str, parts: Str) {
+  for width in [320, 375, 431, 432, 672, 1056, 1280] {
+    tab.resize(width, 800)
+    outer = tab.bounding_box(css(frame))
+    boxes = tab.bounding_boxes(css("{frame} :is({parts})"))
+    expect not boxes.is_empty() and 0.0 <= outer.x <= F64(width) - outer.width
+    expect boxes.all(box => outer.x <= box.x <= outer.x + outer.width - box.width)
+    expect not tab.overflows_horizontally(css("html, {frame}, {frame} :is({parts})"))
+  }
+}
+
 // Swears, puts the bill and opens the paper.
 pub fn finish(tab: BrowserTab, weights: [Int], bought: Str) {
   swear(tab, weights)

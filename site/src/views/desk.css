@@ -72,7 +72,7 @@ h2 { color: var(--faded-ink) }
   .desk { grid-template-columns: auto minmax(0, 1fr); gap: 0.4rem 0.6rem; padding: 0.6rem }
   .business { min-height: 4.6rem; padding-inline: 0.7rem }
   .clerk { width: 3.25rem }
-  .speech { align-content: center; min-height: 5rem; font-size: 0.9rem }
+  .speech { align-content: center; min-height: 6rem; font-size: 0.9rem }
   .speech :global(strong) { font-size: 1rem }
   .gavel { grid-column: 1 / -1 }
 
@@ -80,4 +80,8 @@ h2 { color: var(--faded-ink) }
   .item + .forecast span { display: block }
   .business:has(.cost) { flex-wrap: wrap; justify-content: space-between; row-gap: 0.4rem }
   .item:has(+ .cost) { flex-basis: 100% }
+}
+
+@media (width < 23rem) {
+  .speech { min-height: 7.2rem }
 }

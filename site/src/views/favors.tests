@@ -59,3 +59,17 @@ test "How to play explains the grid, both favors, their cost and the review" {
     expect tab.has_text(css(".help"), words)
   }
 }
+
+test "on a phone, the buttons stay under a thumb as the clerk suggests and announces" {
+  set_time_limit(2m)
+  tab = open_tab("/")
+  tab.resize(each(320, 375), 1200)
+  gavel = tab.bounding_box("Call the vote")
+  for target in ["Suggest a motion", "Call the vote", "Suggest a motion"] {
+    tab.click(target)
+    expect tab.bounding_box("Call the vote") == gavel
+  }
+
+  vote(tab, "ABCDEF")
+  expect speech(tab).ends_with("is essential.") and tab.bounding_box("Call the vote") == gavel
+}

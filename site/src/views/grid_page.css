@@ -1,5 +1,6 @@
 #grid { outline: none }
 
+.weight-grid { margin-inline: 0; padding-inline: 0 }
 .weight-grid :global(table) { min-width: 0; table-layout: fixed }
 .weight-grid :global(td) { padding: 1px; border: 0 }
 .weight :global(svg) { display: block; max-width: 2.1rem; margin: auto }

@@ -1,5 +1,7 @@
-import test_tabs { BrowserTab, css, open_tab }
-import ../playing { cross, crosses, favors, flags, speech, strikes, swear, vote }
+import test_tabs { BrowserTab, css, open_blank_tab, open_tab, wait }
+import ../playing {
+  backers, cross, crosses, expect_to_fit, favors, flags, speech, strikes, swear, vote,
+}
 
 with test_tabs
 
@@ -132,4 +134,27 @@ test "the grid follows a new council with fewer weights, from any tab" {
   tab.click("Grid")
   expect tab.count(css(".square")) == 49 and tab.count(css(".square[tabindex='0']")) == 1
   expect tab.browser_messages() == []
+}
+
+test "at Chief Whip, the favors, the grid and the review are right, and fit any width" {
+  set_time_limit(4m)
+  tab = open_blank_tab()
+  if each(true, false) { tab.add_touch_screen() }
+  tab.visit("/?level=whip&charter=29")
+  for target in ["Grid", "Suggest a motion"] { tab.click(target) }
+  expect tab.texts(css(".weight")) == ["1", "2", "3", "4", "7", "9", "15", "16"]
+  expect tab.count(css(".square")) == 7 * 8
+  expect backers(tab) == "ABCDEF" and speech(tab).contains(" 20,160 of 40,320 ")
+  for target in ["Call the vote", "Look into Miss Gupta"] { tab.click(target) }
+  cross(tab, "Gupta", 2)
+  expect speech(tab).starts_with("The motion has passed.") and strikes(tab) == "G15 G16"
+  expect_to_fit(tab, ".favors", "button, p")
+  expect_to_fit(tab, ".notebook", ".index, .weight-grid, .who, .favor, .square, .look, li, #grid p")
+
+  tab.resize(320, 640)
+  expect tab.bounding_boxes(css(".weight-grid td:has(button)")).all(box => box.width >= 24.0)
+  vote(tab, "ABCDEG")
+  playing.finish(tab, [9, 9, 9, 9, 9, 9, 9], "ABCDEFG")
+  wait(1s)
+  expect_to_fit(tab, ".gazette", ".review, li, h4, p")
 }

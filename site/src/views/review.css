@@ -1,4 +1,4 @@
-.review { padding-top: 0.7rem; border-top: 4px double var(--ink) }
+.review { margin-top: 0.9rem; padding-top: 0.7rem; border-top: 4px double var(--ink) }
 .lead { margin: 0.2rem 0 0.5rem; color: var(--faded-ink); font-size: 0.9rem; font-style: italic; line-height: 1.3 }
 
 ol {
