@@ -29,6 +29,8 @@ pub type Clerk {
   pub readonly possible: List<Weights>,
 }
   claim every held: Weights { @possible.has(held) == is_possible(held, @charter, @minutes) }
+  // So his counts, too, depend only on the charter and the minutes.
+  claim @possible == @charter.allotments().filter(held => fits(held, @charter.threshold, @minutes))
 
 pub fn Clerk.new(charter: Charter, minutes: [Minute]) -> Clerk {
   possible = charter.allotments().filter(held => fits(held, charter.threshold, minutes))
@@ -42,6 +44,21 @@ pub fn Clerk.hear(edit self, minute: Minute) {
   threshold = @charter.threshold
   @possible.retain(held => passes(held, threshold, minute.supporters) == minute.passed)
   @minutes.push(minute)
+  proof one_more_minute(@charter.allotments(), threshold, @minutes)
+}
+
+// Sifting by all the minutes is the same as sifting by the earlier ones and then by the last.
+proof fn one_more_minute(all: [Weights], threshold: Int, minutes: [Minute]) {
+  require not minutes.is_empty()
+
+  spec earlier = minutes[..minutes.size - 1]
+  spec latest = minutes[minutes.size - 1]
+  claim all.filter(held => fits(held, threshold, minutes))
+    == all
+      .filter(held => fits(held, threshold, earlier))
+      .filter(held => passes(held, threshold, latest.supporters) == latest.passed)
+
+  if all.size > 0 { one_more_minute(all[..all.size - 1], threshold, minutes) }
 }
 
 // Whether a motion with these supporters could still have this result.
@@ -75,7 +92,14 @@ pub fn Clerk.rulings(self) -> List<Ruling> {
 pub fn Clerk.odds(self, group: Coalition) -> Odds { odds_of(@possible, @charter.threshold, group) }
 
 // The open motion that's nearest to a toss-up.
-pub fn Clerk.suggestion(self) -> Suggestion? { closest_call(@possible, @charter.threshold) }
+pub fn Clerk.suggestion(self) -> Suggestion? {
+  claim (result is none) == every group: Coalition { @ruling(group) != :open }
+  claim if result is some(best) {
+    @ruling(best.group) == :open and best.odds == @odds(best.group)
+  }
+
+  closest_call(@possible, @charter.threshold)
+}
 
 pub spec fn could_hold(seat: Seat, votes: Weight, charter: Charter, minutes: [Minute]) -> Bool {
   any held: Weights { is_possible(held, charter, minutes) and held[seat] == votes }

@@ -22,6 +22,25 @@ pub proof fn each_coalition_is_its_own_group(one: Coalition, other: Coalition) {
   claim one == other or any seat: Seat { includes(one, seat) != includes(other, seat) }
 }
 
+// Of two groups, the smaller number is the one that leaves out the last seat on which they differ.
+pub proof fn the_earlier_leaves_out_the_last(one: Coalition, other: Coalition) {
+  claim (one < other) == any seat: Seat {
+    includes(other, seat)
+      and not includes(one, seat)
+      and every later in seat + 1..seat_count { includes(one, later) == includes(other, later) }
+  }
+
+  prove every seat: Seat {
+    if includes(other, seat)
+        and not includes(one, seat)
+        and every later in seat + 1..seat_count { includes(one, later) == includes(other, later) } {
+      one < other
+    }
+  } by {
+    cases seat
+  }
+}
+
 // Adds the seat to the group, or removes it if it's there already.
 pub fn toggled(group: Coalition, seat: Seat) -> Coalition {
   claim every other: Seat {

@@ -18,7 +18,15 @@ pub fn strikes(advisor: Clerk, favors: [Favor]) -> List<Square> {
   }
 
   rows = seats.filter(seat => favors.has(:inquiry(seat)))
-  rows.flat_map(seat => advisor.ruled_out(seat).map(votes => Square { seat, votes }))
+  rows.flat_map(seat => strikes_in_row(advisor, seat))
+}
+
+fn strikes_in_row(advisor: Clerk, seat: Seat) -> List<Square> {
+  claim every square: Square {
+    result.has(square) == (square.seat == seat and advisor.ruled_out(seat).has(square.votes))
+  }
+
+  advisor.ruled_out(seat).map(votes => Square { seat, votes })
 }
 
 // The crosses in the clerk's rows that he hasn't struck.

@@ -12,23 +12,48 @@ pub fn odds_of(possible: [Weights], threshold: Int, group: Coalition) -> Odds {
 pub fn Odds.text(self) -> Text { "{@passing.with_commas()} of {@total.with_commas()}" }
 
 // The larger this is, the more even the split. It's 0 for a motion that's settled.
-pub fn Odds.minority(self) -> Int { min(@passing, @total - @passing) }
+pub fn Odds.minority(self) -> Int {
+  claim 2 * result == @total - (2 * @passing - @total).abs()
+
+  min(@passing, @total - @passing)
+}
 
 pub data Suggestion { group: Coalition, odds: Odds }
 
 // The coalition that splits the possibilities most evenly, or none if they all agree. Gupta has the
 // highest bit and Ashby the lowest, so the first of a tie leaves out Gupta if it can, and so on.
 pub fn closest_call(possible: [Weights], threshold: Int) -> Suggestion? {
-  claim if result is none {
-    every group: Coalition { is_agreed(possible, threshold, group) }
+  claim (result is none) == every group: Coalition { is_agreed(possible, threshold, group) }
+  claim if result is some(best) {
+    best.odds == odds_of(possible, threshold, best.group) and 0 < best.odds.passing < possible.size
+  }
+
+  // No group is more even, and none that comes earlier is as even.
+  claim every group: Coalition {
+    rival = odds_of(possible, threshold, group).minority()
+    if result is some(best) {
+      rival <= best.odds.minority() and (group >= best.group or rival < best.odds.minority())
+    } else {
+      rival == 0
+    }
   }
 
   passing = passing_counts(possible, threshold)
   var best: Suggestion? = none, largest_minority = 0
   for group in 0..coalition_count {
-    invariant if best is none {
+    invariant if best is some(found) {
+      found.odds == odds_of(possible, threshold, found.group)
+        and found.odds.minority() == largest_minority > 0
+        and found.group < group
+        and every earlier in 0..found.group {
+          odds_of(possible, threshold, earlier).minority() < largest_minority
+        }
+    } else {
       largest_minority == 0
-        and every earlier in 0..group { is_agreed(possible, threshold, earlier) }
+    }
+
+    invariant every earlier in 0..group {
+      odds_of(possible, threshold, earlier).minority() <= largest_minority
     }
 
     odds = Odds { passing: passing[group], total: possible.size }

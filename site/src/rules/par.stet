@@ -1,11 +1,15 @@
 // A methodical player, who shows that a puzzle can be solved in time and sets a score to beat.
 import ./charter { Charter, is_drawn_from }
+import ./clerk { Clerk, Minute }
 import ./coalition { Coalition }
-import ./odds { closest_call }
 import ./voting { Weights, passes }
 
 spec fn agree_on(motions: [Coalition], a: Weights, b: Weights, threshold: Int) -> Bool {
   every group in motions { passes(a, threshold, group) == passes(b, threshold, group) }
+}
+
+fn true_minutes(motions: [Coalition], secret: Weights, threshold: Int) -> List<Minute> {
+  motions.map(supporters => Minute { supporters, passed: passes(secret, threshold, supporters) })
 }
 
 // The motions that settle every coalition, when each is chosen to be as near a toss-up as any.
@@ -22,17 +26,44 @@ pub fn methodical_motions(charter: Charter, secret: Weights) -> List<Coalition> 
     }
   }
 
+  // They're just the motions of someone who takes every suggestion, until there are no more.
+  claim every at in 0..=result.size {
+    Clerk(charter, true_minutes(result[..at], secret, charter.threshold)).suggestion()?.group
+      == result.get(at)
+  }
+
   threshold = charter.threshold
-  var possible = charter.allotments(), motions = List<Coalition>()
+  var advisor = Clerk(charter, []), motions = List<Coalition>()
   loop {
-    invariant every held: Weights {
-      possible.has(held)
-        == (is_drawn_from(held, charter.brass) and agree_on(motions, held, secret, threshold))
+    invariant advisor == Clerk(charter, true_minutes(motions, secret, threshold))
+    invariant every at in 0..motions.size {
+      Clerk(charter, true_minutes(motions[..at], secret, threshold)).suggestion()?.group
+        == motions[at]
     }
 
-    group = closest_call(possible, threshold)?.group else return motions
-    passed = passes(secret, threshold, group)
-    possible.retain(held => passes(held, threshold, group) == passed)
-    motions.push(group)
+    supporters = advisor.suggestion()?.group else return motions
+    advisor.hear(Minute { supporters, passed: passes(secret, threshold, supporters) })
+    motions.push(supporters)
+  }
+}
+
+// Whoever has taken every suggestion so far has put the first of the methodical motions.
+pub proof fn suggestions_are_methodical(charter: Charter, secret: Weights, minutes: [Minute]) {
+  require is_drawn_from(secret, charter.brass)
+  require every minute in minutes {
+    minute.passed == passes(secret, charter.threshold, minute.supporters)
+  }
+
+  require every at in 0..minutes.size {
+    Clerk(charter, minutes[..at]).suggestion()?.group == minutes[at].supporters
+  }
+
+  spec motions = methodical_motions(charter, secret)
+  claim minutes.size <= motions.size
+  claim minutes == true_minutes(motions[..minutes.size], secret, charter.threshold)
+  claim Clerk(charter, minutes).suggestion()?.group == motions.get(minutes.size)
+
+  if minutes.size > 0 {
+    suggestions_are_methodical(charter, secret, minutes[..minutes.size - 1])
   }
 }

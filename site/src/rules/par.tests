@@ -1,4 +1,3 @@
-import ./clerk { Clerk, Minute }
 import ./helpers { first_charter, first_secret, minutes_of }
 
 test "the methodical player wastes no motion, and leaves nothing open" {

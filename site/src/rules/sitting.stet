@@ -6,6 +6,7 @@ import ./clerk { Clerk, Minute, Ruling, could_end, could_hold, is_possible }
 import ./coalition { Coalition, Seat, coalition_count }
 import ./draft { Draft, Standing }
 import ./findings
+import ./par { methodical_motions }
 import ./puzzle { Level, Number, Puzzle }
 import ./voting { Weights, disagreements, passes }
 
@@ -310,6 +311,26 @@ pub proof fn the_clerk_never_misleads(sitting: Sitting, advisor: Clerk, group: C
 
   // The real weights are always among those that the clerk thinks possible.
   prove is_possible(held, advisor.charter, advisor.minutes)
+}
+
+// Taking every suggestion from the start settles everything in exactly par motions. `draw_up`
+// claims that the par is as this requires.
+pub proof fn suggestions_take_par_motions(sitting: Sitting, advisor: Clerk) {
+  spec charter = sitting.puzzle.charter
+  spec minutes = sitting.minutes
+
+  require sitting.puzzle.par == methodical_motions(charter, sitting.puzzle.held).size
+  require every at in 0..minutes.size {
+    Clerk(charter, minutes[..at]).suggestion()?.group == minutes[at].supporters
+  }
+
+  require advisor.charter == charter and advisor.minutes == minutes
+
+  claim minutes.size <= sitting.puzzle.par
+  claim (minutes.size == sitting.puzzle.par)
+    == every group: Coalition { advisor.ruling(group) != :open }
+
+  par.suggestions_are_methodical(charter, sitting.puzzle.held, minutes)
 }
 
 // Nor is anything that the notebook says of the player's weights, when it goes by his rulings.

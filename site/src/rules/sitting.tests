@@ -1,6 +1,5 @@
 import ./coalition { coalitions }
 import ./helpers { failed, group, passed }
-import ./par
 
 const sample = Puzzle {
   level: :old_hand,

@@ -108,6 +108,7 @@ view SquareButton(cell: Cell, edit current: Cell) {
 }
 
 fn move_focus(from: Cell, event: KeyEvent) {
+  if event.alt { return }
   move = cells.move_for(event.key, event.ctrl or event.meta, false) else return
   event.prevent_default()
   last = Cell { line: seat_count - 1, column: game.charter.brass.size - 1 }
