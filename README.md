@@ -8,14 +8,14 @@ A deduction game about committee politics. Seven councilors hold different numbe
 
 If you're stuck, cross out weights in the notebook's grid, or ask the clerk a favor: he'll suggest a motion, or look into a councilor.
 
-The keys A to G pick councilors, X clears them, N gathers the next group that's still in doubt and V calls the vote. There are three levels of 999 numbered charters each, and the paper has a link for a friend to play the same one. The browser keeps your sitting.
+The keys A to G pick councilors, X clears them, N gathers the next group that's still in doubt and V calls the vote. In the grid, the arrows move and Space crosses out. No single key asks a favor, since a slip would cost one. There are three levels of 999 numbered charters each, and the paper has a link for a friend to play the same one. The browser keeps your sitting.
 
 The page is HTML and SVG, written in Stet. Stet's pages are experimental, and this one has been tried only in Chromium.
 
     stet run --watch         # serves the page, and needs Node 22.15 or later
     stet prove               # proves the claims
     stet test                # runs the tests, some of which need Chromium
-    slow/every_charter.sh    # checks all 2,997 puzzles, in about two minutes
+    slow/every_charter.sh    # checks all 2,997 puzzles, in under a minute
     stet release             # writes site/dist, to be served at the top of a site
 
 ## The rules
@@ -51,6 +51,7 @@ Where the brief is silent, the page decides as follows.
 ## Limits
 
 - The sitting and the notebook are saved only in the browser's local storage, so clearing the site's data loses them. Two tabs that save within a few milliseconds can lose one move, and a browser that's killed can lose the last minute of moves.
+- A tab that has been open since before there were favors runs the old page, which drops favors and crosses if it saves.
 - A player can cheat, since the secret is in that storage, and follows from the level and the number. That doesn't matter, and there's to be no server.
 
 ## What's proved
@@ -71,25 +72,35 @@ These claims hold for every call that returns. None says what a view draws.
 - An entry is found unreadable exactly when it isn't blank and isn't read as a weight, and every plain number from 0 to 999 is read as itself. So if the weights are incomplete, some entry is blank or found unreadable.
 - Weights that it calls certain are correct. Correct weights are never said to clash, and are called certain once all 128 coalitions are settled.
 
+**The favors, the grid and the review**
+
+- The clerk's list of arrangements, and so all his odds, suggestions and strikes, depend only on the charter and the minutes.
+- He has a suggestion exactly when some motion is open. It's an open group, its odds are those of his list, and no group is more even. Among ties it leaves out Gupta if it can, then Finch, and so on.
+- Taking every suggestion from the start settles everything in exactly par motions, and no fewer.
+- He strikes just in the rows that he has taken on, and there exactly the weights that the councilor holds in no arrangement that fits. So he never strikes a true weight. A cross is flagged exactly when it's in such a row and isn't struck.
+- A favor is counted exactly when it's asked before the oath, is new, and has something to give: an open motion before midnight, or a weight to strike. None is counted twice, and none moves the clock.
+- A cross changes only its own square, only before the oath, and never the sitting. No other move changes a cross.
+- The review has each motion in order, with its odds by the minutes before it. It's called as even as any exactly when it was, and otherwise comes with his suggestion at the time.
+
 **The oath, the bill and the paper**
 
 - Sworn weights are judged correct exactly when they agree with the true ones on all 128 coalitions. Each coalition that they get wrong is counted once.
 - There's one oath and then one bill. The true weights decide the bill. It's a bargain exactly when it passes and no cheaper coalition would have, so ties count. The amount overpaid is just what the cheapest would have saved.
-- The paper's report has the real secret, the oath and the backers as they were recorded, and a winning coalition that no other undercuts.
+- The paper's report has the real secret, the oath and the backers as they were recorded, and a winning coalition that no other undercuts. It awards the pace exactly for a correct oath with motions plus favors at most par.
 
 **The secret**
 
-- The views are given a sitting's `Proceedings`. Before the oath, those depend only on the level, the number, the charter and the minutes. The oath adds only itself, the prices and how many coalitions it got wrong. The rest comes after the bill.
+- The views are given a sitting's `Proceedings`. Before the oath, those depend only on the level, the number, the charter, the minutes and the favors asked. The oath adds only itself, the prices and how many coalitions it got wrong. The rest comes after the bill.
 - The charter lists its weights by size, so their order gives nothing away.
 - The compiler stops every file of the page but game.stet from using storage or drawing up a puzzle. That game.stet tells the views nothing more of the secret is only tested.
 
 **The handlers.** These claims are in app.stet, game.stet, invitation.stet and question.stet, and rest on Stet's experimental model of a page.
 
-- No move alters the secret, or a minute, an oath or a bill that has been recorded. Every handler saves through `game.play` or `game.begin`. That those do no more than apply one move or start over is only tested.
+- No move alters the secret, or a minute, a favor, an oath or a bill that has been recorded. Every handler saves through `game.play` or `game.begin`. That those do no more than apply one move or start over is only tested.
 - A motion is recorded with the supporters in its move. A move changes only the notebook's entries that it's about, and a weight that's handed out is moved and not duplicated.
 - The page takes an oath only after the player has confirmed it. A yes counts only if the sitting that the page shows is still the one that it asked about.
 - A move or a new council changes nothing if the saved sitting isn't the one that it was made for. The penciled weights aren't compared, except by an oath.
-- A sitting is replaced only from the New council dialog or by a link, which asks first if the sitting is under way. It's under way from the first penciled weight, motion or oath until the bill.
+- A sitting is replaced only from the New council dialog or by a link, which asks first if the sitting is under way. It's under way while it has a penciled weight, a cross, a favor, a motion or an oath, until the bill.
 - An address counts as a link exactly when it has a level or a charter. A level's name and a number from 1 to 999 are always read as that puzzle, and a link names one only if the whole of each part does.
 - A link opens only the charter that it names, so one that can't be read opens none. Reporting it saves nothing.
 
@@ -101,7 +112,7 @@ The last two hold because other draws are thrown away. That the search ends isn'
 
 ## What's checked as it runs
 
-Each time a puzzle is made or loaded, the councilors must hold seven different weights from the charter's list, and be able to pass a motion together. A saved sitting is loaded only if its minutes are true and within the limit.
+Each time a puzzle is made or loaded, the councilors must hold seven different weights from the charter's list, and be able to pass a motion together. A saved sitting is loaded only if its minutes are true and within the limit, and it has no favor twice.
 
 ## What's only tested
 
@@ -109,16 +120,19 @@ Each time a puzzle is made or loaded, the councilors must hold seven different w
 - That two secrets with the same results look the same until the oath, by comparing the text and controls of two pages.
 - That an unreadable link or save always gets its message, and that nothing else on the way to it changes the sitting or the notebook. The messages are in a live region, but no real screen reader has been tried.
 - That prices and labels are whole and apart, at ten widths from 320 to 1,920 px.
+- That the grid, the favors and the review fit, at seven widths from 320 to 1,280 px, and that each strike and flag is named as well as drawn.
+- That the page shows a suggestion only once it has been counted, gives no other odds before a vote, and keeps favors and crosses through a reload.
 - That nothing in the notebook is picked after the oath.
 - That the clerk announces the result that was recorded.
-- Two tabs that act at once, by racing votes, oaths, links and new councils against what another tab can save.
+- Two tabs that act at once, by racing votes, favors, crosses, oaths, links and new councils against what another tab can save.
 - That the New council dialog replaces a sitting only on Begin.
-- The count of arrangements, the power figures, the reasons that the clerk gives, and how an entry that isn't a plain number is read.
-- That a sitting that the first version saved still loads.
+- That the clerk's list has no arrangement twice, on which his counts and odds rest.
+- The power figures, the reasons that the clerk gives, and how an entry that isn't a plain number is read.
+- That a sitting that the first version saved still loads, with no favors or crosses, and keeps its stars.
 - That a link always gives the same puzzle. The tests pin two at each level, and play one of those in the page. slow/every_charter.sh shows that each of the 2,997 can be drawn up and hasn't changed.
 
 ## The code
 
 site/src/rules has the rules, with no vars or views. site/src/game.stet has the state, and site/src/views draws it. The other files in site/src are mostly the game's words.
 
-It uses Stet's look, icons, data table, dialogs, tabs, toasts, tooltips and shortcuts. It leaves out extra/sortable, since a weight is swapped, left blank or typed over, and sorting would shift everyone else's. It leaves out the shortcuts' help sheet, since one sentence covers the keys.
+It uses Stet's look, icons, data table, dialogs, tabs, toasts, tooltips and shortcuts. It leaves out extra/sortable, since a weight is swapped, left blank or typed over, and sorting would shift everyone else's. It leaves out the shortcuts' help sheet, since two sentences cover the keys. The grid is a data table that moves by data_table/cells. It leaves out data_table/grid, whose cells are selected and typed in, where these are buttons that toggle.

@@ -1,5 +1,5 @@
 #!/bin/sh
-# This takes a minute or two, so the gate leaves it out.
+# This takes half a minute or more, so the gate leaves it out.
 set -e
 cd "$(dirname "$0")/.."
 stet build slow/every_charter.stet
