@@ -98,6 +98,14 @@ pub fn Clerk.suggestion(self) -> Suggestion? {
     @ruling(best.group) == :open and best.odds == @odds(best.group)
   }
 
+  // No group is more even, and a tie goes to the smaller number, which leaves out the later seats.
+  claim if result is some(best) {
+    every group: Coalition {
+      rival = @odds(group).minority()
+      rival < best.odds.minority() or (rival == best.odds.minority() and best.group <= group)
+    }
+  }
+
   closest_call(@possible, @charter.threshold)
 }
 
