@@ -6,7 +6,7 @@ A deduction game about committee politics. Seven councilors hold different numbe
 2. **Swear to your weights.** Try numbers in the notebook, which adds up the minutes and marks any clash. You can swear once.
 3. **Pass the real bill.** Each councilor now has a price, and you get one try at the cheapest coalition that wins. The morning paper then prints the secret, and reviews your motions.
 
-If you're stuck, cross out weights in the notebook's grid, or ask the clerk a favor: he'll suggest a motion, or look into a councilor.
+If you're stuck, cross out weights in the notebook's grid, or ask the clerk a favor: he'll suggest a motion, or look into a councilor. Favors count against the star for pace, and he tells you once that's out of reach.
 
 The keys A to G pick councilors, X clears them, N gathers the next group that's still in doubt and V calls the vote. In the grid, the arrows move and Space crosses out. No single key asks a favor, since a slip would cost one. There are three levels of 999 numbered charters each, and the paper has a link for a friend to play the same one. The browser keeps your sitting.
 
@@ -47,6 +47,15 @@ Where the brief is silent, the page decides as follows.
 - Asking about a row that he already keeps is free. A cell that he has struck can still be crossed out and restored, and his strike stays.
 - After each vote, he says in how many of the arrangements that fitted before it the motion would have passed. Before a vote, he gives odds only with a suggestion.
 - The paper gives motions and favors separately, and reviews each motion with those odds. It says that the motion was as even as any, or else gives the group that he'd have suggested.
+
+### When the pace is out of reach
+
+- The desk and the grid each give the count of favors, and of motions and favors together, as in "9 spent in all". A new sitting starts at 0.
+- Once the clerk can tell that too much has been spent, both say "The pace is out of reach, so ask as many favors as you like", in place of what a favor costs. That's free and unasked, and blocks nothing. Favors are still counted.
+- He can tell when more has been spent than the par of every arrangement that fits the minutes. He can also tell when as many have been spent as the level has motions, since par is always less.
+- **So the notice can come later than the move that lost the pace.** The par depends on who holds which weight, and a notice at exactly one over par would give some of that away for free. With everything settled, it's never late.
+- It never appears while the pace can be won, and stays until the oath. From then on there are just the two counts, and the verdict is left to the paper.
+- A screen reader is told once, from the desk. The notice isn't repeated in the description of each favor's button.
 
 ## Limits
 
