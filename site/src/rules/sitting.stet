@@ -226,6 +226,9 @@ pub data Proceedings {
   report: Report?,
 }
 
+// What counts against par.
+pub fn Proceedings.spent(self) -> Int { @minutes.size + @favors.size }
+
 // Whether asking for this would be a new favor, and one that tells the player something.
 pub spec fn Proceedings.would_count(self, favor: Favor) -> Bool {
   @stage == :debating and not @favors.has(favor) and match favor {

@@ -22,6 +22,9 @@ pub view Favors() {
 }
 
 pub view Terms() {
-  <b class="favor-count">"{game.tonight.favors.size.with_noun("favor", "favors")} asked. "</b>
-  "Each takes no time, but counts as a motion against par."
+  <b class="favor-count">
+    "{game.tonight.favors.size.with_noun("favor", "favors")} asked "
+    "({game.tonight.spent()} spent in all). "
+  </b>
+  if not game.is_sworn { "Each takes no time, but counts as a motion against par." }
 }

@@ -1,5 +1,5 @@
-import test_tabs { css, open_tab }
-import ../playing { backers, favors, pick, speech, swear, vote }
+import test_tabs { BrowserTab, css, open_tab }
+import ../playing { backers, cross, favors, pick, speech, swear, vote }
 
 with test_tabs
 
@@ -7,7 +7,7 @@ test "a suggestion is one favor, however often it's asked for before the next vo
   set_time_limit(2m)
   tab = open_tab("/")
   expect tab.texts(css(".favors p"))
-    == ["0 favors asked. Each takes no time, but counts as a motion against par."]
+    == ["0 favors asked (0 spent in all). Each takes no time, but counts as a motion against par."]
   tab.click("Suggest a motion")
   expect speech(tab)
     == "I suggest Ashby, Bloom, Crumb, Dunn and Eze. It passes in 2,400 of 5,040 arrangements, and no group splits them more evenly."
@@ -44,6 +44,37 @@ test "nothing is suggested once everything is settled, or after the oath" {
   expect tab.is_disabled("Suggest a motion")
   swear(tab, [3, 10, 1, 11, 6, 7, 19])
   expect not tab.is_visible("Suggest a motion") and favors(tab) == 0
+}
+
+const cost = "Each takes no time, but counts as a motion against par."
+
+// What's said of the favors, which has to be the same at the desk and under the grid.
+fn terms(tab: BrowserTab) -> Text {
+  [desk, grid] = tab.texts(css(".favors p, #grid .note")) else panic("the grid isn't open")
+  expect desk == grid
+  desk
+}
+
+test "motions and favors are spent alike, and nothing that's free is" {
+  set_time_limit(2m)
+  tab = open_tab("/")
+  tab.click("Grid")
+  expect terms(tab) == "0 favors asked (0 spent in all). {cost}"
+  for _ in 0..2 {
+    tab.click("Suggest a motion")
+    expect terms(tab) == "1 favor asked (1 spent in all). {cost}"
+  }
+
+  for target in ["Call the vote", "Look into Col. Ashby"] {
+    tab.click(target)
+    expect terms(tab) == "1 favor asked (2 spent in all). {cost}"
+  }
+
+  cross(tab, "Dunn", 7)
+  playing.write_weights(tab, [3])
+  expect terms(tab) == "1 favor asked (2 spent in all). {cost}"
+  swear(tab, [3, 10, 1, 11, 6, 7, 19])
+  expect terms(tab) == "1 favor asked (2 spent in all)."
 }
 
 test "How to play explains the grid, both favors, their cost and the review" {

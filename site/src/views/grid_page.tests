@@ -81,7 +81,7 @@ test "the clerk takes on a row only if he can strike something, and then keeps i
   for target in ["Grid", "Look into Col. Ashby again, for free"] { tab.click(target) }
   expect remark(tab)
     == "For Col. Ashby, I strike 1 and 19. I keep this row already, so there’s no charge."
-  expect tab.texts(css(".favor-count")) == ["1 favor asked.", "1 favor asked."]
+  expect tab.texts(css(".favor-count")) == List.filled(2, "1 favor asked (4 spent in all).")
 
   // Crossing a struck square and restoring it doesn't lift his strike.
   for crossed in ["A19", ""] {
