@@ -8,6 +8,7 @@ import ./rules/draft { Draft }
 import ./rules/findings { Finding }
 import ./rules/grid { Square }
 import ./rules/odds { Odds }
+import ./rules/pace { Openings }
 import ./rules/puzzle { Level, Number, Puzzle, draw_up }
 import ./rules/sitting { Favor, Proceedings, Sitting }
 import ./rules/voting { Weight, Weights }
@@ -195,6 +196,8 @@ pub live is_sworn = @tonight.stage != :debating
 pub live has_motions = not @is_sworn and @tonight.motions_left > 0 and @open_count > 0
 pub live can_put_motion = @has_motions and @rulings[@supporters] == :open
 pub live can_put_bill = @tonight.stage is :sworn(_) and @rulings[@supporters] != :must_fail
+live openings = Openings(@charter)
+pub live is_pace_out_of_reach = @tonight.is_pace_out_of_reach(@openings)
 pub live report = @tonight.report
 pub live is_under_way = @saved.value.is_under_way()
 

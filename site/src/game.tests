@@ -1,5 +1,6 @@
 import test_tabs { BrowserTab, css, open_blank_tab, open_tab }
 import ./playing { backers, cross, crosses, favors, pick, speech, vote, write_weights }
+import ./rules/par { methodical_motions }
 
 with test_tabs
 
@@ -43,6 +44,25 @@ test "two secrets that give the same results look the same until the oath" {
   for tab in tabs { tab.click("I so swear") }
   expect tabs[0].has_text(css(".assessment"), "Sworn, and right")
   expect tabs[1].has_text(css(".assessment"), "Sworn, and wrong")
+}
+
+// The two arrangements give the same results until the ninth suggestion.
+test "the notice on pace doesn't tell a par of 10 from a par of 11" {
+  set_time_limit(3m)
+  var puzzle = draw_up(:newcomer, 1)
+  puzzle.held = [1, 10, 3, 11, 6, 7, 19]
+  puzzle.par = methodical_motions(puzzle.charter, puzzle.held).size
+  expect puzzle.par == 10
+  tabs = [open_tab("/"), open_tab("/", browser: "other town")]
+  tabs[1].store(:local, "sitting", json.encode(Saved { sitting: Sitting(puzzle) }))
+  for _ in 0..7 {
+    for target in ["Suggest a motion", "Call the vote"] {
+      for tab in tabs { tab.click(target) }
+      expect tabs[0].screen() == tabs[1].screen()
+    }
+  }
+
+  expect tabs[0].screen().contains("The pace is out of reach")
 }
 
 fn saved_text(tab: BrowserTab) -> Text {

@@ -6,6 +6,7 @@ import ./clerk { Clerk, Minute, Ruling, could_end, could_hold, is_possible }
 import ./coalition { Coalition, Seat, coalition_count }
 import ./draft { Draft, Standing }
 import ./findings
+import ./pace { Openings }
 import ./par { methodical_motions }
 import ./puzzle { Level, Number, Puzzle }
 import ./voting { Weights, disagreements, passes }
@@ -228,6 +229,17 @@ pub data Proceedings {
 
 // What counts against par.
 pub fn Proceedings.spent(self) -> Int { @minutes.size + @favors.size }
+
+// Whether to tell the player that they've spent too much. Comparing with the real par would give
+// some of the secret away, so this waits until it's so whoever holds the weights.
+pub fn Proceedings.is_pace_out_of_reach(self, openings: Openings) -> Bool {
+  require openings.charter == @charter
+
+  if @stage != :debating { return false }
+
+  // No puzzle is drawn up whose par is as many as the level's motions.
+  @spent() >= @level.motions or not openings.par_could_cover(@spent(), @minutes)
+}
 
 // Whether asking for this would be a new favor, and one that tells the player something.
 pub spec fn Proceedings.would_count(self, favor: Favor) -> Bool {

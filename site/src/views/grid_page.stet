@@ -40,7 +40,7 @@ pub view GridPage() {
         if game.reply is none { <Directions/> }
       </p>
     </div>
-    <p class="note" id="grid-terms"><Terms/></p>
+    <p class="note"><Terms id="grid-terms"/></p>
   </div>
 }
 
