@@ -192,7 +192,7 @@ test "one live region has the notice and nothing else, and it's there beforehand
   }
 }
 
-test "How to play explains the grid, both favors, their cost and the review" {
+test "How to play explains the grid, both favors, their cost, the notice and the review" {
   tab = open_tab("/")
   tab.click("How to play")
   for words in [
@@ -200,6 +200,8 @@ test "How to play explains the grid, both favors, their cost and the review" {
     "suggest a motion",
     "look into a councilor",
     "against par",
+    "spent in all",
+    "pace is out of reach",
     "paper reviews",
   ] {
     expect tab.has_text(css(".help"), words)

@@ -52,6 +52,11 @@ pub view Help(on.close) {
       "oath, with motions plus favors at most par."
     </p>
     <p>
+      "The desk and the grid show how many you’ve spent in all. Once the minutes show that it’s too "
+      "many, he says that the pace is out of reach. He doesn’t know the par until the weights are "
+      "settled, so you may lose the pace before he can tell."
+    </p>
+    <p>
       "After each vote he gives that motion’s odds for free, and the morning paper reviews how even "
       "each one was."
     </p>
