@@ -1,7 +1,7 @@
 // One evening's play, from the first silly motion to the real bill.
 import json { Json }
 import ./bill { Fate, Prices }
-import ./charter { Charter }
+import ./charter { Charter, is_drawn_from }
 import ./clerk { Clerk, Minute, Ruling, could_end, could_hold, is_possible }
 import ./coalition { Coalition, Seat, coalition_count }
 import ./draft { Draft, Standing }
@@ -234,6 +234,14 @@ pub fn Proceedings.spent(self) -> Int { @minutes.size + @favors.size }
 // some of the secret away, so this waits until it's so whoever holds the weights.
 pub fn Proceedings.is_pace_out_of_reach(self, openings: Openings) -> Bool {
   require openings.charter == @charter
+  spec total = @minutes.size + @favors.size
+  claim if result {
+    @stage == :debating
+      and (total >= @level.motions or pace.is_over_every_par(total, @charter, @minutes))
+  } else {
+    @stage != :debating
+      or (total < @level.motions and pace.is_within_some_par(total, @charter, @minutes))
+  }
 
   if @stage != :debating { return false }
 
@@ -346,6 +354,41 @@ pub proof fn suggestions_take_par_motions(sitting: Sitting, advisor: Clerk) {
     == every group: Coalition { advisor.ruling(group) != :open }
 
   par.suggestions_are_methodical(charter, sitting.puzzle.held, minutes)
+}
+
+// `draw_up` claims that the par is as this says.
+spec fn Sitting.has_true_par(self) -> Bool {
+  @puzzle.par == methodical_motions(@puzzle.charter, @puzzle.held).size < @puzzle.level.motions
+}
+
+// Nobody is told to give up on a pace that they could still win, whatever they go on to do.
+pub proof fn the_notice_is_never_early(sitting: Sitting, later: Sitting, openings: Openings) {
+  require sitting.has_true_par() and openings.charter == sitting.puzzle.charter
+  require later.carries_on(sitting)
+  require sitting.proceedings().is_pace_out_of_reach(openings)
+
+  claim sitting.minutes.size + sitting.favors.size > sitting.puzzle.par
+  claim if later.report() is some(paper) { not paper.is_on_pace }
+
+  prove is_possible(sitting.puzzle.held, sitting.puzzle.charter, sitting.minutes)
+}
+
+pub proof fn the_notice_stays_until_the_oath(sitting: Sitting, later: Sitting, openings: Openings) {
+  require openings.charter == sitting.puzzle.charter and later.carries_on(sitting)
+  require sitting.proceedings().is_pace_out_of_reach(openings)
+
+  // Like the other claims about par, this supposes that the methodical player always finishes.
+  spec charter = sitting.puzzle.charter
+  claim if every held: Weights {
+    if is_drawn_from(held, charter.brass) { methodical_motions(charter, held) returns _ }
+  } {
+    later.proceedings().is_pace_out_of_reach(openings) == (later.stage == :debating)
+  }
+
+  // The minutes only ever rule arrangements out.
+  prove every held: Weights {
+    if is_possible(held, charter, later.minutes) { is_possible(held, charter, sitting.minutes) }
+  }
 }
 
 // Nor is anything that the notebook says of the player's weights, when it goes by his rulings.
