@@ -1,5 +1,7 @@
+import ./coalition { coalitions }
 import ./helpers { first_charter, group, minutes_of }
 import ./par { methodical_motions }
+import ./voting { passes }
 
 fn largest_par(charter: Charter, minutes: [Minute]) -> Int {
   openings = Openings(charter)
@@ -40,4 +42,12 @@ test "an evening can end within the opening motions" {
   expect largest_par(dictatorship, [helpers.passed("A")]) == 2
   expect largest_par(dictatorship, [helpers.passed("C")]) == 3
   expect largest_par(Charter { brass: [1, 2, 3, 4, 5, 6, 7], threshold: 28 }, []) == 0
+}
+
+test "with everything settled, the largest par is the real one" {
+  set_time_limit(2m)
+  secret = first_charter.allotments()[each(0, 777, 2500, 4321, 5039)]
+  minutes =
+    coalitions.map(supporters => Minute { supporters, passed: passes(secret, 42, supporters) })
+  expect largest_par(first_charter, minutes) == methodical_motions(first_charter, secret).size
 }
