@@ -370,6 +370,7 @@ pub proof fn the_notice_is_never_early(sitting: Sitting, later: Sitting, opening
   claim sitting.minutes.size + sitting.favors.size > sitting.puzzle.par
   claim if later.report() is some(paper) { not paper.is_on_pace }
 
+  // The real weights always fit, so the real par is among those that the notice goes by.
   prove is_possible(sitting.puzzle.held, sitting.puzzle.charter, sitting.minutes)
 }
 
