@@ -91,6 +91,12 @@ These claims hold for every call that returns. None says what a view draws.
 - A cross changes only its own square, only before the oath, and never the sitting. No other move changes a cross.
 - The review has each motion in order, with its odds by the minutes before it. It's called as even as any exactly when it was, and otherwise comes with his suggestion at the time.
 
+**The notice on pace**
+
+- It's due exactly when the oath hasn't been taken, and motions plus favors are either more than the par of every arrangement that fits, or at least the level's number of motions. So it depends only on what the player can see.
+- Once it's due, more than par has been spent, and no further play wins the pace. That's for a sitting with the par that it was drawn up with. A save's par isn't checked when it's loaded.
+- Once it's due, it stays so through any further play, until the oath.
+
 **The oath, the bill and the paper**
 
 - Sworn weights are judged correct exactly when they agree with the true ones on all 128 coalitions. Each coalition that they get wrong is counted once.
@@ -126,11 +132,13 @@ Each time a puzzle is made or loaded, the councilors must hold seven different w
 ## What's only tested
 
 - All that the page draws and says, and its keys, links and saving. That includes passing the right supporters, minutes and rulings to the proved rules. Page tests read the figures back, and compare them with answers that were worked out separately.
-- That two secrets with the same results look the same until the oath, by comparing the text and controls of two pages.
+- That two secrets with the same results look the same until the oath, by comparing the text and controls of two pages. That includes two whose pars differ, played until the notice on pace appears.
 - That an unreadable link or save always gets its message, and that nothing else on the way to it changes the sitting or the notebook. The messages are in a live region, but no real screen reader has been tried.
 - That prices and labels are whole and apart, at ten widths from 320 to 1,920 px.
 - That the grid, the favors and the review fit, at seven widths from 320 to 1,280 px, and that each strike and flag is named as well as drawn.
 - That the page shows a suggestion only once it has been counted, gives no other odds before a vote, and keeps favors and crosses through a reload.
+- That the desk and the grid show both counts, and the notice just when it's due, through a reload and in another tab. It's in one live region, and fits at those seven widths.
+- That with everything settled, the notice comes at exactly one over par.
 - That nothing in the notebook is picked after the oath.
 - That the clerk announces the result that was recorded.
 - Two tabs that act at once, by racing votes, favors, crosses, oaths, links and new councils against what another tab can save.
