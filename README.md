@@ -65,7 +65,11 @@ Where the brief is silent, the page decides as follows.
 
 ## What's proved
 
-These claims hold for every call that returns. None says what a view draws.
+These are proved of the rules, with three gaps that they share.
+
+- That the page hands each rule the right facts, and shows its answer, is only tested.
+- They hold for work that finishes. It isn't proved that the search for a puzzle ends, or that following the clerk's suggestions does.
+- What's said of par is for the par that the puzzle was drawn up with. A save's par isn't checked when it's loaded.
 
 **The votes and the clerk**
 
@@ -77,16 +81,16 @@ These claims hold for every call that returns. None says what a view draws.
 
 - Someone is found essential, irrelevant or interchangeable exactly when that's so in every arrangement that fits. So no finding is false, and none is held back.
 - When one councilor is said to outweigh another, the two motions that are cited show it by themselves. No pair of motions is missed in which swapping one for the other turned a pass into a failure. Subtler rankings aren't looked for.
-- It lists exactly the motions that the player's numbers contradict, of those whose supporters all have a number. If there are none and all seven are filled in, it cites a ruling that they go against, whenever there is one.
+- The notebook lists exactly the motions that the player's numbers contradict, once all of a motion's supporters have a number. If all seven numbers fit the minutes but go against a ruling of the clerk's, it cites such a ruling.
 - An entry is found unreadable exactly when it isn't blank and isn't read as a weight, and every plain number from 0 to 999 is read as itself. So if the weights are incomplete, some entry is blank or found unreadable.
-- Weights that it calls certain are correct. Correct weights are never said to clash, and are called certain once all 128 coalitions are settled.
+- Weights that the notebook calls certain are correct. Correct weights are never said to clash, and are called certain once all 128 coalitions are settled.
 
 **The favors, the grid and the review**
 
 - The clerk's list of arrangements, and so all his odds, suggestions and strikes, depend only on the charter and the minutes.
-- He has a suggestion exactly when some motion is open. It's an open group, its odds are those of his list, and no group is more even. Among ties it leaves out Gupta if it can, then Finch, and so on.
+- He can find a suggestion exactly when some motion is open. It's an open group, and no group splits his list more evenly. Among ties it leaves out Gupta if it can, then Finch, and so on. His odds are counted from that list, and that it has no arrangement twice is only tested.
 - Taking every suggestion from the start settles everything in exactly par motions, and no fewer.
-- He strikes just in the rows that he has taken on, and there exactly the weights that the councilor holds in no arrangement that fits. So he never strikes a true weight. A cross is flagged exactly when it's in such a row and isn't struck.
+- He strikes only in the rows of councilors that he has looked into. There he strikes exactly the weights that the councilor holds in no arrangement that fits, so never a true one. A cross is flagged exactly when it's in such a row and isn't struck.
 - A favor is counted exactly when it's asked before the oath, is new, and has something to give: an open motion before midnight, or a weight to strike. None is counted twice, and none moves the clock.
 - A cross changes only its own square, only before the oath, and never the sitting. No other move changes a cross.
 - The review has each motion in order, with its odds by the minutes before it. It's called as even as any exactly when it was, and otherwise comes with his suggestion at the time.
@@ -94,7 +98,7 @@ These claims hold for every call that returns. None says what a view draws.
 **The notice on pace**
 
 - It's due exactly when the oath hasn't been taken, and motions plus favors are either more than the par of every arrangement that fits, or at least the level's number of motions. So it depends only on what the player can see.
-- Once it's due, more than par has been spent, and no further play wins the pace. That's for a sitting with the par that it was drawn up with. A save's par isn't checked when it's loaded.
+- Once it's due, more than par has been spent, and no further play wins the pace. The reverse doesn't hold: the pace can be lost before the notice is due.
 - Once it's due, it stays so through any further play, until the oath.
 
 **The oath, the bill and the paper**
@@ -105,25 +109,29 @@ These claims hold for every call that returns. None says what a view draws.
 
 **The secret**
 
-- The views are given a sitting's `Proceedings`. Before the oath, those depend only on the level, the number, the charter, the minutes and the favors asked. The oath adds only itself, the prices and how many coalitions it got wrong. The rest comes after the bill.
+- Before the oath, what the page is told of a sitting (its `Proceedings`) depends only on the level, the number, the charter, the minutes and the favors asked. The oath adds only itself, the prices and how many coalitions it got wrong. The rest comes after the bill.
 - The charter lists its weights by size, so their order gives nothing away.
 - The compiler stops every file of the page but game.stet from using storage or drawing up a puzzle. That game.stet tells the views nothing more of the secret is only tested.
 
-**The handlers.** These claims are in app.stet, game.stet, invitation.stet and question.stet, and rest on Stet's experimental model of a page.
+**Moves and links.** These claims are in app.stet, game.stet, invitation.stet and question.stet, and rest on Stet's experimental model of a page.
 
-- No move alters the secret, or a minute, a favor, an oath or a bill that has been recorded. Every handler saves through `game.play` or `game.begin`. That those do no more than apply one move or start over is only tested.
-- A motion is recorded with the supporters in its move. A move changes only the notebook's entries that it's about, and a weight that's handed out is moved and not duplicated.
+- No move alters the secret, or a minute, a favor, an oath or a bill that has been recorded. Nothing is saved except through `game.play` or `game.begin`. That those just apply one move or start over, and that the result is saved, is only tested.
+- A motion is recorded with the supporters that it was put with.
+- A move changes only the notebook's entries that it's about. That the player's entry is then written down is only tested.
+- The rule for handing out a weight moves one that's in use, and doesn't duplicate it. That the page goes by that rule is only tested.
 - The page takes an oath only after the player has confirmed it. A yes counts only if the sitting that the page shows is still the one that it asked about.
-- A move or a new council changes nothing if the saved sitting isn't the one that it was made for. The penciled weights aren't compared, except by an oath.
+- A move or a new council changes nothing if it finds that another tab has changed the sitting. New crosses don't count as a change, and penciled weights count only for an oath. Two tabs that save at the same instant can still lose a move, as Limits says.
 - A sitting is replaced only from the New council dialog or by a link, which asks first if the sitting is under way. It's under way while it has a penciled weight, a cross, a favor, a motion or an oath, until the bill.
-- An address counts as a link exactly when it has a level or a charter. A level's name and a number from 1 to 999 are always read as that puzzle, and a link names one only if the whole of each part does.
-- A link opens only the charter that it names, so one that can't be read opens none. Reporting it saves nothing.
+- An address counts as a link exactly when it has a level or a charter. A level's name and a number from 1 to 999 are always read as that puzzle, and nothing is guessed from part of a name or a number.
+- A link's level and number are passed on unchanged, and a link that can't be read opens no charter and saves nothing. That the right charter then opens is only tested. So is the link that the paper offers, and REVIEWS.md has a case where that's wrong.
+
+**The puzzles**
 
 - A puzzle has the level and the number that were asked for, seven weights or at Chief Whip eight, and a threshold of more than half the votes.
 - At Newcomer, exactly one councilor is essential and exactly one has never mattered.
 - The par is the length of a run of motions that settles all 128 coalitions, with at least one to spare.
 
-The last two hold because other draws are thrown away. That the search ends isn't proved.
+The last two hold because other draws are thrown away.
 
 ## What's checked as it runs
 
@@ -143,7 +151,6 @@ Each time a puzzle is made or loaded, the councilors must hold seven different w
 - That the clerk announces the result that was recorded.
 - Two tabs that act at once, by racing votes, favors, crosses, oaths, links and new councils against what another tab can save.
 - That the New council dialog replaces a sitting only on Begin.
-- That the clerk's list has no arrangement twice, on which his counts and odds rest.
 - The power figures, the reasons that the clerk gives, and how an entry that isn't a plain number is read.
 - That a sitting that the first version saved still loads, with no favors or crosses, and keeps its stars.
 - That a link always gives the same puzzle. The tests pin two at each level, and play one of those in the page. slow/every_charter.sh shows that each of the 2,997 can be drawn up and hasn't changed.
