@@ -4,7 +4,7 @@
 //            Ashby  Bloom  Crumb  Dunn  Eze  Finch  Gupta
 //   votes      3     10      1     11    6     7     19
 //   guineas    3      6      3      7    5     7     14
-import test_tabs { BrowserTab, css }
+import test_tabs { BrowserTab, css, open_blank_tab }
 
 pub const names: List<Text> = [
   "Col. Ashby", "Mrs. Bloom", "Mayor Crumb", "Rev. Dunn", "Lady Eze", "Capt. Finch", "Miss Gupta",
@@ -115,4 +115,15 @@ pub fn finish(tab: BrowserTab, weights: [Int], bought: Str) {
   pick(tab, bought)
   tab.click("Put the bill")
   tab.click("Read the Gazette")
+}
+
+// Goes to an address, takes some steps there, and presses Back. A browser then wakes the old page
+// as it was left, and that hears only of the last save. A test's own `back` would load it afresh.
+pub fn go_and_come_back(tab: BrowserTab, address: Str, steps: fn(BrowserTab)) {
+  away = open_blank_tab(browser: "away")
+  away.store(:local, "sitting", tab.stored(:local, "sitting"))
+  away.visit(address)
+  steps(away)
+  tab.store(:local, "sitting", away.stored(:local, "sitting"))
+  away.close()
 }

@@ -1,5 +1,5 @@
 import test_tabs { BrowserTab, css, open_tab }
-import ../playing { backers, finish, rows, vote }
+import ../playing { backers, finish, go_and_come_back, rows, vote }
 
 with test_tabs
 
@@ -118,4 +118,29 @@ test "the pace goes by motions plus favors" {
 
   finish(tab, [3, 10, 1, 11, 6, 7, 19], "DEFG")
   expect seals(tab).has("The pace") == is_won
+}
+
+// What the paper's button puts on the clipboard, without the site's own address.
+fn copy_link(tab: BrowserTab) -> Text {
+  tab.click("Copy a link to this charter")
+  expect tab.is_visible("Copied")
+  without_origin(tab.copied() else panic("nothing was copied"))
+}
+
+fn without_origin(link: Str) -> Text {
+  expect link.starts_with("http")
+  link[link.find_last('/') else 0..]
+}
+
+test "after Back, the paper copies a link to the charter that it shows" {
+  set_time_limit(2m)
+  tab = open_tab("/")
+  finish(tab, [3, 10, 1, 11, 6, 7, 19], "ABDG")
+  expect copy_link(tab) == "/?level=newcomer&charter=1"
+  go_and_come_back(tab, "/?level=old_hand&charter=7", away => {
+    finish(away, [16, 11, 17, 20, 9, 10, 12], "ABCDEFG")
+  })
+
+  expect tab.is_visible("Old Hand · Charter 7") and not tab.is_visible("Copied")
+  expect copy_link(tab) == "/?level=old_hand&charter=7"
 }
