@@ -124,10 +124,7 @@ test "the pace goes by motions plus favors" {
 fn copy_link(tab: BrowserTab) -> Text {
   tab.click("Copy a link to this charter")
   expect tab.is_visible("Copied")
-  without_origin(tab.copied() else panic("nothing was copied"))
-}
-
-fn without_origin(link: Str) -> Text {
+  link = tab.copied() else panic("nothing was copied")
   expect link.starts_with("http")
   link[link.find_last('/') else 0..]
 }
@@ -143,4 +140,18 @@ test "after Back, the paper copies a link to the charter that it shows" {
 
   expect tab.is_visible("Old Hand · Charter 7") and not tab.is_visible("Copied")
   expect copy_link(tab) == "/?level=old_hand&charter=7"
+}
+
+test "whichever charter the paper turns to, a friend who's sent its link opens that one" {
+  set_time_limit(3m)
+  tab = open_tab("/")
+  finish(tab, [9, 9, 9, 9, 9, 9, 9], "ABCDEFG")
+  if each(false, true) { _ = copy_link(tab) }
+
+  // The two charters may share a level or a number.
+  query = each("level=newcomer&charter=2", "level=old_hand&charter=1")
+  go_and_come_back(tab, "/?{query}", away => finish(away, [9, 9, 9, 9, 9, 9, 9], "ABCDEFG"))
+  expect not tab.is_visible("Copied")
+  friend = open_tab(copy_link(tab), browser: "friend")
+  expect friend.texts(css(".edition, .charter")) == tab.texts(css(".edition, .charter"))
 }
