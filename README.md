@@ -14,7 +14,7 @@ The page is HTML and SVG, written in Stet. Stet's pages are experimental, and th
 
     stet run --watch         # serves the page, and needs Node 22.15 or later
     stet prove               # proves the claims
-    stet test                # runs the tests, some of which need Chromium
+    stet test --scripts      # runs the tests, some of which need Chromium
     slow/every_charter.sh    # checks all 2,997 puzzles, in under a minute
     stet release             # writes site/dist, to be served at the top of a site
 
@@ -33,6 +33,7 @@ Where the brief is silent, the page decides as follows.
 - The notebook names each councilor whose entry can't be read as a weight, and gives the range. It still lists any motions that the other entries contradict. An entry that's empty, or only spaces, is merely unfinished.
 - From the oath on, each councilor's place shows their price as well as any label that the minutes have earned them. The bill can't be put with a group that the minutes show would fail.
 - The paper awards three stars. *The weights* is for a correct oath. *The bill* is for passing it at the lowest possible price, whatever was sworn. *The pace* is for a correct oath with motions plus favors at most the charter's par, which is how many motions the clerk would have needed.
+- The paper's link is for the charter that it's showing, even if that changes while it's open, as after Back. Where the browser won't copy it, it's offered as text.
 - A link to another charter asks before it replaces a sitting that's under way, and replaces a finished one without asking.
 - If an address has a level or a charter and names no real puzzle, a message says that the link couldn't be read, and which charter the page opened at. Nothing is guessed, the sitting and the notebook are left alone, and the address is cleared.
 - If the save can't be read when the page opens, a message says so, and that this sitting is new. It's given however the player arrives, until a new sitting has been saved. This message and a link's stay until they're dismissed.
@@ -123,7 +124,7 @@ These are proved of the rules, with three gaps that they share.
 - A move or a new council changes nothing if it finds that another tab has changed the sitting. New crosses don't count as a change, and penciled weights count only for an oath. Two tabs that save at the same instant can still lose a move, as Limits says.
 - A sitting is replaced only from the New council dialog or by a link, which asks first if the sitting is under way. It's under way while it has a penciled weight, a cross, a favor, a motion or an oath, until the bill.
 - An address counts as a link exactly when it has a level or a charter. A level's name and a number from 1 to 999 are always read as that puzzle, and nothing is guessed from part of a name or a number.
-- A link's level and number are passed on unchanged, and a link that can't be read opens no charter and saves nothing. That the right charter then opens is only tested. So is the link that the paper offers, and REVIEWS.md has a case where that's wrong.
+- A link's level and number are passed on unchanged, and a link that can't be read opens no charter and saves nothing. That the right charter then opens is only tested. So is the link that the paper offers.
 
 **The puzzles**
 
@@ -153,6 +154,7 @@ Each time a puzzle is made or loaded, the councilors must hold seven different w
 - That the New council dialog replaces a sitting only on Begin.
 - The power figures, the reasons that the clerk gives, and how an entry that isn't a plain number is read.
 - That a sitting that the first version saved still loads, with no favors or crosses, and keeps its stars.
+- That the paper's link opens the charter that the paper shows. test/back.mjs tries that with Chromium's own Back, and with the clipboard refused.
 - That a link always gives the same puzzle. The tests pin two at each level, and play one of those in the page. slow/every_charter.sh shows that each of the 2,997 can be drawn up and hasn't changed.
 
 ## The code

@@ -36,13 +36,14 @@ pub view Gazette(report: Report, on.close) {
     if not game.minutes.is_empty() { <Review/> }
     <footer>
       <button on.click={on.close()}>"Back to the chamber"</button>
-      <Challenge/>
+      <Challenge key={(report.puzzle.level, report.puzzle.number)}/>
       <button class="primary" on.click={@is_convening = true}>"Play again"</button>
     </footer>
   </dialog.Dialog>
   if @is_convening { <NewCouncil on.close={@is_convening = false}/> }
 }
 
+// An open paper can turn to another charter, as after Back, so this is keyed to start over then.
 view Challenge() {
   var link = invitation.link()
   var was_copied: Bool? = none
