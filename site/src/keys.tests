@@ -1,5 +1,5 @@
-import test_tabs { css, open_tab }
-import ./playing { backers, pick, speech, vote }
+import test_tabs { BrowserTab, css, open_tab }
+import ./playing { backers, crosses, pick, speech, strikes, vote }
 
 with test_tabs
 
@@ -51,4 +51,43 @@ test "N visits each blue pane once before it comes round, and does nothing if th
 
   tab.press("n")
   expect backers(tab) == "BCEFG" and tab.is_visible("15 motions left")
+}
+
+fn spent(tab: BrowserTab) -> Text { tab.texts(css(".favors .favor-count")).join("") }
+
+test "Space and Enter after a vote by V don't ask for another suggestion" {
+  set_time_limit(2m)
+  tab = open_tab("/")
+  tab.click("Suggest a motion")
+  expect backers(tab) == "ABCDE"
+  for stroke in ["v", "space", "enter"] {
+    tab.press(stroke)
+    expect spent(tab) == "1 favor asked (2 spent in all)."
+    expect tab.texts(css(".result")) == ["Failed"]
+  }
+
+  toward = each("tab", "shift+tab")
+  while not tab.is_focused("Suggest a motion") { tab.press(toward) }
+  tab.press("space")
+  expect backers(tab) == "ABCDF" and spent(tab) == "2 favors asked (3 spent in all)."
+  tab.press("v")
+  expect tab.texts(css(".result")) == ["Failed", "Failed"]
+}
+
+test "Space after a vote by V doesn't repeat an inquiry that was fruitless" {
+  set_time_limit(2m)
+  tab = open_tab("/")
+  for target in ["Grid", "Look into Rev. Dunn"] { tab.click(target) }
+  expect tab.has_text(css("#grid-remark"), "There’s no charge.")
+  for stroke in ["d", "e", "f", "g", "v", "space"] { tab.press(stroke) }
+  expect tab.texts(css(".stamp")) == ["Passed"] and spent(tab) == "0 favors asked (1 spent in all)."
+  expect strikes(tab) == "" and crosses(tab) == ""
+  if each(true, false) {
+    tab.click("Look into Rev. Dunn")
+  } else {
+    while not tab.is_focused("Look into Rev. Dunn") { tab.press("tab") }
+    tab.press("enter")
+  }
+
+  expect strikes(tab) == "D1" and spent(tab) == "1 favor asked (2 spent in all)."
 }
