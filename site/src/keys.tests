@@ -1,5 +1,5 @@
 import test_tabs { BrowserTab, css, open_tab }
-import ./playing { backers, crosses, pick, speech, strikes, vote }
+import ./playing { backers, crosses, names, pick, speech, strikes, vote, write_weights }
 
 with test_tabs
 
@@ -90,4 +90,55 @@ test "Space after a vote by V doesn't repeat an inquiry that was fruitless" {
   }
 
   expect strikes(tab) == "D1" and spent(tab) == "1 favor asked (2 spent in all)."
+}
+
+// What's saved but for the notebook, which is all that can't be undone.
+fn sitting_in(save: Text?) -> Text { "{(save else "").cut_text(`"draft"`).0}" }
+
+// The buttons that Tab stops at, by name.
+fn tab_stops(tab: BrowserTab) -> List<Text> {
+  var found = List<Text>()
+  tab.focus("How to play")
+  loop {
+    if tab.count(css("button:focus")) == 1 {
+      name = tab.name_of(css("button:focus"))
+      if found.has(name) { return found }
+      found.push(name)
+    }
+
+    tab.press("tab")
+  }
+}
+
+test "wherever the focus was at a vote, Space and Enter then do nothing that can't be undone" {
+  set_time_limit(8m)
+  is_own_vote = each(true, false)
+  tab = open_tab("/")
+  write_weights(tab, [3, 10, 1, 11, 6, 7, 19])
+  tab.click("Grid")
+  before = tab.stored(:local, "sitting")
+
+  // After this motion there's something to strike in every row.
+  pick(tab, "ABCDEF")
+
+  // Where each councilor has a button, Ashby's stands for them all.
+  buttons = tab_stops(tab).filter(button => { not names[1..].any(name => button.contains(name)) })
+
+  expect ["Call the vote", "Suggest a motion", "Look into Col. Ashby"].all(it => buttons.has(it))
+  tab.click("Call the vote")
+  after = tab.stored(:local, "sitting")
+  var culprits = List<Text>()
+  for button in buttons {
+    tab.store(:local, "sitting", before)
+    tab.click("Grid")
+    tab.click(css("[data-tip^='Ashby, Bloom, Crumb, Dunn, Eze and Finch:']"))
+    tab.focus(button)
+    if is_own_vote { tab.press("v") } else { tab.store(:local, "sitting", after) }
+
+    // N puts another motion within reach.
+    for stroke in ["n", "space", "enter", "enter", "escape"] { tab.press(stroke) }
+    if sitting_in(tab.stored(:local, "sitting")) != sitting_in(after) { culprits.push(button) }
+  }
+
+  expect culprits == []
 }
