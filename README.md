@@ -8,7 +8,7 @@ A deduction game about committee politics. Seven councilors hold different numbe
 
 If you're stuck, cross out weights in the notebook's grid, or ask the clerk a favor: he'll suggest a motion, or look into a councilor. Favors count against the star for pace, and he tells you once that's out of reach.
 
-The keys A to G pick councilors, X clears them, N gathers the next group that's still in doubt and V calls the vote. In the grid, the arrows move and Space crosses out. No single key asks a favor, since a slip would cost one. There are three levels of 999 numbered charters each, and the paper has a link for a friend to play the same one. The browser keeps your sitting.
+The keys A to G pick councilors, X clears them, N gathers the next group that's still in doubt and V calls the vote. In the grid, the arrows move and Space crosses out. No single key asks a favor, since a slip would cost one. For the same reason, a vote in any tab takes the focus off the buttons that ask a favor or call a vote. There are three levels of 999 numbered charters each, and the paper has a link for a friend to play the same one. The browser keeps your sitting.
 
 The page is HTML and SVG, written in Stet. Stet's pages are experimental, and this one has been tried only in Chromium.
 
@@ -148,6 +148,7 @@ Each time a puzzle is made or loaded, the councilors must hold seven different w
 - That the page shows a suggestion only once it has been counted, gives no other odds before a vote, and keeps favors and crosses through a reload.
 - That the desk and the grid show both counts, and the notice just when it's due, through a reload and in another tab. It's in one live region, and fits at those seven widths.
 - That with everything settled, the notice comes at exactly one over par.
+- That after a vote, Space and Enter change nothing in the sitting, whichever button had the focus, and that both favors can still be asked by keyboard.
 - That nothing in the notebook is picked after the oath.
 - That the clerk announces the result that was recorded.
 - Two tabs that act at once, by racing votes, favors, crosses, oaths, links and new councils against what another tab can save.

@@ -1,4 +1,4 @@
-import test_tabs { BrowserTab, css, open_tab }
+import test_tabs { BrowserTab, css, open_tab, role }
 import ./playing { backers, crosses, names, pick, speech, strikes, vote, write_weights }
 
 with test_tabs
@@ -85,7 +85,7 @@ test "Space after a vote by V doesn't repeat an inquiry that was fruitless" {
   if each(true, false) {
     tab.click("Look into Rev. Dunn")
   } else {
-    while not tab.is_focused("Look into Rev. Dunn") { tab.press("tab") }
+    while not tab.is_focused(role(:button, "Look into Rev. Dunn")) { tab.press("tab") }
     tab.press("enter")
   }
 
@@ -111,7 +111,7 @@ fn tab_stops(tab: BrowserTab) -> List<Text> {
 }
 
 test "wherever the focus was at a vote, Space and Enter then do nothing that can't be undone" {
-  set_time_limit(8m)
+  set_time_limit(5m)
   is_own_vote = each(true, false)
   tab = open_tab("/")
   write_weights(tab, [3, 10, 1, 11, 6, 7, 19])

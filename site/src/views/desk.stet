@@ -35,7 +35,12 @@ view NextStep() {
   if game.report is some(report) {
     <Newsstand report={report}/>
   } else if game.has_motions {
-    <button class="gavel" disabled={not game.can_put_motion} on.click={game.put_motion()}>
+    <button
+      key={game.round}
+      class="gavel"
+      disabled={not game.can_put_motion}
+      on.click={game.put_motion()}
+    >
       <Icon name={icons.gavel}/>"Call the vote"
     </button>
   } else if game.is_sworn {

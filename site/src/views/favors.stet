@@ -7,6 +7,7 @@ pub view Favors() {
   <div class="favors" role="group" aria-label="Favors of the clerk">
     if not game.is_sworn {
       <button
+        key={game.round}
         aria-describedby="favor-terms"
         disabled={not game.has_motions}
         on.click={game.ask_for_motion()}

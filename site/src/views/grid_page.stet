@@ -137,6 +137,7 @@ view LookButton(seat: Seat) {
   live label = "Look into {full_name(seat)}{if @is_kept { " again, for free" } else { "" }}"
 
   <button
+    key={game.round}
     class="plain look"
     class.kept={@is_kept}
     aria-label={@label}
