@@ -154,3 +154,25 @@ test "any pick ends for good with an oath, whichever tab takes it" {
   swearer.click("Begin")
   expect tab.is_enabled("Weight of 3") and tab.count(pressed) == 0
 }
+
+test "an entry of more than three characters is kept and judged whole" {
+  set_time_limit(3m)
+  tab = open_tab("/")
+  write_weights(tab, [3, 10, 1, 11, 6, 7, 19])
+  for entry in ["1000", "12345", "19{" ".repeat(20)}5"] {
+    tab.type("Votes of Miss Gupta", entry)
+    for is_reloaded in [false, true] {
+      if is_reloaded { tab.reload() }
+      expect tab.value("Votes of Miss Gupta") == entry and tab.is_disabled("Swear to these")
+      expect tab.texts(css(".assessment")) == [complaint("Gupta")]
+    }
+  }
+
+  for entry in ["  19", "0019"] {
+    tab.type("Votes of Miss Gupta", entry)
+    expect tab.texts(css("[aria-label='Miss Gupta'] .guess")) == ["19"]
+  }
+
+  for target in ["Swear to these", "I so swear"] { tab.click(target) }
+  expect tab.texts(css(".assessment")) == ["Sworn, and right about all 128 coalitions."]
+}
