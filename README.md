@@ -31,6 +31,7 @@ Where the brief is silent, the page decides as follows.
 - The clerk knows only the charter and the minutes. So he may call a unanimous motion open at the start, as in Chief Whip 29, though it always passes.
 - There's time for 18 motions at Newcomer, 14 at Old Hand and 15 at Chief Whip. The clock moves only when a vote is taken. Midnight ends the motions, but not the oath or the bill. From the oath on, the clock says that the motions are over.
 - The notebook names each councilor whose entry can't be read as a weight, and gives the range. It still lists any motions that the other entries contradict. An entry that's empty, or only spaces, is merely unfinished.
+- An entry is kept and judged whole, however long it is. Spaces around a number and zeros before it don't matter, and anything above 999 is unreadable.
 - From the oath on, each councilor's place shows their price as well as any label that the minutes have earned them. The bill can't be put with a group that the minutes show would fail.
 - The paper awards three stars. *The weights* is for a correct oath. *The bill* is for passing it at the lowest possible price, whatever was sworn. *The pace* is for a correct oath with motions plus favors at most the charter's par, which is how many motions the clerk would have needed.
 - The paper's link is for the charter that it's showing, even if that changes while it's open, as after Back. Where the browser won't copy it, it's offered as text.
@@ -62,6 +63,7 @@ Where the brief is silent, the page decides as follows.
 
 - The sitting and the notebook are saved only in the browser's local storage, so clearing the site's data loses them. Two tabs that save within a few milliseconds can lose one move, and a browser that's killed can lose the last minute of moves.
 - A tab that has been open since before there were favors runs the old page, which drops favors and crosses if it saves.
+- The shortcuts need Latin letters, and weights need the digits 0 to 9.
 - A player can cheat, since the secret is in that storage, and follows from the level and the number. That doesn't matter, and there's to be no server.
 
 ## What's proved
@@ -153,7 +155,8 @@ Each time a puzzle is made or loaded, the councilors must hold seven different w
 - That the clerk announces the result that was recorded.
 - Two tabs that act at once, by racing votes, favors, crosses, oaths, links and new councils against what another tab can save.
 - That the New council dialog replaces a sitting only on Begin.
-- The power figures, the reasons that the clerk gives, and how an entry that isn't a plain number is read.
+- The power figures, and the reasons that the clerk gives.
+- That a field passes on the whole of an entry, and how one that isn't a plain number is read.
 - That a sitting that the first version saved still loads, with no favors or crosses, and keeps its stars.
 - That the paper's link opens the charter that the paper shows. test/back.mjs tries that with Chromium's own Back, and with the clipboard refused.
 - That a link always gives the same puzzle. The tests pin two at each level, and play one of those in the page. slow/every_charter.sh shows that each of the 2,997 can be drawn up and hasn't changed.

@@ -1,5 +1,6 @@
 // The weights that the player has penciled in, and how they stand up to the evidence.
 import json { Json }
+import unicode
 import ./clerk { Minute, Ruling }
 import ./coalition { Coalition, Seat, coalition_count, includes, seat_count, seats }
 import ./voting { Weight, Weights, passes }
@@ -15,7 +16,7 @@ pub fn Draft.guess(self, seat: Seat) -> Weight? {
     if @entries[seat] == "{votes}" { result == votes }
   }
 
-  Weight.of(try @entries[seat].trim().to_int())
+  Weight.of(try unicode.trim(@entries[seat]).to_int())
 }
 
 // Those whose entry is neither a weight nor blank.

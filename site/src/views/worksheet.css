@@ -40,6 +40,7 @@ input {
   font-size: 1.25rem;
   font-weight: 700;
   text-align: center;
+  text-overflow: ellipsis;
 }
 
 input:not(:placeholder-shown) { background: linear-gradient(#f7e0a2, #e8c163) }

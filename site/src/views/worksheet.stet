@@ -75,7 +75,6 @@ pub view Worksheet() {
           <input
             id="votes-{seat}"
             inputmode="numeric"
-            maxlength="3"
             placeholder="?"
             aria-label="Votes of {full_name(seat)}"
             aria-invalid={game.penciled.unreadable().has(seat)}

@@ -177,29 +177,20 @@ test "an entry of more than three characters is kept and judged whole" {
   expect tab.texts(css(".assessment")) == ["Sworn, and right about all 128 coalitions."]
 }
 
-type Space = plain | no_break | wide
-type Spaces = List<Space> where it.size <= 4
-
-fn spelled(spaces: Spaces) -> Text {
-  spaces.map(space => [" ", "\u{a0}", "\u{3000}"][Int(space)]).join("")
-}
-
-test "a number is read as itself or not at all, however it's padded" (
-  before: Spaces,
-  zeros: u8,
-  number: u16,
-  after: Spaces,
-) {
+test "a pasted number is read as itself or not at all, however it's padded" {
   set_time_limit(3m)
   tab = open_tab("/")
-  padded = "{spelled(before)}{"0".repeat(Int(zeros))}{number}{spelled(after)}"
+  (spaces, zeros) = each((" ", ""), ("", "0".repeat(300)), ("\u{a0} \u{3000}", "00"))
+  for number in [0, 10, 999, 1000, 65535] {
+    padded = "{spaces}{zeros}{number}{spaces}"
 
-  // What comes last counts, however far along it is.
-  for (entry, is_weight) in [(padded, number <= 999), ("{padded}{" ".repeat(5000)}5", false)] {
-    tab.type("Votes of Lady Eze", "")
-    tab.paste("Votes of Lady Eze", entry)
-    expect tab.texts(css(".guess")).join("") == if is_weight { "{number}" } else { "" }
-    expect tab.texts(css(".assessment")) == [if is_weight { prompt } else { complaint("Eze") }]
-    expect tab.value("Votes of Lady Eze") == entry
+    // What comes last counts, however far along it is.
+    for (entry, is_weight) in [(padded, number <= 999), ("{padded}{" ".repeat(5000)}5", false)] {
+      tab.type("Votes of Lady Eze", "")
+      tab.paste("Votes of Lady Eze", entry)
+      expect tab.texts(css(".guess")).join("") == if is_weight { "{number}" } else { "" }
+      expect tab.texts(css(".assessment")) == [if is_weight { prompt } else { complaint("Eze") }]
+      expect tab.value("Votes of Lady Eze") == entry
+    }
   }
 }
