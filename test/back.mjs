@@ -30,3 +30,16 @@ for (const mayCopy of [false, true]) {
     assert.equal(await takeLink(tab, mayCopy), tab.origin + oldHandLink)
   })
 }
+
+await withTab(async tab => {
+  await tab.writeWeights(newcomer)
+  await tab.click("Swear to these")
+  await tab.visit(oldHandLink)
+  await tab.click("Open it")
+  await tab.shows("Old Hand · Charter 7")
+  await tab.back()
+  await tab.shows("Old Hand · Charter 7")
+  await tab.click("I so swear")
+  await tab.shows("No oath was taken")
+  await tab.shows("14 motions left")
+})

@@ -1,5 +1,5 @@
-import test_tabs { BrowserTab, css, open_blank_tab, open_tab }
-import ./playing { backers, cross, crosses, favors, pick, speech, vote, write_weights }
+import test_tabs { BrowserTab, css, open_blank_tab, open_tab, wait }
+import ./playing { backers, cross, crosses, favors, messages, pick, speech, vote, write_weights }
 import ./rules/par { methodical_motions }
 
 with test_tabs
@@ -204,6 +204,35 @@ test "an oath lapses if another tab's vote refutes it while it's being read" {
   expect tab.has_text(css("dialog"), "They fit so far")
   tab.click("I so swear")
   expect tab.texts(css(".assessment")) == ["These contradict motion 1."]
+}
+
+const no_oath = "No oath was taken here, because the sitting or the weights had changed."
+
+test "an oath that lapses for another tab's weight says so, until one is taken" {
+  set_time_limit(2m)
+  tab = open_tab("/")
+  write_weights(tab, [3, 10, 1, 11, 6, 7, 19])
+  tab.click("Swear to these")
+  write_weights(open_tab("/"), [4])
+  tab.click("I so swear")
+  expect messages(tab) == [no_oath] and tab.is_visible("18 motions left")
+  wait(10m)
+  expect tab.has_text(css("[aria-live] .toast"), no_oath)
+  playing.swear(tab, [3])
+  expect messages(tab) == [] and speech(tab).starts_with("Your weights are correct.")
+}
+
+test "an oath that lapses for a link and Back says so, and one that's declined doesn't" {
+  set_time_limit(2m)
+  tab = open_tab("/")
+  write_weights(tab, [3, 10, 1, 11, 6, 7, 19])
+  for target in ["Swear to these", "Not yet"] { tab.click(target) }
+  expect messages(tab) == []
+  tab.click("Swear to these")
+  playing.go_and_come_back(tab, "/?level=old_hand&charter=7", away => away.click("Open it"))
+  tab.click("I so swear")
+  expect tab.is_visible("Old Hand · Charter 7") and tab.is_visible("14 motions left")
+  expect messages(tab) == [no_oath]
 }
 
 test "a link that was opened twice doesn't wipe the motions that have been put under it" {

@@ -71,7 +71,7 @@ fn marked(tab: BrowserTab, drawing: Str, words: Str) -> Text {
   found
 }
 
-// What the page is saying about things that it couldn't read.
+// What the page is saying about things that have gone wrong.
 pub fn messages(tab: BrowserTab) -> List<Text> { tab.texts(css(".toast > :not(button)")) }
 
 // Each row of a table, with a space between its cells.
