@@ -104,11 +104,8 @@ fn Saved.apply(edit self, move: Move, seen: Proceedings) -> Bool {
 
   claim if move is :cross_out(_) | :restore(_) { identical(@sitting, old @sitting) }
 
-  // An oath or a bill that's in order is recorded.
-  claim if result
-      and move is :swear(oath)
-      and old @sitting.stage == :debating
-      and old @draft.complete() == oath {
+  // An oath or a bill that's in order is recorded, unless the caller is told that it lapsed.
+  claim if result and move is :swear(oath) and old @sitting.stage == :debating {
     @sitting.stage == :sworn(oath)
   }
 

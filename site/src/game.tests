@@ -298,6 +298,44 @@ test "no yes is taken for a sitting that has changed since the question" {
   }
 }
 
+test "whatever another tab has saved, a yes either takes the oath or says that it hasn't" {
+  set_time_limit(5m)
+  (tab, other) = (open_tab("/"), open_tab("/", browser: "other"))
+  write_weights(tab, [3, 10, 1, 11, 6, 7, 19])
+  tab.click("Swear to these")
+  other.store(:local, "sitting", saved_text(tab))
+  meddle(other, each(Meddling.all))
+  tab.store(:local, "sitting", saved_text(other), is_heard: each(true, false))
+  tab.click("I so swear")
+  was_taken = saved_text(tab) != saved_text(other)
+  expect was_taken == speech(tab).starts_with("Your weights are correct.")
+  expect messages(tab).join("") == if was_taken { "" } else { no_oath }
+}
+
+test "word of a lapsed oath is given once each time, and outlasts no later oath or refusal" {
+  set_time_limit(5m)
+  (tab, other) = (open_tab("/"), open_tab("/"))
+  write_weights(tab, [3, 10, 1, 11, 6, 7, 19])
+  for votes in [4, 5] {
+    tab.click("Swear to these")
+    write_weights(other, [votes])
+    tab.click("I so swear")
+    expect messages(tab) == [no_oath] and messages(other) == []
+  }
+
+  match each("another tab swears", "new council", "Not yet", "escape") {
+    "another tab swears" => playing.swear(other, [3])
+    "new council" => meddle(tab, :moves_town)
+    refusal => {
+      tab.click("Swear to these")
+      write_weights(other, [3])
+      if refusal == "escape" { tab.press(refusal) } else { tab.click(refusal) }
+    }
+  }
+
+  expect messages(tab) == []
+}
+
 test "a new council leaves alone any change to the sitting that its tab hasn't shown" {
   set_time_limit(3m)
   tab = open_tab("/")
