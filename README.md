@@ -39,6 +39,7 @@ Where the brief is silent, the page decides as follows.
 - If an address has a level or a charter and names no real puzzle, a message says that the link couldn't be read, and which charter the page opened at. Nothing is guessed, the sitting and the notebook are left alone, and the address is cleared.
 - If the save can't be read when the page opens, a message says so, and that this sitting is new. It's given however the player arrives, until a new sitting has been saved. This message and a link's stay until they're dismissed.
 - Tabs share one sitting. A move or a new council lapses if another tab has changed the sitting and this one hasn't shown that yet. An oath lapses if the sitting or the weights change while it's being read, and a link's question is asked again if the sitting does. Penciling in another tab lowers the paddles, but only an oath lapses for it. A favor is a move like a vote. A cross is like penciling, except that no oath lapses for it.
+- When an oath lapses, a message says that none was taken here, because the sitting or the weights had changed. That includes a change that was another tab's oath. The message stays until it's dismissed, the question is asked again, an oath is taken in any tab, or another sitting begins.
 
 ### The grid, favors and the review
 
@@ -123,6 +124,7 @@ These are proved of the rules, with three gaps that they share.
 - A move changes only the notebook's entries that it's about. That the player's entry is then written down is only tested.
 - The rule for handing out a weight moves one that's in use, and doesn't duplicate it. That the page goes by that rule is only tested.
 - The page takes an oath only after the player has confirmed it. A yes counts only if the sitting that the page shows is still the one that it asked about.
+- The message that no oath was taken is raised only after a yes that lapsed. That it's always shown then, and goes when it should, is only tested.
 - A move or a new council changes nothing if it finds that another tab has changed the sitting. New crosses don't count as a change, and penciled weights count only for an oath. Two tabs that save at the same instant can still lose a move, as Limits says.
 - A sitting is replaced only from the New council dialog or by a link, which asks first if the sitting is under way. It's under way while it has a penciled weight, a cross, a favor, a motion or an oath, until the bill.
 - An address counts as a link exactly when it has a level or a charter. A level's name and a number from 1 to 999 are always read as that puzzle, and nothing is guessed from part of a name or a number.
@@ -144,7 +146,7 @@ Each time a puzzle is made or loaded, the councilors must hold seven different w
 
 - All that the page draws and says, and its keys, links and saving. That includes passing the right supporters, minutes and rulings to the proved rules. Page tests read the figures back, and compare them with answers that were worked out separately.
 - That two secrets with the same results look the same until the oath, by comparing the text and controls of two pages. That includes two whose pars differ, played until the notice on pace appears.
-- That an unreadable link or save always gets its message, and that nothing else on the way to it changes the sitting or the notebook. The messages are in a live region, but no real screen reader has been tried.
+- That an unreadable link or save always gets its message, and that nothing else on the way to it changes the sitting or the notebook. Those messages and a lapsed oath's are in a live region, but no real screen reader has been tried.
 - That prices and labels are whole and apart, at ten widths from 320 to 1,920 px.
 - That the grid, the favors and the review fit, at seven widths from 320 to 1,280 px, and that each strike and flag is named as well as drawn.
 - That the page shows a suggestion only once it has been counted, gives no other odds before a vote, and keeps favors and crosses through a reload.

@@ -12,6 +12,7 @@ import ./views/new_council { NewCouncil }
 import ./views/notebook { Notebook }
 import ./views/title_bar { TitleBar }
 import ./views/wall { Wall }
+import ./views/worksheet
 
 // Every handler saves by way of a move, which keeps all that the sitting has recorded, or else
 // begins a new sitting.
@@ -22,6 +23,9 @@ claim never uses dialog.confirm except [question.ask]
 
 // An oath can't be taken back, so the player is always asked first.
 claim before game.play(move) { move is not :swear(_) or question.ask returned :yes }
+
+// The player is never told that an oath lapsed when they took it, or declined it.
+claim before worksheet.report_lapse() { question.ask returned :lapsed or game.swear returned false }
 
 // A sitting is replaced only from the dialog for that, or by a link, which asks if one is under
 // way.

@@ -44,8 +44,10 @@ type Move =
   | put_bill(Coalition)
 
 // `seen` is what the player was looking at. The move lapses if another tab has changed that since.
+// An oath also lapses if another tab changed the weights while it was read.
 fn Saved.apply(edit self, move: Move, seen: Proceedings) -> Bool {
-  claim result == (old @sitting.proceedings() == seen)
+  spec has_other_weights = move is :swear(oath) and old @draft.complete() != oath
+  claim result == (old @sitting.proceedings() == seen and not has_other_weights)
   claim result or identical(self, old self)
 
   // No move alters the secret, or a minute, a favor, an oath or a bill that has been recorded.
@@ -114,6 +116,7 @@ fn Saved.apply(edit self, move: Move, seen: Proceedings) -> Bool {
   }
 
   if @sitting.proceedings() != seen { return false }
+  if move is :swear(proposal) and @draft.complete() != proposal { return false }
   match move {
     :put_motion(group) => @sitting.put_motion(group)
     :ask(favor) => @sitting.ask(favor)
@@ -124,8 +127,7 @@ fn Saved.apply(edit self, move: Move, seen: Proceedings) -> Bool {
       @crosses.push(square)
     }
     :restore(square) => if @sitting.stage == :debating { @crosses.retain(other => other != square) }
-    // Another tab may have changed the weights while the oath was read.
-    :swear(proposal) => if @draft.complete() == proposal { @sitting.swear(proposal) }
+    :swear(proposal) => @sitting.swear(proposal)
     :put_bill(backers) => @sitting.put_bill(backers)
   }
 
@@ -282,9 +284,11 @@ pub fn toggle_cross(square: Square) {
   play(if @crosses.has(square) { :restore(square) } else { :cross_out(square) })
 }
 
-pub fn swear(proposal: Weights) {
-  play(:swear(proposal))
+// Returns false if the oath has lapsed.
+pub fn swear(proposal: Weights) -> Bool {
+  was_taken = play(:swear(proposal))
   gather(nobody)
+  was_taken
 }
 
 pub fn put_bill() {

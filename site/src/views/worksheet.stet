@@ -1,4 +1,5 @@
 // Where the player hands out the weights, and hears whether they fit.
+import widgets/toasts
 import ../cast { full_name, seated_at, surnames }
 import ../game
 import ../question
@@ -19,6 +20,13 @@ pub view Worksheet() {
     run while game.is_sworn
 
     @picked = none
+  }
+
+  // Word of a lapse is out of date after an oath in any tab, and in a new sitting's notebook.
+  task drop_lapse {
+    restart on game.is_sworn
+
+    report_lapse.stop()
   }
 
   fn choose(second: Pick) {
@@ -101,6 +109,7 @@ pub view Worksheet() {
 }
 
 fn take_oath() {
+  report_lapse.stop()
   proposal = game.penciled.complete() else return
   caution = match game.standing {
     :certain => "The evidence leaves no doubt about them."
@@ -115,11 +124,20 @@ fn take_oath() {
     accept: "I so swear",
     decline: "Not yet",
   )
-  if answer == :yes {
-    game.swear(proposal)
-    await next_draw()
-    Window.focus("desk")
-  }
+  if answer == :no { return }
+  was_taken = answer == :yes and game.swear(proposal)
+
+  // This lets the question close, and `drop_lapse` see whatever change the oath lapsed for.
+  await next_draw()
+  if was_taken { Window.focus("desk") } else { report_lapse() }
+}
+
+// Unlike a plain toast, one with a button goes when its action is stopped.
+action report_lapse() {
+  restart if running
+
+  message = "No oath was taken here, because the sitting or the weights had changed."
+  _ = await toasts.show_with_button(message, "OK", kind: :warning, duration: 0s)
 }
 
 view Verdict(mistakes: Int) {
