@@ -1,5 +1,5 @@
 import test_tabs { css, open_tab }
-import ../playing { backers, rows, speech, vote }
+import ../playing { backers, rows, speech, vote, write_weights }
 
 with test_tabs
 
@@ -40,4 +40,19 @@ test "the findings expose the councilors as the results come in" {
   ]
   expect tab.texts(css(".findings li:not(.exposed)"))
     == ["Col. Ashby outweighs Crumb (motions 3 and 2)."]
+}
+
+test "on a phone the faces are of one size, the labels are apart and the minutes show whole" {
+  set_time_limit(2m)
+  tab = open_tab("/")
+  for initials in ["DEFG", "ABDG"] { vote(tab, initials) }
+  write_weights(tab, [3, 10, 1, 11, 6, 7, 19])
+  for width in [320, 375, 1280] {
+    tab.resize(width, 800)
+    faces = tab.bounding_boxes(css(".minute-book .cameo"))
+    expect faces.size == 7 and faces.all(face => (face.width - faces[0].width).abs() < 0.1)
+    expect not tab.overflows_horizontally(css("html, .minute-book, .guesses button"))
+    expect rows(tab, ".minute-book")
+      == ["2 3 10 · 11 · · 19 43 Passed", "1 · · · 11 6 7 19 43 Passed"]
+  }
 }
