@@ -32,6 +32,7 @@ Where the brief is silent, the page decides as follows.
 - There's time for 18 motions at Newcomer, 14 at Old Hand and 15 at Chief Whip. The clock moves only when a vote is taken. Midnight ends the motions, but not the oath or the bill. From the oath on, the clock says that the motions are over.
 - The notebook names each councilor whose entry can't be read as a weight, and gives the range. It still lists any motions that the other entries contradict. An entry that's empty, or only spaces, is merely unfinished.
 - An entry is kept and judged whole, however long it is. Spaces around a number and zeros before it don't matter, and anything above 999 is unreadable.
+- Where the names don't fit above the notebook's weights, initials stand for them. The minutes may scroll sideways at a large font, but the page doesn't.
 - From the oath on, each councilor's place shows their price as well as any label that the minutes have earned them. The bill can't be put with a group that the minutes show would fail.
 - The paper awards three stars. *The weights* is for a correct oath. *The bill* is for passing it at the lowest possible price, whatever was sworn. *The pace* is for a correct oath with motions plus favors at most the charter's par, which is how many motions the clerk would have needed.
 - The paper's link is for the charter that it's showing, even if that changes while it's open, as after Back. Where the browser won't copy it, it's offered as text.
@@ -148,6 +149,7 @@ Each time a puzzle is made or loaded, the councilors must hold seven different w
 - That two secrets with the same results look the same until the oath, by comparing the text and controls of two pages. That includes two whose pars differ, played until the notice on pace appears.
 - That an unreadable link or save always gets its message, and that nothing else on the way to it changes the sitting or the notebook. Those messages and a lapsed oath's are in a live region, but no real screen reader has been tried.
 - That prices and labels are whole and apart, at ten widths from 320 to 1,920 px.
+- That the faces in the minutes are of one size, that the labels above the weights are apart, and that the page doesn't scroll sideways. test/fonts.mjs measures 14 widths from 320 to 1,920 px, with fonts of 16, 18, 20 and 24 px.
 - That the grid, the favors and the review fit, at seven widths from 320 to 1,280 px, and that each strike and flag is named as well as drawn.
 - That the page shows a suggestion only once it has been counted, gives no other odds before a vote, and keeps favors and crosses through a reload.
 - That the desk and the grid show both counts, and the notice just when it's due, through a reload and in another tab. It's in one live region, and fits at those seven widths.

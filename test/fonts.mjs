@@ -32,6 +32,7 @@ function flaws(font) {
     "the faces differ": Math.max(...faces) - Math.min(...faces) > 0.1,
     "a face is too small": faces.some(face => face < 20),
     "a weight is cut off": fields.some(overflows),
+    "a name on the bench is cut off": all(".nameplate").some(overflows),
     "a label isn't a name or its initial":
       surnames.some((name, seat) => ![name, name[0]].includes(labels[seat].text)),
     "a label is too small": labels.some(label => label.height < 0.8 * font),

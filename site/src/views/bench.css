@@ -36,7 +36,7 @@
   border-radius: 3px;
   background: var(--dark-oak);
   color: #ead9b4;
-  font-size: clamp(0.68rem, 1.9cqw, 1rem);
+  font-size: clamp(min(0.68rem, 3.8cqw), 1.9cqw, 1rem);
   font-weight: 700;
   line-height: 1.6;
   text-align: center;

@@ -1,5 +1,7 @@
+/* The faces share what the other three columns leave, whatever is below each of them. */
+.minute-book { container-type: inline-size; --face: clamp(1.25rem, min(8cqw, (100cqw - 8.5rem) / 7), 1.8rem) }
 .face { width: 8.6% }
-.face :global(svg) { max-width: 1.8rem; margin: auto }
+.face :global(svg) { width: var(--face); margin: auto }
 .recall { min-width: 1.5rem; justify-content: center; color: var(--faded-ink); text-decoration: underline }
 
 .result { color: var(--nay) }
@@ -8,7 +10,7 @@
 /* Votes take the colors of the window's glass. */
 .aye {
   display: block;
-  width: 1.5rem;
+  width: min(1.5rem, var(--face));
   margin: auto;
   border-radius: 0.7rem;
   background: #b3353f;
@@ -21,4 +23,8 @@
 .aye.passed { background: #f3c34f; color: var(--ink) }
 .absent { color: var(--faded-ink) }
 
-.clash { padding: 0 0.2rem; border: 1.5px solid; border-radius: 4px; color: var(--nay); white-space: nowrap }
+.clash { display: inline-block; padding: 0 0.2rem; border: 1.5px solid; border-radius: 4px; color: var(--nay); line-height: 1.1 }
+
+@media (width < 23rem) {
+  .minute-book { margin-inline: -0.4rem; padding-inline: 0 }
+}

@@ -78,7 +78,9 @@ pub view Worksheet() {
             aria-pressed={@picked == :councilor(seat)}
             on.click={choose(:councilor(seat))}
           >
-            <Cameo seat={seat}/>{seated_at(seat).surname}
+            <Cameo seat={seat}/>
+            <span class="name">{seated_at(seat).surname}</span>
+            <span class="initial">{seated_at(seat).surname.first_bytes(1)}</span>
           </button>
           <input
             id="votes-{seat}"
