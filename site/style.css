@@ -44,6 +44,10 @@ h1, h2, h3, p, figure { margin: 0 }
 
 .toast { border: 2px solid var(--nay); box-shadow: 0 4px 20px #000a; line-height: 1.3 }
 
+/* At a large font, a toast's buttons go below its words. */
+.toast { flex-wrap: wrap; justify-content: end }
+.toast > :not(button) { flex: 1 1 7rem }
+
 .caption {
   font-size: 0.75rem;
   font-weight: 700;
