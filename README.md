@@ -167,6 +167,6 @@ Each time a puzzle is made or loaded, the councilors must hold seven different w
 
 ## The code
 
-site/src/rules has the rules, with no vars or views. site/src/game.stet has the state, and site/src/views draws it. The other files in site/src are mostly the game's words.
+site/src/rules has the rules, with no vars or views. site/src/game.stet has the state, and site/src/views draws it. The other files in site/src are mostly the game's words. The scripts in test/ drive the built page in Chromium, for what a page test can't do.
 
 It uses Stet's look, icons, data table, dialogs, tabs, toasts, tooltips and shortcuts. It leaves out extra/sortable, since a weight is swapped, left blank or typed over, and sorting would shift everyone else's. It leaves out the shortcuts' help sheet, since two sentences cover the keys. The grid is a data table that moves by data_table/cells. It leaves out data_table/grid, whose cells are selected and typed in, where these are buttons that toggle.
