@@ -145,3 +145,21 @@ test "the window stays clear of the clock at any width" {
     expect glass.x + glass.width <= tab.bounding_box(css(".clock")).x
   }
 }
+
+// test/clock.mjs checks that a late clock is red.
+test "the clock is marked as late for the last three motions, and at midnight" {
+  set_time_limit(2m)
+  tab = open_tab("/?level=old_hand&charter=7")
+  for (motions, time, left, is_late) in [
+    (10, "11:20 pm", "4 motions left", false),
+    (1, "11:30 pm", "3 motions left", true),
+    (3, "Midnight", "0 motions left", true),
+  ] {
+    for _ in 0..motions {
+      for key in ["n", "v"] { tab.press(key) }
+    }
+
+    expect tab.texts(css(".clock figcaption *")) == [time, left]
+    expect (tab.count(css(".clock.late")) == 1) == is_late
+  }
+}

@@ -443,3 +443,18 @@ test "a finished sitting from before there were favors keeps its stars, and gain
   expect tab.count(css(".won")) == 3 and tab.texts(css(".review h4")) == ["Motion 1 failed"]
   expect tab.texts(css(".review b")) == ["4,320 of 5,040", "2,400 of 5,040"]
 }
+
+test "word of a lapsed oath goes at OK, and comes back when another lapses" {
+  set_time_limit(2m)
+  (tab, other) = (open_tab("/"), open_tab("/"))
+  write_weights(tab, [3, 10, 1, 11, 6, 7, 19])
+  for votes in [4, 5] {
+    tab.click("Swear to these")
+    write_weights(other, [votes])
+    tab.click("I so swear")
+    expect messages(tab) == [no_oath]
+    tab.click("OK")
+    expect messages(tab) == [] and tab.value("Votes of Col. Ashby") == "{votes}"
+    expect tab.is_enabled("Swear to these")
+  }
+}

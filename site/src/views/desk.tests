@@ -117,3 +117,16 @@ test "the smallest and largest forecasts read properly, and fit a small phone" {
     expect not tab.overflows_horizontally(css(".business"))
   }
 }
+
+test "with everything settled, the desk turns to other business and the oath is in no doubt" {
+  set_time_limit(2m)
+  tab = open_tab("/")
+  for initials in ["DEFG", "ABDG", "BCEFG"] { vote(tab, initials) }
+  tab.press("x")
+  expect tab.texts(css(".business h2, .wording"))
+    == ["Any other business", "That somebody tell us how many votes we all have."]
+  expect tab.texts(css(".remaining")) == ["4 arrangements fit"]
+  write_weights(tab, [3, 10, 1, 11, 6, 7, 19])
+  tab.click("Swear to these")
+  expect tab.has_text(css("dialog"), "The evidence leaves no doubt about them.")
+}

@@ -155,3 +155,15 @@ test "whichever charter the paper turns to, a friend who's sent its link opens t
   friend = open_tab(copy_link(tab), browser: "friend")
   expect friend.texts(css(".edition, .charter")) == tab.texts(css(".edition, .charter"))
 }
+
+test "wrong weights and a costly bill win nothing, and the review draws the odds as bars" {
+  set_time_limit(2m)
+  tab = open_tab("/")
+  vote(tab, "ABCDEF")
+  finish(tab, [1, 10, 3, 11, 6, 7, 19], "DEFG")
+  expect tab.is_visible("Money Succeeds Where Arithmetic Fails") and seals(tab) == []
+  expect tab.texts(css(".verdicts p"))[1].starts_with("Passed for 33 guineas.")
+  expect tab.texts(css(".review b")) == ["4,320 of 5,040", "2,400 of 5,040"]
+  expect tab.count(css("p:not(.opinion) + .split-bar [style*=' 85%']")) == 1
+  expect tab.count(css(".opinion + .split-bar [style*=' 47%']")) == 1
+}

@@ -158,3 +158,26 @@ test "at Chief Whip, the favors, the grid and the review are right, and fit any 
   wait(1s)
   expect_to_fit(tab, ".gazette", ".review, li, h4, p")
 }
+
+test "with a weight left over, the keys reach the grid's corners, and the oath closes it" {
+  set_time_limit(3m)
+  tab = open_grid("/?level=whip&charter=29")
+  expect tab.has_text(
+    css(".charter"),
+    "Each councilor holds one of these weights, and one is left over.",
+  )
+  tab.focus("Cross out 1 for Col. Ashby")
+  for (key, square) in [
+    ("ctrl+end", "16 for Miss Gupta"),
+    ("home", "1 for Miss Gupta"),
+    ("pageup", "1 for Col. Ashby"),
+    ("pagedown", "1 for Miss Gupta"),
+    ("ctrl+home", "1 for Col. Ashby"),
+  ] {
+    tab.press(key)
+    expect tab.is_focused("Cross out {square}")
+  }
+
+  swear(tab, [9, 9, 9, 9, 9, 9, 9])
+  expect remark(tab) == "You’ve sworn, so the grid can’t be changed."
+}

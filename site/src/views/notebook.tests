@@ -1,4 +1,4 @@
-import test_tabs { css, open_tab }
+import test_tabs { BrowserTab, css, open_tab }
 import ../playing { backers, rows, speech, vote, write_weights }
 
 with test_tabs
@@ -55,4 +55,37 @@ test "on a phone the faces are of one size, the labels are apart and the minutes
     expect rows(tab, ".minute-book")
       == ["2 3 10 · 11 · · 19 43 Passed", "1 · · · 11 6 7 19 43 Passed"]
   }
+}
+
+fn numbers(tab: BrowserTab) -> Text { tab.texts(css(".minute-book .recall")).join(" ") }
+
+test "the minutes can be sorted by result, and each number's tip is its motion" {
+  set_time_limit(2m)
+  tab = open_tab("/")
+  for initials in ["BCDG", "BEFG", "ABCDE"] { vote(tab, initials) }
+  expect tab.texts(css(".result")) == ["Failed", "Passed", "Failed"] and numbers(tab) == "3 2 1"
+  for order in ["3 1 2", "2 3 1", "3 2 1"] {
+    tab.click("Result")
+    expect numbers(tab) == order
+  }
+
+  expect tab.attribute("Gather the supporters of motion 1", "data-tip")
+    == "That bagpipes be treated as weather."
+}
+
+test "the clerk counts several new findings, and the notebook explains each" {
+  set_time_limit(2m)
+  tab = open_tab("/")
+  for initials in ["DEFG", "ABDG", "BCEFG"] { vote(tab, initials) }
+  expect speech(tab).ends_with(
+    "That lights 28 panes of the window. There are 3 new findings in your notebook. Every coalition is now settled."
+  )
+  tab.click("Findings")
+  alike = "Their weights differ, but swapping them never changes a result."
+  expect tab.texts(css(".exposed")) == [
+    "Miss Gupta is essential. The other six together can’t pass a thing.",
+    "Mayor Crumb has never mattered. No result has ever turned on this vote, and none ever could.",
+    "Mrs. Bloom and Rev. Dunn are interchangeable. {alike}",
+    "Lady Eze and Capt. Finch are interchangeable. {alike}",
+  ]
 }
