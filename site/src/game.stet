@@ -1,5 +1,4 @@
 // The page's state, and everything that the player can do to it.
-import json { Json }
 import storage
 import ./mishap
 import ./rules/clerk { Clerk }
@@ -9,139 +8,10 @@ import ./rules/findings { Finding }
 import ./rules/grid { Square }
 import ./rules/odds { Odds }
 import ./rules/pace { Openings }
-import ./rules/puzzle { Level, Number, Puzzle, draw_up }
-import ./rules/sitting { Favor, Proceedings, Sitting }
+import ./rules/puzzle { Level, Number, draw_up }
+import ./rules/saved { Move, Saved }
+import ./rules/sitting { Sitting }
 import ./rules/voting { Weight, Weights }
-
-// The crosses are kept out of the sitting, so that neither the clerk nor an oath can notice them.
-data Saved { sitting: Sitting, draft: Draft = Draft {}, crosses: List<Square> = [] }
-Saved is Json
-
-fn Saved.is_under_way(self) -> Bool {
-  // Until the bill, that's whenever beginning again would lose anything, even a field added later.
-  spec is_untouched = @sitting.is_as_begun() and self == Saved { sitting: @sitting }
-  claim result == (@sitting.stage is not :adjourned(_, _) and not is_untouched)
-
-  match @sitting.stage {
-    :debating => not @sitting.minutes.is_empty()
-      or not @sitting.favors.is_empty()
-      or @draft != Draft {}
-      or not @crosses.is_empty()
-    :sworn(_) => true
-    :adjourned(_, _) => false
-  }
-}
-
-type Move =
-  | put_motion(Coalition)
-  | ask(Favor)
-  | pencil_in(Seat, Text)
-  | swap_guesses(Seat, Seat)
-  | hand_weight(Seat, Weight)
-  | cross_out(Square)
-  | restore(Square)
-  | swear(Weights)
-  | put_bill(Coalition)
-
-// `seen` is what the player was looking at. The move lapses if another tab has changed that since.
-// An oath also lapses if another tab changed the weights while it was read.
-fn Saved.apply(edit self, move: Move, seen: Proceedings) -> Bool {
-  spec has_other_weights = move is :swear(oath) and old @draft.complete() != oath
-  claim result == (old @sitting.proceedings() == seen and not has_other_weights)
-  claim result or identical(self, old self)
-
-  // No move alters the secret, or a minute, a favor, an oath or a bill that has been recorded.
-  claim @sitting.carries_on(old @sitting)
-
-  // And none is recorded but by the move that's meant to.
-  claim move is :put_motion(_) or @sitting.minutes == old @sitting.minutes
-  claim @sitting.stage == old @sitting.stage or match @sitting.stage {
-    :debating => false
-    :sworn(oath) => move == :swear(oath) and @draft.complete() == oath
-    :adjourned(_, bought) => move == :put_bill(bought) and old @sitting.stage is :sworn(_)
-  }
-
-  // A motion that's in order is recorded, with the supporters that were picked.
-  claim if result and move is :put_motion(group) {
-    is_open = clerk.could_end(true, group, seen.charter, seen.minutes)
-      and clerk.could_end(false, group, seen.charter, seen.minutes)
-    if is_open and seen.stage == :debating and seen.motions_left > 0 {
-      @sitting.minutes.size == seen.minutes.size + 1
-        and @sitting.minutes.last()?.supporters == group
-    } else {
-      @sitting.minutes == seen.minutes
-    }
-  }
-
-  // A favor is counted just when it's asked for and given.
-  claim @sitting.favors
-    == if result and move is :ask(favor) and seen.would_count(favor) {
-      seen.favors + [favor]
-    } else {
-      old @sitting.favors
-    }
-
-  // The notebook changes only where the player wrote in it.
-  claim every seat: Seat {
-    @draft.entries[seat] == old @draft.entries[seat] or match move {
-      :pencil_in(written, entry) => seat == written and @draft.entries[seat] == entry
-      :swap_guesses(a, b) => seat == a or seat == b
-      :hand_weight(given, votes) => seat == given or old @draft.guess(seat) == votes
-      else => false
-    }
-  }
-
-  // So does the grid, and only until the oath.
-  spec can_cross = result and seen.stage == :debating
-  claim every square: Square {
-    @crosses.has(square)
-      == if can_cross and move == :cross_out(square) {
-        true
-      } else if can_cross and move == :restore(square) {
-        false
-      } else {
-        old @crosses.has(square)
-      }
-  }
-
-  claim if move is :cross_out(_) | :restore(_) { identical(@sitting, old @sitting) }
-
-  // An oath or a bill that's in order is recorded, unless the caller is told that it lapsed.
-  claim if result and move is :swear(oath) and old @sitting.stage == :debating {
-    @sitting.stage == :sworn(oath)
-  }
-
-  claim if result and move is :put_bill(bought) and old @sitting.stage is :sworn(oath) {
-    @sitting.stage == :adjourned(oath, bought)
-  }
-
-  if @sitting.proceedings() != seen { return false }
-  if move is :swear(proposal) and @draft.complete() != proposal { return false }
-  match move {
-    :put_motion(group) => @sitting.put_motion(group)
-    :ask(favor) => @sitting.ask(favor)
-    :pencil_in(seat, entry) => @draft.entries[seat] = entry
-    :swap_guesses(a, b) => @draft.entries.swap(a, b)
-    :hand_weight(seat, votes) => @draft.hand(seat, votes)
-    :cross_out(square) => if @sitting.stage == :debating and not @crosses.has(square) {
-      @crosses.push(square)
-    }
-    :restore(square) => if @sitting.stage == :debating { @crosses.retain(other => other != square) }
-    :swear(proposal) => @sitting.swear(proposal)
-    :put_bill(backers) => @sitting.put_bill(backers)
-  }
-
-  true
-}
-
-fn Saved.start_over(edit self, drawn: Puzzle, seen: Proceedings) -> Bool {
-  claim result == (old @sitting.proceedings() == seen)
-  claim if result { self == Saved { sitting: Sitting(drawn) } } else { identical(self, old self) }
-
-  if @sitting.proceedings() != seen { return false }
-  self = Saved { sitting: Sitting(drawn) }
-  true
-}
 
 // `odds` are those of the motion before it was put.
 pub data News { passed: Bool, odds: Odds, panes_lit: Int, discoveries: List<Finding> }

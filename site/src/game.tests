@@ -1,3 +1,4 @@
+import json
 import test_tabs { BrowserTab, css, open_blank_tab, open_tab, wait }
 import ./playing { backers, cross, crosses, favors, messages, pick, speech, vote, write_weights }
 import ./rules/par { methodical_motions }
