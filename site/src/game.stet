@@ -1,4 +1,4 @@
-// The page's state, and everything that the player can do to it.
+// The page's state, and the two ways to save it. The player's actions are in game/actions.stet.
 import storage
 import ./mishap
 import ./rules/clerk { Clerk }
@@ -12,6 +12,8 @@ import ./rules/puzzle { Level, Number, draw_up }
 import ./rules/saved { Move, Saved }
 import ./rules/sitting { Sitting }
 import ./rules/voting { Weight, Weights }
+
+part game/actions
 
 // `odds` are those of the motion before it was put.
 pub data News { passed: Bool, odds: Odds, panes_lit: Int, discoveries: List<Finding> }
@@ -98,69 +100,4 @@ pub fn begin(level: Level, number: Number) -> ignorable Bool {
   if has_begun { @councils_begun += 1 }
   gather(nobody)
   has_begun
-}
-
-pub fn gather(group: Coalition) {
-  @picked = group
-  @news = none
-  @suggested = none
-  @reply = none
-  @recruit = none
-}
-
-pub fn toggle(seat: Seat) {
-  gather(toggled(@supporters, seat))
-  if includes(@supporters, seat) and not @is_sworn { @recruit = seat }
-}
-
-// The paddles stay up afterward, since the next experiment is often one swap away.
-pub fn put_motion() {
-  if not @can_put_motion { return }
-  (group, open_before, exposed_before) = (@supporters, @open_count, @exposed)
-  odds = @advisor.odds(group)
-  if not play(:put_motion(group)) { return }
-
-  // Saving may have brought in another tab's notes, which lowers the paddles.
-  gather(group)
-  @news = News {
-    passed: @minutes[@minutes.size - 1].passed,
-    odds,
-    panes_lit: open_before - @open_count,
-    discoveries: @exposed.filter(finding => not exposed_before.has(finding)),
-  }
-}
-
-pub fn ask_for_motion() {
-  if not @has_motions or not play(:ask(:suggestion(@minutes.size))) { return }
-  suggestion = @advisor.suggestion() else panic("a motion is open, so there's one to suggest")
-  gather(suggestion.group)
-  @suggested = suggestion.odds
-}
-
-pub fn look_into(seat: Seat) {
-  favors_before = @tonight.favors.size
-  if @is_sworn or not play(:ask(:inquiry(seat))) { return }
-  @reply = Reply { seat, was_charged: @tonight.favors.size > favors_before }
-}
-
-pub fn pencil_in(seat: Seat, entry: Str) { play(:pencil_in(seat, entry)) }
-
-pub fn swap_guesses(a: Seat, b: Seat) { play(:swap_guesses(a, b)) }
-
-pub fn hand_weight(seat: Seat, votes: Weight) { play(:hand_weight(seat, votes)) }
-
-// The move says which way it goes, so that two tabs that cross one square don't cancel out.
-pub fn toggle_cross(square: Square) {
-  play(if @crosses.has(square) { :restore(square) } else { :cross_out(square) })
-}
-
-// Returns false if the oath has lapsed.
-pub fn swear(proposal: Weights) -> Bool {
-  was_taken = play(:swear(proposal))
-  gather(nobody)
-  was_taken
-}
-
-pub fn put_bill() {
-  if @can_put_bill { play(:put_bill(@supporters)) }
 }
