@@ -72,10 +72,6 @@ pub live is_pace_out_of_reach = @tonight.is_pace_out_of_reach(@openings)
 pub live report = @tonight.report
 pub live is_under_way = @saved.value.is_under_way()
 
-// The key of each button that spends something. A vote replaces those buttons, so the focus falls
-// to what's around them, and a stray Space or Enter presses nothing.
-pub live round = @minutes.size
-
 // The councilors whose paddles are up. Those who backed the real bill keep theirs up for good.
 pub live supporters: Coalition = @report?.backers else @picked
 

@@ -9,6 +9,7 @@ import ./favors { Favors }
 import ./gazette { Gazette }
 import ./portrait { ClerkPortrait }
 import ./speech { Speech }
+import ./spending_button { SpendingButton }
 
 pub view Desk() {
   <div class="desk" id="desk" tabindex="-1">
@@ -35,14 +36,9 @@ view NextStep() {
   if game.report is some(report) {
     <Newsstand report={report}/>
   } else if game.has_motions {
-    <button
-      key={game.round}
-      class="gavel"
-      disabled={not game.can_put_motion}
-      on.click={game.put_motion()}
-    >
+    <SpendingButton class="gavel" disabled={not game.can_put_motion} on.click={game.put_motion()}>
       <Icon name={icons.gavel}/>"Call the vote"
-    </button>
+    </SpendingButton>
   } else if game.is_sworn {
     <button class="gavel" disabled={not game.can_put_bill} on.click={game.put_bill()}>
       <Icon name={icons.gavel}/>"Put the bill"

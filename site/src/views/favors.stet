@@ -2,19 +2,20 @@
 import icons { Icon }
 import ../game
 import ./notebook
+import ./spending_button { SpendingButton }
 
 pub view Favors() {
   <div class="favors" role="group" aria-label="Favors of the clerk">
     if not game.is_sworn {
-      <button
-        key={game.round}
+      <SpendingButton
+        class="favor"
         aria-describedby="favor-terms"
         disabled={not game.has_motions}
         on.click={game.ask_for_motion()}
       >
         <Icon name={icons.lightbulb}/>"Suggest a motion"
-      </button>
-      <button aria-describedby="favor-terms" on.click={await notebook.turn_to_grid()}>
+      </SpendingButton>
+      <button class="favor" aria-describedby="favor-terms" on.click={await notebook.turn_to_grid()}>
         <Icon name={icons.search}/>"Look into a councilor…"
       </button>
     }

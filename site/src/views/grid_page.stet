@@ -10,6 +10,7 @@ import ../rules/grid { Square }
 import ./brass { BrassWeight }
 import ./favors { Terms }
 import ./portrait { Cameo, ClerkPortrait }
+import ./spending_button { SpendingButton }
 
 data Line { seat: Seat }
 Line is fields.Fields
@@ -136,8 +137,7 @@ view LookButton(seat: Seat) {
   live is_kept = game.tonight.favors.has(:inquiry(seat))
   live label = "Look into {full_name(seat)}{if @is_kept { " again, for free" } else { "" }}"
 
-  <button
-    key={game.round}
+  <SpendingButton
     class="plain look"
     class.kept={@is_kept}
     aria-label={@label}
@@ -147,7 +147,7 @@ view LookButton(seat: Seat) {
     on.click={game.look_into(seat)}
   >
     <Icon name={if @is_kept { icons.check } else { icons.search }}/>
-  </button>
+  </SpendingButton>
 }
 
 view Directions() {
