@@ -25,7 +25,9 @@ claim never uses dialog.confirm except [question.ask]
 claim before game.play(move) { move is not :swear(_) or question.ask returned :yes }
 
 // The player is never told that an oath lapsed when they took it, or declined it.
-claim before worksheet.report_lapse() { question.ask returned :lapsed or game.swear returned false }
+claim before worksheet.report_lapse() {
+  question.ask returned :lapsed or game.swear returned :lapsed
+}
 
 // A sitting is replaced only from the dialog for that, or by a link, which asks if one is under
 // way.

@@ -9,7 +9,7 @@ import ./rules/grid { Square }
 import ./rules/odds { Odds }
 import ./rules/pace { Openings }
 import ./rules/puzzle { Level, Number, draw_up }
-import ./rules/saved { Move, Saved }
+import ./rules/saved { Move, Outcome, Saved }
 import ./rules/sitting { Sitting }
 import ./rules/voting { Weight, Weights }
 
@@ -82,18 +82,18 @@ tested claim @news is none or @minutes.last()?.supporters == @supporters
 tested claim @suggested is none or @tonight.favors.has(:suggestion(@minutes.size))
 
 // Nothing else changes a sitting, apart from `begin`, which replaces it. app.stet has that claim.
-fn play(move: Move) -> ignorable Bool {
+fn play(move: Move) -> ignorable Outcome {
   seen = @tonight
-  was_made = @saved.change(it => it.apply(move, seen))
-  if not was_made { gather(nobody) }
-  was_made
+  outcome = @saved.change(it => it.apply(move, seen))
+  if outcome == :lapsed { gather(nobody) }
+  outcome
 }
 
 // Like a move, this lapses if another tab has changed the sitting and this one hasn't shown that.
-pub fn begin(level: Level, number: Number) -> ignorable Bool {
+pub fn begin(level: Level, number: Number) -> ignorable Outcome {
   (drawn, seen) = (draw_up(level, number), @tonight)
-  has_begun = @saved.change(it => it.start_over(drawn, seen))
-  if has_begun { @councils_begun += 1 }
+  outcome = @saved.change(it => it.start_over(drawn, seen))
+  if outcome == :made { @councils_begun += 1 }
   gather(nobody)
-  has_begun
+  outcome
 }

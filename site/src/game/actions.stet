@@ -19,7 +19,7 @@ pub fn put_motion() {
   if not @can_put_motion { return }
   (group, open_before, exposed_before) = (@supporters, @open_count, @exposed)
   odds = @advisor.odds(group)
-  if not play(:put_motion(group)) { return }
+  if play(:put_motion(group)) == :lapsed { return }
 
   // Saving may have brought in another tab's notes, which lowers the paddles.
   gather(group)
@@ -32,7 +32,7 @@ pub fn put_motion() {
 }
 
 pub fn ask_for_motion() {
-  if not @has_motions or not play(:ask(:suggestion(@minutes.size))) { return }
+  if not @has_motions or play(:ask(:suggestion(@minutes.size))) == :lapsed { return }
   suggestion = @advisor.suggestion() else panic("a motion is open, so there's one to suggest")
   gather(suggestion.group)
   @suggested = suggestion.odds
@@ -40,7 +40,7 @@ pub fn ask_for_motion() {
 
 pub fn look_into(seat: Seat) {
   favors_before = @tonight.favors.size
-  if @is_sworn or not play(:ask(:inquiry(seat))) { return }
+  if @is_sworn or play(:ask(:inquiry(seat))) == :lapsed { return }
   @reply = Reply { seat, was_charged: @tonight.favors.size > favors_before }
 }
 
@@ -55,11 +55,10 @@ pub fn toggle_cross(square: Square) {
   play(if @crosses.has(square) { :restore(square) } else { :cross_out(square) })
 }
 
-// Returns false if the oath has lapsed.
-pub fn swear(proposal: Weights) -> Bool {
-  was_taken = play(:swear(proposal))
+pub fn swear(proposal: Weights) -> Outcome {
+  outcome = play(:swear(proposal))
   gather(nobody)
-  was_taken
+  outcome
 }
 
 pub fn put_bill() {

@@ -38,26 +38,28 @@ pub type Move =
   | swear(Weights)
   | put_bill(Coalition)
 
+pub type Outcome = made | lapsed
+
 // `seen` is what the player was looking at. The move lapses if another tab has changed that since.
 // An oath also lapses if another tab changed the weights while it was read.
-pub fn Saved.apply(edit self, move: Move, seen: Proceedings) -> Bool {
+pub fn Saved.apply(edit self, move: Move, seen: Proceedings) -> Outcome {
   spec has_other_weights = move is :swear(oath) and old @draft.complete() != oath
-  claim result == (old @sitting.proceedings() == seen and not has_other_weights)
-  claim result or identical(self, old self)
+  claim (result == :made) == (old @sitting.proceedings() == seen and not has_other_weights)
+  claim if result == :lapsed { identical(self, old self) }
 
   // No move alters the secret, or a minute, a favor, an oath or a bill that has been recorded.
   claim @sitting.carries_on(old @sitting)
   claim if move is :cross_out(_) | :restore(_) { identical(@sitting, old @sitting) }
 
   // A move does what it's meant to, and nothing else.
-  claim if result { minutes_follow(move, seen, @sitting.minutes) }
-  claim if result { favors_follow(move, seen, @sitting.favors) }
-  claim if result { stage_follows(move, seen.stage, @sitting.stage, @draft) }
-  claim if result { entries_follow(move, old @draft, @draft) }
-  claim if result { crosses_follow(move, seen.stage, old @crosses, @crosses) }
+  claim if result == :made { minutes_follow(move, seen, @sitting.minutes) }
+  claim if result == :made { favors_follow(move, seen, @sitting.favors) }
+  claim if result == :made { stage_follows(move, seen.stage, @sitting.stage, @draft) }
+  claim if result == :made { entries_follow(move, old @draft, @draft) }
+  claim if result == :made { crosses_follow(move, seen.stage, old @crosses, @crosses) }
 
-  if @sitting.proceedings() != seen { return false }
-  if move is :swear(proposal) and @draft.complete() != proposal { return false }
+  if @sitting.proceedings() != seen { return :lapsed }
+  if move is :swear(proposal) and @draft.complete() != proposal { return :lapsed }
   match move {
     :put_motion(group) => @sitting.put_motion(group)
     :ask(favor) => @sitting.ask(favor)
@@ -72,16 +74,17 @@ pub fn Saved.apply(edit self, move: Move, seen: Proceedings) -> Bool {
     :put_bill(backers) => @sitting.put_bill(backers)
   }
 
-  true
+  :made
 }
 
-pub fn Saved.start_over(edit self, drawn: Puzzle, seen: Proceedings) -> Bool {
-  claim result == (old @sitting.proceedings() == seen)
-  claim if result { self == Saved { sitting: Sitting(drawn) } } else { identical(self, old self) }
+pub fn Saved.start_over(edit self, drawn: Puzzle, seen: Proceedings) -> Outcome {
+  claim (result == :made) == (old @sitting.proceedings() == seen)
+  claim if result == :lapsed { identical(self, old self) }
+  claim if result == :made { self == Saved { sitting: Sitting(drawn) } }
 
-  if @sitting.proceedings() != seen { return false }
+  if @sitting.proceedings() != seen { return :lapsed }
   self = Saved { sitting: Sitting(drawn) }
-  true
+  :made
 }
 
 // A motion that's in order is recorded, with the supporters that were picked. Nothing else is.

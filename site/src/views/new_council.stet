@@ -19,7 +19,7 @@ pub view NewCouncil(on.close) {
 
   fn begin() {
     chosen = @number else return
-    if game.begin(@level, chosen) { on.close() }
+    if game.begin(@level, chosen) == :made { on.close() }
   }
 
   <dialog.Dialog aria-label="Convene a new council" on.close={on.close()}>

@@ -127,7 +127,7 @@ fn take_oath() {
     decline: "Not yet",
   )
   if answer == :no { return }
-  was_taken = answer == :yes and game.swear(proposal)
+  was_taken = answer == :yes and game.swear(proposal) == :made
 
   // This lets the question close, and `drop_lapse` see whatever change the oath lapsed for.
   await next_draw()
