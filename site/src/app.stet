@@ -5,6 +5,7 @@ import widgets/tooltips
 import ./game
 import ./invitation
 import ./keys
+import ./oath
 import ./question
 import ./views/bench { Bench }
 import ./views/desk { Desk }
@@ -12,7 +13,6 @@ import ./views/new_council { NewCouncil }
 import ./views/notebook { Notebook }
 import ./views/title_bar { TitleBar }
 import ./views/wall { Wall }
-import ./views/worksheet
 
 // Every handler saves by way of a move, which keeps all that the sitting has recorded, or else
 // begins a new sitting.
@@ -25,9 +25,7 @@ claim never uses dialog.confirm except [question.ask]
 claim before game.play(move) { move is not :swear(_) or question.ask returned :yes }
 
 // The player is never told that an oath lapsed when they took it, or declined it.
-claim before worksheet.report_lapse() {
-  question.ask returned :lapsed or game.swear returned :lapsed
-}
+claim before oath.report_lapse() { question.ask returned :lapsed or game.swear returned :lapsed }
 
 // A sitting is replaced only from the dialog for that, or by a link, which asks if one is under
 // way.
@@ -60,7 +58,7 @@ view Page() {
         <Bench/>
         <Desk/>
       </section>
-      <Notebook key={(game.tonight.level, game.tonight.number, game.councils_begun)}/>
+      <Notebook key={game.which_sitting}/>
     </main>
     <dialog.ConfirmDialog/>
     <tooltips.Tooltips/>

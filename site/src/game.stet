@@ -48,10 +48,11 @@ pub var suggested: Odds? = none
 pub var reply: Reply? = none
 
 // This tells a replay of a charter from the sitting before it.
-pub var councils_begun = 0
+var councils_begun = 0
 
 // The views get this and never the sitting, which holds the secret.
 pub live tonight = @saved.value.sitting.proceedings()
+pub live which_sitting = (@tonight.level, @tonight.number, @councils_begun)
 pub live charter = @tonight.charter
 pub live minutes = @tonight.minutes
 pub live advisor = Clerk(@charter, @minutes)

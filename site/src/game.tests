@@ -459,3 +459,16 @@ test "word of a lapsed oath goes at OK, and comes back when another lapses" {
     expect tab.is_enabled("Swear to these")
   }
 }
+
+test "word of a lapsed oath stays through a vote, a favor and a weight" {
+  set_time_limit(2m)
+  tab = open_tab("/")
+  write_weights(tab, [3, 10, 1, 11, 6, 7, 19])
+  tab.click("Swear to these")
+  write_weights(open_tab("/"), [4])
+  tab.click("I so swear")
+  for how in [Meddling.votes, :asks_favor, :pencils] {
+    meddle(tab, how)
+    expect messages(tab) == [no_oath]
+  }
+}

@@ -71,8 +71,8 @@ fn marked(tab: BrowserTab, drawing: Str, words: Str) -> Text {
   found
 }
 
-// What the page is saying about things that have gone wrong.
-pub fn messages(tab: BrowserTab) -> List<Text> { tab.texts(css(".toast > :not(button)")) }
+// What the page is saying about things that have gone wrong, without the buttons or their keys.
+pub fn messages(tab: BrowserTab) -> List<Text> { tab.texts(css(".toast > :not(button, kbd)")) }
 
 // Each row of a table, with a space between its cells.
 pub fn rows(tab: BrowserTab, selector: Str) -> List<Text> {

@@ -1,8 +1,7 @@
 // Where the player hands out the weights, and hears whether they fit.
-import widgets/toasts
 import ../cast { full_name, seated_at, surnames }
 import ../game
-import ../question
+import ../oath
 import ../rules/coalition { Seat, seats }
 import ../rules/voting { Weight }
 import ./brass { BrassWeight }
@@ -20,13 +19,6 @@ pub view Worksheet() {
     run while game.is_sworn
 
     @picked = none
-  }
-
-  // Word of a lapse is out of date after an oath in any tab, and in a new sitting's notebook.
-  task drop_lapse {
-    restart on game.is_sworn
-
-    report_lapse.stop()
   }
 
   fn choose(second: Pick) {
@@ -102,44 +94,12 @@ pub view Worksheet() {
       <button
         class="primary"
         disabled={game.penciled.complete() is none}
-        on.click={await take_oath()}
+        on.click={await oath.offer()}
       >
         "Swear to these"
       </button>
     }
   </fieldset>
-}
-
-fn take_oath() {
-  report_lapse.stop()
-  proposal = game.penciled.complete() else return
-  caution = match game.standing {
-    :certain => "The evidence leaves no doubt about them."
-    :plausible => "They fit so far, but may be wrong about a coalition that’s still unknown."
-    else => "The evidence is against them."
-  }
-
-  detail = "{caution} You can swear only once, and there are no more motions afterward."
-  answer = await question.ask(
-    "Swear to these weights?",
-    detail: detail,
-    accept: "I so swear",
-    decline: "Not yet",
-  )
-  if answer == :no { return }
-  was_taken = answer == :yes and game.swear(proposal) == :made
-
-  // This lets the question close, and `drop_lapse` see whatever change the oath lapsed for.
-  await next_draw()
-  if was_taken { Window.focus("desk") } else { report_lapse() }
-}
-
-// Unlike a plain toast, one with a button goes when its action is stopped.
-action report_lapse() {
-  restart if running
-
-  message = "No oath was taken here, because the sitting or the weights had changed."
-  _ = await toasts.show_with_button(message, "OK", kind: :warning, duration: 0s)
 }
 
 view Verdict(mistakes: Int) {
