@@ -62,19 +62,21 @@ proof fn one_more_minute(all: [Weights], threshold: Int, minutes: [Minute]) {
 }
 
 // Whether a motion with these supporters could still have this result.
-pub spec fn could_end(passed: Bool, group: Coalition, charter: Charter, minutes: [Minute]) -> Bool {
+spec fn could_end(passed: Bool, group: Coalition, charter: Charter, minutes: [Minute]) -> Bool {
   any held: Weights {
     is_possible(held, charter, minutes) and passes(held, charter.threshold, group) == passed
   }
 }
 
 // A motion is open just when it could still go either way.
+pub spec fn is_open(group: Coalition, charter: Charter, minutes: [Minute]) -> Bool {
+  could_end(true, group, charter, minutes) and could_end(false, group, charter, minutes)
+}
+
 pub fn Clerk.ruling(self, group: Coalition) -> Ruling {
-  spec could_pass = could_end(true, group, @charter, @minutes)
-  spec could_fail = could_end(false, group, @charter, @minutes)
-  claim (result == :open) == (could_pass and could_fail)
-  claim if result == :must_pass { not could_fail }
-  claim if result == :must_fail { not could_pass }
+  claim (result == :open) == is_open(group, @charter, @minutes)
+  claim if result == :must_pass { not could_end(false, group, @charter, @minutes) }
+  claim if result == :must_fail { not could_end(true, group, @charter, @minutes) }
 
   threshold = @charter.threshold
   if not @possible.any(held => passes(held, threshold, group)) { return :must_fail }

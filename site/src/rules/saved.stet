@@ -1,6 +1,6 @@
 // All that's saved of an evening, and the moves that change it.
 import json { Json }
-import ./clerk { Minute }
+import ./clerk { Minute, is_open }
 import ./coalition { Coalition, Seat }
 import ./draft { Draft }
 import ./grid { Square }
@@ -92,8 +92,7 @@ spec fn minutes_follow(move: Move, seen: Proceedings, after: [Minute]) -> Bool {
   if move is :put_motion(group)
       and seen.stage == :debating
       and seen.motions_left > 0
-      and clerk.could_end(true, group, seen.charter, seen.minutes)
-      and clerk.could_end(false, group, seen.charter, seen.minutes) {
+      and is_open(group, seen.charter, seen.minutes) {
     after.size == seen.minutes.size + 1 and after.last()?.supporters == group
   } else {
     after == seen.minutes

@@ -2,7 +2,7 @@
 import json { Json }
 import ./bill { Fate, Prices }
 import ./charter { Charter, is_drawn_from }
-import ./clerk { Clerk, Minute, Ruling, could_end, could_hold, is_possible }
+import ./clerk { Clerk, Minute, Ruling, could_hold, is_open, is_possible }
 import ./coalition { Coalition, Seat, coalition_count }
 import ./draft { Draft, Standing }
 import ./findings
@@ -71,12 +71,14 @@ pub spec fn Sitting.is_as_begun(self) -> Bool { self == Sitting(@puzzle) }
 
 fn Sitting.motions_left(self) -> Int { @puzzle.level.motions - @minutes.size }
 
+// What counts against par.
+fn total_spent(minutes: [Minute], favors: [Favor]) -> Int { minutes.size + favors.size }
+
 // Takes a vote and writes it in the minutes. A motion that's already settled costs nothing.
 pub fn Sitting.put_motion(edit self, supporters: Coalition) {
   spec known = old @puzzle.charter
-  spec is_open = could_end(true, supporters, known, old @minutes)
-    and could_end(false, supporters, known, old @minutes)
-  spec is_in_order = is_open and old @stage == :debating and old @motions_left() > 0
+  spec is_in_order =
+    is_open(supporters, known, old @minutes) and old @stage == :debating and old @motions_left() > 0
   spec true_result = passes(old @puzzle.held, known.threshold, supporters)
   claim if is_in_order {
     @minutes == old @minutes + [Minute { supporters, passed: true_result }]
@@ -209,7 +211,7 @@ fn Sitting.report(self) -> Report? {
     backers,
     fate: bill.fate(held, threshold, prices, backers),
     cheapest: bill.cheapest(held, threshold, prices),
-    is_on_pace: misjudged.is_empty() and @minutes.size + @favors.size <= @puzzle.par,
+    is_on_pace: misjudged.is_empty() and total_spent(@minutes, @favors) <= @puzzle.par,
   }
 }
 
@@ -227,8 +229,7 @@ pub data Proceedings {
   report: Report?,
 }
 
-// What counts against par.
-pub fn Proceedings.spent(self) -> Int { @minutes.size + @favors.size }
+pub fn Proceedings.spent(self) -> Int { total_spent(@minutes, @favors) }
 
 // Whether to tell the player that they've spent too much. Comparing with the real par would give
 // some of the secret away, so this waits until it's so whoever holds the weights.
@@ -254,9 +255,7 @@ pub spec fn Proceedings.would_count(self, favor: Favor) -> Bool {
   @stage == :debating and not @favors.has(favor) and match favor {
     :suggestion(motions_before) => motions_before == @minutes.size
       and @motions_left > 0
-      and any group: Coalition {
-        could_end(true, group, @charter, @minutes) and could_end(false, group, @charter, @minutes)
-      }
+      and any group: Coalition { is_open(group, @charter, @minutes) }
     :inquiry(seat) => any votes in @charter.brass {
       not could_hold(seat, votes, @charter, @minutes)
     }
