@@ -55,13 +55,13 @@ pub live tonight = @saved.value.sitting.proceedings()
 pub live which_sitting = (@tonight.level, @tonight.number, @councils_begun)
 pub live charter = @tonight.charter
 pub live minutes = @tonight.minutes
-pub live advisor = Clerk(@charter, @minutes)
-pub live rulings = @advisor.rulings()
+pub live clerk = Clerk(@charter, @minutes)
+pub live rulings = @clerk.rulings()
 pub live open_count = @rulings.count(ruling => ruling == :open)
-pub live exposed = findings.established(@advisor)
+pub live exposed = findings.established(@clerk)
 pub live penciled = @saved.value.draft
 pub live crosses = @saved.value.crosses
-pub live struck = grid.strikes(@advisor, @tonight.favors)
+pub live struck = grid.strikes(@clerk, @tonight.favors)
 pub live unproven = grid.unproven(@crosses, @tonight.favors, @struck)
 pub live standing = @penciled.standing(@charter.threshold, @minutes, @rulings)
 pub live is_sworn = @tonight.stage != :debating

@@ -1,7 +1,7 @@
 import json
 import test_tabs { BrowserTab, css, open_blank_tab, open_tab, wait }
 import ./playing { backers, cross, crosses, favors, messages, pick, speech, vote, write_weights }
-import ./rules/par { methodical_motions }
+import ./rules/par { par_motions }
 
 with test_tabs
 
@@ -52,7 +52,7 @@ test "the notice on pace doesn't tell a par of 10 from a par of 11" {
   set_time_limit(3m)
   var puzzle = draw_up(:newcomer, 1)
   puzzle.held = [1, 10, 3, 11, 6, 7, 19]
-  puzzle.par = methodical_motions(puzzle.charter, puzzle.held).size
+  puzzle.par = par_motions(puzzle.charter, puzzle.held).size
   expect puzzle.par == 10
   tabs = [open_tab("/"), open_tab("/", browser: "other town")]
   tabs[1].store(:local, "sitting", json.encode(Saved { sitting: Sitting(puzzle) }))

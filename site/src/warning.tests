@@ -37,10 +37,10 @@ test "heads are counted from both ends of a list that has a spare weight" {
 test "the reason always points the same way as the ruling, and a motion that it cites is enough" {
   known = Charter { brass: [1, 2, 3, 4, 5, 6, 7], threshold: 17 }
   minutes = [failed("ADEF"), passed("ABC"), passed("BCDE"), failed("BEFG")]
-  advisor = Clerk(known, minutes)
-  expect not advisor.possible.is_empty()
+  clerk = Clerk(known, minutes)
+  expect not clerk.possible.is_empty()
   alone = minutes.map(minute => Clerk(known, [minute]))
-  for supporters, ruling in advisor.rulings() {
+  for supporters, ruling in clerk.rulings() {
     if ruling == :open { continue }
     said = reason(known, minutes, supporters, ruling == :must_pass).lower_ascii()
     opposite: List<Text> = if ruling == :must_pass {

@@ -18,7 +18,7 @@ pub fn toggle(seat: Seat) {
 pub fn put_motion() {
   if not @can_put_motion { return }
   (group, open_before, exposed_before) = (@supporters, @open_count, @exposed)
-  odds = @advisor.odds(group)
+  odds = @clerk.odds(group)
   if play(:put_motion(group)) == :lapsed { return }
 
   // Saving may have brought in another tab's notes, which lowers the paddles.
@@ -33,7 +33,7 @@ pub fn put_motion() {
 
 pub fn ask_for_motion() {
   if not @has_motions or play(:ask(:suggestion(@minutes.size))) == :lapsed { return }
-  suggestion = @advisor.suggestion() else panic("a motion is open, so there's one to suggest")
+  suggestion = @clerk.suggestion() else panic("a motion is open, so there's one to suggest")
   gather(suggestion.group)
   @suggested = suggestion.odds
 }

@@ -26,7 +26,7 @@ pub fn is_drawn_from(held: [Weight], brass: [Weight]) -> Bool {
 }
 
 // Every way to hand one brass weight to each councilor.
-pub fn Charter.allotments(self) -> List<Weights> {
+pub fn Charter.arrangements(self) -> List<Weights> {
   claim every held: Weights { result.has(held) == is_drawn_from(held, @brass) }
 
   draws(@brass, seat_count).filter_map(held => Weights.of(held))

@@ -30,10 +30,11 @@ pub type Clerk {
 }
   claim every held: Weights { @possible.has(held) == is_possible(held, @charter, @minutes) }
   // So his counts, too, depend only on the charter and the minutes.
-  claim @possible == @charter.allotments().filter(held => fits(held, @charter.threshold, @minutes))
+  claim @possible
+    == @charter.arrangements().filter(held => fits(held, @charter.threshold, @minutes))
 
 pub fn Clerk.new(charter: Charter, minutes: [Minute]) -> Clerk {
-  possible = charter.allotments().filter(held => fits(held, charter.threshold, minutes))
+  possible = charter.arrangements().filter(held => fits(held, charter.threshold, minutes))
   Clerk { charter, minutes, possible }
 }
 
@@ -44,7 +45,7 @@ pub fn Clerk.hear(edit self, minute: Minute) {
   threshold = @charter.threshold
   @possible.retain(held => passes(held, threshold, minute.supporters) == minute.passed)
   @minutes.push(minute)
-  proof one_more_minute(@charter.allotments(), threshold, @minutes)
+  proof one_more_minute(@charter.arrangements(), threshold, @minutes)
 }
 
 // Sifting by all the minutes is the same as sifting by the earlier ones and then by the last.

@@ -41,7 +41,7 @@ pub fn conjectures() -> List<Finding> {
   seats.map(seat => Finding.essential(seat)) + seats.map(seat => Finding.irrelevant(seat)) + pairs
 }
 
-// A finding is announced once it's true of every allotment that's still possible.
+// A finding is announced once it's true of every arrangement that's still possible.
 pub fn established(clerk: Clerk) -> List<Finding> {
   claim every finding in result {
     every held: Weights {

@@ -9,24 +9,24 @@ pub data Square { seat: Seat, votes: Weight }
 pub Square is Json
 
 // Only the favors are saved, so his rows are always up to date with the minutes.
-pub fn strikes(advisor: Clerk, favors: [Favor]) -> List<Square> {
+pub fn strikes(clerk: Clerk, favors: [Favor]) -> List<Square> {
   claim every square: Square {
     result.has(square)
       == (favors.has(:inquiry(square.seat))
-        and advisor.charter.brass.has(square.votes)
-        and not could_hold(square.seat, square.votes, advisor.charter, advisor.minutes))
+        and clerk.charter.brass.has(square.votes)
+        and not could_hold(square.seat, square.votes, clerk.charter, clerk.minutes))
   }
 
   rows = seats.filter(seat => favors.has(:inquiry(seat)))
-  rows.flat_map(seat => strikes_in_row(advisor, seat))
+  rows.flat_map(seat => strikes_in_row(clerk, seat))
 }
 
-fn strikes_in_row(advisor: Clerk, seat: Seat) -> List<Square> {
+fn strikes_in_row(clerk: Clerk, seat: Seat) -> List<Square> {
   claim every square: Square {
-    result.has(square) == (square.seat == seat and advisor.ruled_out(seat).has(square.votes))
+    result.has(square) == (square.seat == seat and clerk.ruled_out(seat).has(square.votes))
   }
 
-  advisor.ruled_out(seat).map(votes => Square { seat, votes })
+  clerk.ruled_out(seat).map(votes => Square { seat, votes })
 }
 
 // The crosses in the clerk's rows that he hasn't struck.

@@ -1,6 +1,6 @@
 import ./coalition { coalitions }
 import ./helpers { first_charter, group, minutes_of }
-import ./par { methodical_motions }
+import ./par { par_motions }
 import ./voting { passes }
 
 fn largest_par(charter: Charter, minutes: [Minute]) -> Int {
@@ -29,8 +29,7 @@ test largest_after {
 test "the largest par is what playing out each arrangement that fits would give" {
   set_time_limit(2m)
   minutes = minutes_of([group("DEFG"), group("ABDG"), group(each("BCDG", "ABCEFG"))])
-  pars =
-    Clerk(first_charter, minutes).possible.map(held => methodical_motions(first_charter, held).size)
+  pars = Clerk(first_charter, minutes).possible.map(held => par_motions(first_charter, held).size)
   expect largest_par(first_charter, minutes) == pars.max()
 }
 
@@ -46,8 +45,8 @@ test "an evening can end within the opening motions" {
 
 test "with everything settled, the largest par is the real one" {
   set_time_limit(2m)
-  secret = first_charter.allotments()[each(0, 777, 2500, 4321, 5039)]
+  secret = first_charter.arrangements()[each(0, 777, 2500, 4321, 5039)]
   minutes =
     coalitions.map(supporters => Minute { supporters, passed: passes(secret, 42, supporters) })
-  expect largest_par(first_charter, minutes) == methodical_motions(first_charter, secret).size
+  expect largest_par(first_charter, minutes) == par_motions(first_charter, secret).size
 }

@@ -1,4 +1,5 @@
-// A methodical player, who shows that a puzzle can be solved in time and sets a score to beat.
+// How the clerk would play, by taking each of his own suggestions. That shows that a puzzle can be
+// solved in time, and the number of his motions is its par.
 import ./charter { Charter, is_drawn_from }
 import ./clerk { Clerk, Minute }
 import ./coalition { Coalition }
@@ -14,7 +15,7 @@ fn true_minutes(motions: [Coalition], secret: Weights, threshold: Int) -> List<M
 
 // The motions that settle every coalition, when each is chosen to be as near a toss-up as any.
 // The secret weights only supply the results.
-pub fn methodical_motions(charter: Charter, secret: Weights) -> List<Coalition> {
+pub fn par_motions(charter: Charter, secret: Weights) -> List<Coalition> {
   proved require is_drawn_from(secret, charter.brass)
 
   // Any arrangement that gives the secret's results on these motions gives them on all 128.
@@ -33,22 +34,22 @@ pub fn methodical_motions(charter: Charter, secret: Weights) -> List<Coalition> 
   }
 
   threshold = charter.threshold
-  var advisor = Clerk(charter, []), motions = List<Coalition>()
+  var clerk = Clerk(charter, []), motions = List<Coalition>()
   loop {
-    invariant advisor == Clerk(charter, true_minutes(motions, secret, threshold))
+    invariant clerk == Clerk(charter, true_minutes(motions, secret, threshold))
     invariant every at in 0..motions.size {
       Clerk(charter, true_minutes(motions[..at], secret, threshold)).suggestion()?.group
         == motions[at]
     }
 
-    supporters = advisor.suggestion()?.group else return motions
-    advisor.hear(Minute { supporters, passed: passes(secret, threshold, supporters) })
+    supporters = clerk.suggestion()?.group else return motions
+    clerk.hear(Minute { supporters, passed: passes(secret, threshold, supporters) })
     motions.push(supporters)
   }
 }
 
-// Whoever has taken every suggestion so far has put the first of the methodical motions.
-pub proof fn suggestions_are_methodical(charter: Charter, secret: Weights, minutes: [Minute]) {
+// Whoever has taken every suggestion so far has put the first of the clerk's own motions.
+pub proof fn suggestions_begin_par_motions(charter: Charter, secret: Weights, minutes: [Minute]) {
   require is_drawn_from(secret, charter.brass)
   require every minute in minutes {
     minute.passed == passes(secret, charter.threshold, minute.supporters)
@@ -58,12 +59,12 @@ pub proof fn suggestions_are_methodical(charter: Charter, secret: Weights, minut
     Clerk(charter, minutes[..at]).suggestion()?.group == minutes[at].supporters
   }
 
-  spec motions = methodical_motions(charter, secret)
+  spec motions = par_motions(charter, secret)
   claim minutes.size <= motions.size
   claim minutes == true_minutes(motions[..minutes.size], secret, charter.threshold)
   claim Clerk(charter, minutes).suggestion()?.group == motions.get(minutes.size)
 
   if minutes.size > 0 {
-    suggestions_are_methodical(charter, secret, minutes[..minutes.size - 1])
+    suggestions_begin_par_motions(charter, secret, minutes[..minutes.size - 1])
   }
 }

@@ -4,7 +4,7 @@ import random { Rng }
 import ./bill { Prices }
 import ./charter { Charter, is_drawn_from }
 import ./coalition { Coalition, everybody, nobody, seat_count, seats, toggled }
-import ./par { methodical_motions }
+import ./par { par_motions }
 import ./power
 import ./voting { Weight, Weights, passes, tally }
 
@@ -22,7 +22,7 @@ pub type Number = Int where 1 <= it <= last_number, "Choose a number from 1 to 9
 const heaviest_weight = 20
 
 // The councilors hold seven different weights, all of them from the charter's list. `par` is how
-// many motions a methodical player needs.
+// many motions the clerk would need.
 pub data Puzzle {
   level: Level,
   number: Number,
@@ -53,13 +53,13 @@ pub fn draw_up(level: Level, number: Number) -> Puzzle {
       and seats.count(seat => power.never_matters(result.held, result.charter.threshold, seat)) == 1
   }
 
-  claim result.par == methodical_motions(result.charter, result.held).size < level.motions
+  claim result.par == par_motions(result.charter, result.held).size < level.motions
 
   var rng = random.stream(number, Int(level))
   loop {
     puzzle = draw_any(edit rng, level, number)
     if not puzzle.has_intrigue() or puzzle.has_obvious_bill() { continue }
-    par = methodical_motions(puzzle.charter, puzzle.held).size
+    par = par_motions(puzzle.charter, puzzle.held).size
     if par < level.motions { return Puzzle { ..puzzle, par } }
   }
 }

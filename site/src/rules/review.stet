@@ -13,24 +13,24 @@ pub fn appraisals(charter: Charter, minutes: [Minute]) -> List<Appraisal> {
     result[at] == appraise(Clerk(charter, minutes[..at]), minutes[at])
   }
 
-  var advisor = Clerk(charter, []), found = List<Appraisal>()
+  var clerk = Clerk(charter, []), found = List<Appraisal>()
   for minute in minutes {
-    found.push(appraise(advisor, minute))
-    advisor.hear(minute)
+    found.push(appraise(clerk, minute))
+    clerk.hear(minute)
   }
 
   found
 }
 
-fn appraise(advisor: Clerk, minute: Minute) -> Appraisal {
-  claim result.minute == minute and result.odds == advisor.odds(minute.supporters)
+fn appraise(clerk: Clerk, minute: Minute) -> Appraisal {
+  claim result.minute == minute and result.odds == clerk.odds(minute.supporters)
   claim (result.better is none)
-    == every group: Coalition { advisor.odds(group).minority() <= result.odds.minority() }
+    == every group: Coalition { clerk.odds(group).minority() <= result.odds.minority() }
 
-  claim result.better is none or result.better == advisor.suggestion()
+  claim result.better is none or result.better == clerk.suggestion()
 
-  odds = advisor.odds(minute.supporters)
-  if advisor.suggestion() is some(best) and best.odds.minority() > odds.minority() {
+  odds = clerk.odds(minute.supporters)
+  if clerk.suggestion() is some(best) and best.odds.minority() > odds.minority() {
     return Appraisal { minute, odds, better: best }
   }
 

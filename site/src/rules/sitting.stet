@@ -7,7 +7,7 @@ import ./coalition { Coalition, Seat, coalition_count }
 import ./draft { Draft, Standing }
 import ./findings
 import ./pace { Openings }
-import ./par { methodical_motions }
+import ./par { par_motions }
 import ./puzzle { Level, Number, Puzzle }
 import ./voting { Weights, disagreements, passes }
 
@@ -105,11 +105,11 @@ pub fn Sitting.ask(edit self, favor: Favor) {
   claim identical(@stage, old @stage)
 
   if @stage != :debating or @favors.has(favor) { return }
-  advisor = Clerk(@puzzle.charter, @minutes)
+  clerk = Clerk(@puzzle.charter, @minutes)
   can_help = match favor {
     :suggestion(motions_before) =>
-      motions_before == @minutes.size and @motions_left() > 0 and advisor.suggestion() is not none
-    :inquiry(seat) => not advisor.ruled_out(seat).is_empty()
+      motions_before == @minutes.size and @motions_left() > 0 and clerk.suggestion() is not none
+    :inquiry(seat) => not clerk.ruled_out(seat).is_empty()
   }
 
   if can_help { @favors.push(favor) }

@@ -38,7 +38,7 @@ test "an oath ends the debate, and can't be taken back" {
   expect sitting.misjudged().size == 4 and sitting.minutes == []
 }
 
-test "the bill comes after the oath, is put once, and unseals the secret" {
+test "the bill comes after the oath, is put once, and gives out the secret" {
   var sitting = Sitting(sample)
   sitting.put_bill(group("BDEG"))
   sitting.swear(sample.held)
@@ -73,7 +73,7 @@ test "a suggestion is counted once for each motion, and takes no time" {
 }
 
 test "there's no suggestion at midnight, with everything settled, or after the oath" {
-  settling = par.methodical_motions(sample.charter, sample.held)
+  settling = par.par_motions(sample.charter, sample.held)
   (motions, stage) = each(
     (List.filled(14, group("DEG")), Stage.debating),
     (settling, Stage.debating),

@@ -30,7 +30,7 @@ h2 {
 h3 { display: flex; align-items: center; gap: 0.5rem; margin-bottom: 0.3rem }
 section p { font-size: 0.95rem; line-height: 1.3 }
 
-.seal {
+.star {
   display: grid;
   place-items: center;
   width: 2rem;

@@ -61,7 +61,7 @@ view Column(title: Str, is_won: Bool, children: view()) {
   <section>
     <h3 class="caption">
       <span
-        class="seal"
+        class="star"
         class.won={is_won}
         role="img"
         aria-label={if is_won { "Won" } else { "Missed" }}

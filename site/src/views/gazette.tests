@@ -3,14 +3,14 @@ import ../playing { backers, finish, go_and_come_back, rows, vote }
 
 with test_tabs
 
-fn seals(tab: BrowserTab) -> List<Text> { tab.texts(css("h3:has(.won)")) }
+fn stars(tab: BrowserTab) -> List<Text> { tab.texts(css("h3:has(.won)")) }
 
-test "a perfect evening wins three seals, and the paper prints the secret" {
+test "a perfect evening wins three stars, and the paper prints the secret" {
   tab = open_tab("/")
   for initials in ["DEFG", "ABDG", "BCEFG"] { vote(tab, initials) }
   finish(tab, [3, 11, 0, 10, 7, 6, 19], "ABDG")
   expect tab.is_visible("Charter Cracked, Bill Passed for a Song")
-  expect seals(tab) == ["The weights", "The bill", "The pace"]
+  expect stars(tab) == ["The weights", "The bill", "The pace"]
   expect tab.texts(css(".verdicts p")) == [
     "Right about all 128 coalitions. Your numbers differ from the charter’s, but no vote could tell.",
     "Passed by Ashby, Bloom, Dunn and Gupta for 30 guineas, the lowest price possible.",
@@ -31,7 +31,7 @@ test "a perfect evening wins three seals, and the paper prints the secret" {
     == [1, 2, 2, 1, 1]
 }
 
-test "a slow and costly evening wins only the seal for the weights" {
+test "a slow and costly evening wins only the star for the weights" {
   set_time_limit(2m)
   tab = open_tab("/")
   for initials in "ABCD ABCE ABCF ABCG ABDEFG ACDE ACDF ACDG ACEF ACEG ACFG BDEFG ABDE".words() {
@@ -39,7 +39,7 @@ test "a slow and costly evening wins only the seal for the weights" {
   }
 
   finish(tab, [3, 10, 1, 11, 6, 7, 19], "DEFG")
-  expect tab.is_visible("Charter Cracked, Treasurer in Tears") and seals(tab) == ["The weights"]
+  expect tab.is_visible("Charter Cracked, Treasurer in Tears") and stars(tab) == ["The weights"]
   expect tab.texts(css(".verdicts p"))[..2] == [
     "Right about all 128 coalitions, with the charter’s very numbers.",
     "Passed for 33 guineas. Ashby, Bloom, Dunn and Gupta would have passed it for 30.",
@@ -49,7 +49,7 @@ test "a slow and costly evening wins only the seal for the weights" {
 test "a hasty guess wins nothing, and is shown where it went wrong" {
   tab = open_tab("/")
   finish(tab, [1, 10, 3, 11, 6, 7, 19], "BCDG")
-  expect tab.is_visible("Council Sits All Evening, Achieves Nothing") and seals(tab) == []
+  expect tab.is_visible("Council Sits All Evening, Achieves Nothing") and stars(tab) == []
   expect tab.texts(css(".verdicts p"))[..2] == [
     "Wrong about 2 of the 128 coalitions. A motion backed by Ashby, Bloom, Dunn and Gupta would in fact pass.",
     "Failed by 1 vote, for 30 guineas. Ashby, Bloom, Dunn and Gupta would have passed it for 30.",
@@ -64,7 +64,7 @@ test "matching the clerk's eleven motions is quick enough" {
   }
 
   finish(tab, [3, 10, 1, 11, 6, 7, 19], "DEFG")
-  expect seals(tab) == ["The weights", "The pace"]
+  expect stars(tab) == ["The weights", "The pace"]
 }
 
 test "wrong weights can still buy a bargain" {
@@ -72,7 +72,7 @@ test "wrong weights can still buy a bargain" {
 
   // A second vote for Crumb would carry BCDG and ACDFG, which really have 41.
   finish(tab, [3, 10, 2, 11, 6, 7, 19], "ABDG")
-  expect tab.is_visible("Bill Passed Cheaply, Nobody Sure How") and seals(tab) == ["The bill"]
+  expect tab.is_visible("Bill Passed Cheaply, Nobody Sure How") and stars(tab) == ["The bill"]
   expect tab.texts(css(".verdicts p"))[0]
     == "Wrong about 2 of the 128 coalitions. A motion backed by Bloom, Crumb, Dunn and Gupta would in fact fail."
 }
@@ -81,7 +81,7 @@ test "right weights can still lose the bill" {
   tab = open_tab("/")
   finish(tab, [1, 3, 0, 3, 2, 2, 35], "ABEG")
   expect tab.is_visible("Genius Counts Every Vote, Loses Anyway")
-  expect seals(tab) == ["The weights", "The pace"]
+  expect stars(tab) == ["The weights", "The pace"]
 
   // The shortfall is by the true weights. By the sworn ones it would be 1.
   expect tab.texts(css(".verdicts p"))[1]
@@ -102,7 +102,7 @@ test "taking every suggestion settles everything in par motions, but misses the 
   expect tab.has_text(css(".speech"), "Every coalition is now settled.")
   expect tab.is_disabled("Suggest a motion")
   finish(tab, [3, 10, 1, 11, 6, 7, 19], "DEFG")
-  expect seals(tab) == ["The weights"]
+  expect stars(tab) == ["The weights"]
   expect tab.texts(css(".verdicts p"))[2]
     == "You put 11 motions and asked 11 favors. A favor counts as a motion. The clerk says that he’d have had the right weights in 11."
 }
@@ -117,7 +117,7 @@ test "the pace goes by motions plus favors" {
   }
 
   finish(tab, [3, 10, 1, 11, 6, 7, 19], "DEFG")
-  expect seals(tab).has("The pace") == is_won
+  expect stars(tab).has("The pace") == is_won
 }
 
 // What the paper's button puts on the clipboard, without the site's own address.
@@ -161,7 +161,7 @@ test "wrong weights and a costly bill win nothing, and the review draws the odds
   tab = open_tab("/")
   vote(tab, "ABCDEF")
   finish(tab, [1, 10, 3, 11, 6, 7, 19], "DEFG")
-  expect tab.is_visible("Money Succeeds Where Arithmetic Fails") and seals(tab) == []
+  expect tab.is_visible("Money Succeeds Where Arithmetic Fails") and stars(tab) == []
   expect tab.texts(css(".verdicts p"))[1].starts_with("Passed for 33 guineas.")
   expect tab.texts(css(".review b")) == ["4,320 of 5,040", "2,400 of 5,040"]
   expect tab.count(css("p:not(.opinion) + .split-bar [style*=' 85%']")) == 1

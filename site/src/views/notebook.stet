@@ -21,7 +21,7 @@ pub fn turn_to_grid() {
 }
 
 pub view Notebook() {
-  live possible = game.advisor.possible.size
+  live possible = game.clerk.possible.size
 
   // Each sitting has a new notebook.
   task open_at_minutes { @leaf = :minutes }

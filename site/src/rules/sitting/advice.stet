@@ -2,34 +2,34 @@
 part of sitting
 
 // Nothing that the clerk says is ever false of the real weights.
-pub proof fn the_clerk_never_misleads(sitting: Sitting, advisor: Clerk, group: Coalition) {
-  require advisor.charter == sitting.puzzle.charter and advisor.minutes == sitting.minutes
+pub proof fn the_clerk_never_misleads(sitting: Sitting, clerk: Clerk, group: Coalition) {
+  require clerk.charter == sitting.puzzle.charter and clerk.minutes == sitting.minutes
 
   spec held = sitting.puzzle.held
   spec threshold = sitting.puzzle.charter.threshold
-  claim if advisor.ruling(group) == :must_pass { passes(held, threshold, group) }
-  claim if advisor.ruling(group) == :must_fail { not passes(held, threshold, group) }
-  claim if findings.established(advisor) returns found {
+  claim if clerk.ruling(group) == :must_pass { passes(held, threshold, group) }
+  claim if clerk.ruling(group) == :must_fail { not passes(held, threshold, group) }
+  claim if findings.established(clerk) returns found {
     every finding in found { finding.is_true_of(held, threshold) }
   }
 
   // He never strikes a councilor's true weight.
-  claim every seat: Seat { not advisor.ruled_out(seat).has(held[seat]) }
+  claim every seat: Seat { not clerk.ruled_out(seat).has(held[seat]) }
 
   // The real weights are always among those that the clerk thinks possible.
-  prove is_possible(held, advisor.charter, advisor.minutes)
+  prove is_possible(held, clerk.charter, clerk.minutes)
 }
 
 // What the notebook says of the player's weights is never false, when it goes by his rulings.
 pub proof fn the_notebook_never_misleads(
   sitting: Sitting,
-  advisor: Clerk,
+  clerk: Clerk,
   rulings: [Ruling],
   penciled: Draft,
 ) {
-  require advisor.charter == sitting.puzzle.charter and advisor.minutes == sitting.minutes
+  require clerk.charter == sitting.puzzle.charter and clerk.minutes == sitting.minutes
   require rulings.size == coalition_count
-  require every group: Coalition { rulings[group] == advisor.ruling(group) }
+  require every group: Coalition { rulings[group] == clerk.ruling(group) }
 
   spec held = sitting.puzzle.held
   spec threshold = sitting.puzzle.charter.threshold
@@ -46,25 +46,25 @@ pub proof fn the_notebook_never_misleads(
     standing == if rulings.has(:open) { Standing.plausible } else { Standing.certain }
   }
 
-  prove is_possible(held, advisor.charter, advisor.minutes)
+  prove is_possible(held, clerk.charter, clerk.minutes)
 }
 
 // Taking every suggestion from the start settles everything in exactly par motions. `draw_up`
 // claims that the par is as this requires.
-pub proof fn suggestions_take_par_motions(sitting: Sitting, advisor: Clerk) {
+pub proof fn suggestions_take_par_motions(sitting: Sitting, clerk: Clerk) {
   spec charter = sitting.puzzle.charter
   spec minutes = sitting.minutes
 
-  require sitting.puzzle.par == methodical_motions(charter, sitting.puzzle.held).size
+  require sitting.puzzle.par == par_motions(charter, sitting.puzzle.held).size
   require every at in 0..minutes.size {
     Clerk(charter, minutes[..at]).suggestion()?.group == minutes[at].supporters
   }
 
-  require advisor.charter == charter and advisor.minutes == minutes
+  require clerk.charter == charter and clerk.minutes == minutes
 
   claim minutes.size <= sitting.puzzle.par
   claim (minutes.size == sitting.puzzle.par)
-    == every group: Coalition { advisor.ruling(group) != :open }
+    == every group: Coalition { clerk.ruling(group) != :open }
 
-  par.suggestions_are_methodical(charter, sitting.puzzle.held, minutes)
+  par.suggestions_begin_par_motions(charter, sitting.puzzle.held, minutes)
 }

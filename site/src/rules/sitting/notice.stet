@@ -22,7 +22,7 @@ pub fn Proceedings.is_pace_out_of_reach(self, openings: Openings) -> Bool {
 
 // `draw_up` claims that the par is as this says.
 spec fn Sitting.has_true_par(self) -> Bool {
-  @puzzle.par == methodical_motions(@puzzle.charter, @puzzle.held).size < @puzzle.level.motions
+  @puzzle.par == par_motions(@puzzle.charter, @puzzle.held).size < @puzzle.level.motions
 }
 
 // Nobody is told to give up on a pace that they could still win, whatever they go on to do.
@@ -42,10 +42,10 @@ pub proof fn the_notice_stays_until_the_oath(sitting: Sitting, later: Sitting, o
   require openings.charter == sitting.puzzle.charter and later.carries_on(sitting)
   require sitting.proceedings().is_pace_out_of_reach(openings)
 
-  // Like the other claims about par, this supposes that the methodical player always finishes.
+  // Like the other claims about par, this supposes that the clerk's evening always ends.
   spec charter = sitting.puzzle.charter
   claim if every held: Weights {
-    if is_drawn_from(held, charter.brass) { methodical_motions(charter, held) returns _ }
+    if is_drawn_from(held, charter.brass) { par_motions(charter, held) returns _ }
   } {
     later.proceedings().is_pace_out_of_reach(openings) == (later.stage == :debating)
   }
