@@ -8,9 +8,9 @@ import ../game { Reply }
 import ../rules/coalition { Seat, seat_count, seats }
 import ../rules/grid { Square }
 import ./brass { BrassWeight }
-import ./favors { Terms }
 import ./portrait { Cameo, ClerkPortrait }
 import ./spending_button { SpendingButton }
+import ./terms { Terms }
 
 data Line { seat: Seat }
 Line is fields.Fields
