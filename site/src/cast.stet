@@ -15,6 +15,8 @@ pub fn seated_at(seat: Seat) -> Councilor { Councilor.all[seat] }
 
 pub fn full_name(seat: Seat) -> Text { "{seated_at(seat).style} {seated_at(seat).surname}" }
 
+pub fn initial(seat: Seat) -> Text { seated_at(seat).surname.first_bytes(1) }
+
 pub fn surnames(group: Coalition) -> Text {
   if group == nobody { return "nobody" }
   listed(members(group).map(seat => "{seated_at(seat).surname}"))
@@ -26,5 +28,6 @@ pub fn listed(words: [Text]) -> Text {
   "{words[..words.size - 1].join(", ")} and {words[words.size - 1]}"
 }
 
+expect members(0b1000101).map(initial) == ["A", "C", "G"]
 expect surnames(0) == "nobody" and surnames(0b10) == "Bloom"
 expect surnames(0b1000101) == "Ashby, Crumb and Gupta"

@@ -1,5 +1,5 @@
 // Puts the findings into words.
-import ./cast { full_name, seated_at }
+import ./cast { full_name, initial, seated_at }
 import ./rules/clerk { Minute }
 import ./rules/coalition { Seat, seats }
 import ./rules/findings { Finding, evidence_of_rank }
@@ -28,7 +28,7 @@ pub fn label(found: [Finding], seat: Seat) -> Text? {
   match peers {
     [] => none
     [peer] => "≈ {seated_at(peer).surname}"
-    else => "≈ {peers.map(peer => "{seated_at(peer).surname.first_bytes(1)}").join(", ")}"
+    else => "≈ {peers.map(initial).join(", ")}"
   }
 }
 

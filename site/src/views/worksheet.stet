@@ -1,5 +1,5 @@
 // Where the player hands out the weights, and hears whether they fit.
-import ../cast { full_name, seated_at, surnames }
+import ../cast { full_name, initial, seated_at, surnames }
 import ../game
 import ../oath
 import ../rules/coalition { Seat, seats }
@@ -72,7 +72,7 @@ pub view Worksheet() {
           >
             <Cameo seat={seat}/>
             <span class="name">{seated_at(seat).surname}</span>
-            <span class="initial">{seated_at(seat).surname.first_bytes(1)}</span>
+            <span class="initial">{initial(seat)}</span>
           </button>
           <input
             id="votes-{seat}"
