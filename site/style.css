@@ -14,12 +14,18 @@
   --dark-oak: #382114;
   --brass: #e2b653;
   --paper: #f6ecd4;
+  --ivory: #fffaf0;
   --rule: #dccba4;
   --ink: #2c2016;
   --faded-ink: #6b5840;
   --moonlight: #b9c5d2;
   --aye: #1f6b4a;
   --nay: #a3302b;
+
+  /* These fill the minutes' votes and the review's bars. They echo the window's glass, but its
+     golds are other shades. */
+  --passed-fill: #f3c34f;
+  --failed-fill: #b3353f;
 }
 
 html, body {
@@ -54,6 +60,9 @@ h1, h2, h3, p, figure { margin: 0 }
   letter-spacing: 0.12em;
   text-transform: uppercase;
 }
+
+.brass-button { border: 1px solid #8f6516; background: linear-gradient(#f3d383, #d5a238) }
+.clerk-frame { overflow: hidden; border: 2px solid var(--brass); border-radius: 50%; background: #40566b }
 
 /* A data table, ruled like a page of the clerk's book. */
 .ledger { border: 0; border-radius: 0; background: none }

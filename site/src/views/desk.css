@@ -44,7 +44,7 @@ h2 { color: var(--faded-ink) }
 .forecast strong { color: var(--nay) }
 .enough strong { color: var(--aye) }
 
-.clerk { width: 4.25rem; overflow: hidden; border: 2px solid var(--brass); border-radius: 50%; background: #40566b }
+.clerk-frame { width: 4.25rem }
 
 .speech { color: #e3d3b3; line-height: 1.3 }
 .speech :global(strong) { display: block; color: #fff6df; font-size: 1.1rem }
@@ -52,8 +52,6 @@ h2 { color: var(--faded-ink) }
 .gavel {
   min-height: 3rem;
   padding-inline: 1.2rem;
-  border: 1px solid #8f6516;
-  background: linear-gradient(#f3d383, #d5a238);
   color: var(--ink);
   font-size: 1.1rem;
   font-weight: 700;
@@ -71,7 +69,7 @@ h2 { color: var(--faded-ink) }
 @media (width < 42rem) {
   .desk { grid-template-columns: auto minmax(0, 1fr); gap: 0.4rem 0.6rem; padding: 0.6rem }
   .business { min-height: 4.6rem; padding-inline: 0.7rem }
-  .clerk { width: 3.25rem }
+  .clerk-frame { width: 3.25rem }
   .speech { align-content: center; min-height: 6rem; font-size: 0.9rem }
   .speech :global(strong) { font-size: 1rem }
   .gavel { grid-column: 1 / -1 }

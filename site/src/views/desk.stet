@@ -25,7 +25,7 @@ pub view Desk() {
         />
       }
     </div>
-    <div class="clerk"><ClerkPortrait/></div>
+    <div class="clerk-frame"><ClerkPortrait/></div>
     <p class="speech" role="status"><Speech/></p>
     <NextStep/>
     <Favors/>
@@ -36,15 +36,19 @@ view NextStep() {
   if game.report is some(report) {
     <Newsstand report={report}/>
   } else if game.has_motions {
-    <SpendingButton class="gavel" disabled={not game.can_put_motion} on.click={game.put_motion()}>
+    <SpendingButton
+      class="brass-button gavel"
+      disabled={not game.can_put_motion}
+      on.click={game.put_motion()}
+    >
       <Icon name={icons.gavel}/>"Call the vote"
     </SpendingButton>
   } else if game.is_sworn {
-    <button class="gavel" disabled={not game.can_put_bill} on.click={game.put_bill()}>
+    <button class="brass-button gavel" disabled={not game.can_put_bill} on.click={game.put_bill()}>
       <Icon name={icons.gavel}/>"Put the bill"
     </button>
   } else {
-    <button class="gavel" on.click={Window.focus("votes-0")}>
+    <button class="brass-button gavel" on.click={Window.focus("votes-0")}>
       <Icon name={icons.feather}/>"Propose weights"
     </button>
   }
@@ -53,7 +57,7 @@ view NextStep() {
 view Newsstand(report: Report) {
   var is_reading = false
 
-  <button class="gavel" on.click={@is_reading = true}>
+  <button class="brass-button gavel" on.click={@is_reading = true}>
     <Icon name={icons.newspaper}/>"Read the Gazette"
   </button>
   if @is_reading {

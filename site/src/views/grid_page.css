@@ -21,20 +21,20 @@
   touch-action: manipulation;
 }
 
-.square, .sample { border: 1px solid #9b8357; border-radius: 3px; background: #fffaf0; opacity: 1 }
+.square, .sample { border: 1px solid #9b8357; border-radius: 3px; background: var(--ivory); opacity: 1 }
 :is(.square, .sample):has(.strike) { background: var(--oak) }
 :is(.square, .sample):has(.flag) { border: 1px dashed var(--nay); background: #fbdcd5 }
 .square:hover { border-color: var(--ink) }
 .square[aria-disabled="true"] { cursor: default }
-:is(.square, .look):focus-visible { outline: 2px solid var(--nay); outline-offset: -1px; box-shadow: inset 0 0 0 2px #fffaf0 }
+:is(.square, .look):focus-visible { outline: 2px solid var(--nay); outline-offset: -1px; box-shadow: inset 0 0 0 2px var(--ivory) }
 
 .marks { display: block; width: 1.5rem; max-width: 100%; height: auto }
 .cross { stroke: #3f5470; stroke-width: 2.2; stroke-linecap: round }
 .strike { stroke: #e2b653aa }
-.strike + .cross { stroke: #fffaf0; stroke-width: 3 }
+.strike + .cross { stroke: var(--ivory); stroke-width: 3 }
 .flag { fill: var(--nay); font-size: 18px; font-weight: 700; text-anchor: middle }
 
-.look { width: 1.8rem; max-width: 100%; margin: auto; border: 1px solid #8f6516; border-radius: 50%; background: linear-gradient(#f3d383, #d5a238) }
+.look { width: 1.8rem; max-width: 100%; margin: auto; border-radius: 50% }
 .look.kept, .look:disabled { border-color: transparent; background: none }
 .look.kept { opacity: 1 }
 
@@ -43,7 +43,7 @@
 .sample { display: block; width: 1.25rem }
 
 .aside { display: flex; align-items: center; gap: 0.6rem; min-height: 3.4rem; font-size: 0.9rem; line-height: 1.25 }
-.clerk { flex: none; width: 2.75rem; overflow: hidden; border: 2px solid var(--brass); border-radius: 50%; background: #40566b }
+.clerk-frame { flex: none; width: 2.75rem }
 .note { margin-top: 0.4rem; color: var(--faded-ink); font-size: 0.875rem; line-height: 1.25 }
 
 /* The faces give way, so that eight squares are still wide enough for a finger. */

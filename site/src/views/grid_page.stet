@@ -33,7 +33,7 @@ pub view GridPage() {
       <li><span class="sample"><Marks is_crossed={true} is_unproven={true}/></span>"Unproven"</li>
     </ul>
     <div class="aside">
-      <div class="clerk" aria-hidden="true"><ClerkPortrait/></div>
+      <div class="clerk-frame" aria-hidden="true"><ClerkPortrait/></div>
       <p id="grid-remark">
         <span role="status">
           if game.reply is some(reply) { <Answer reply={reply}/> }
@@ -138,7 +138,7 @@ view LookButton(seat: Seat) {
   live label = "Look into {full_name(seat)}{if @is_kept { " again, for free" } else { "" }}"
 
   <SpendingButton
-    class="plain look"
+    class="plain brass-button look"
     class.kept={@is_kept}
     aria-label={@label}
     aria-describedby="grid-terms"

@@ -7,20 +7,19 @@
 .result { color: var(--nay) }
 .result.passed { color: var(--aye) }
 
-/* Votes take the colors of the window's glass. */
 .aye {
   display: block;
   width: min(1.5rem, var(--face));
   margin: auto;
   border-radius: 0.7rem;
-  background: #b3353f;
+  background: var(--failed-fill);
   color: white;
   font-size: 0.85rem;
   font-weight: 700;
   line-height: 1.3rem;
 }
 
-.aye.passed { background: #f3c34f; color: var(--ink) }
+.aye.passed { background: var(--passed-fill); color: var(--ink) }
 .absent { color: var(--faded-ink) }
 
 .clash { display: inline-block; padding: 0 0.2rem; border: 1.5px solid; border-radius: 4px; color: var(--nay); line-height: 1.1 }

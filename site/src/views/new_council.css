@@ -9,5 +9,5 @@
   white-space: normal;
 }
 
-.levels [aria-pressed="true"] { border-color: var(--nay); background: #fffaf0; box-shadow: 0 0 0 1px var(--nay) }
+.levels [aria-pressed="true"] { border-color: var(--nay); background: var(--ivory); box-shadow: 0 0 0 1px var(--nay) }
 .levels small { display: block; color: var(--faded-ink); font-size: 0.9rem }

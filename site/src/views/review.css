@@ -18,7 +18,6 @@ b { white-space: nowrap }
 .opinion { font-style: italic }
 .even { color: var(--aye); font-weight: 700 }
 
-/* The arrangements take the colors of the window's glass. */
-.split-bar { position: relative; height: 0.45rem; margin: 0.3rem 0 0.4rem; background: #b3353f }
-.split-bar span { display: block; height: 100%; background: #f3c34f }
+.split-bar { position: relative; height: 0.45rem; margin: 0.3rem 0 0.4rem; background: var(--failed-fill) }
+.split-bar span { display: block; height: 100%; background: var(--passed-fill) }
 .split-bar::after { position: absolute; inset: -3px auto -3px calc(50% - 1px); width: 2px; background: var(--ink); content: "" }

@@ -45,7 +45,7 @@ input {
   min-width: 0;
   padding: 0;
   border-color: #9b8357;
-  background: #fffaf0;
+  background: var(--ivory);
   font-size: min(1.25rem, 55cqw);
   font-weight: 700;
   text-align: center;
