@@ -1,9 +1,9 @@
 #!/usr/bin/env node
 // Back wakes the old page as it was left, though another charter has been begun since.
 import assert from "node:assert/strict"
-import { withTab } from "./chromium.mjs"
+import { firstSecret, withTab } from "./chromium.mjs"
 
-const [newcomer, oldHand] = [[3, 10, 1, 11, 6, 7, 19], [16, 11, 17, 20, 9, 10, 12]]
+const oldHandSecret = [16, 11, 17, 20, 9, 10, 12]
 const oldHandLink = "/?level=old_hand&charter=7"
 
 // Where the browser refuses to copy, the link is offered as text.
@@ -19,11 +19,11 @@ for (const mayCopy of [false, true]) {
   await withTab(async tab => {
     const permissions = mayCopy ? ["clipboardReadWrite", "clipboardSanitizedWrite"] : []
     await tab.send("Browser.grantPermissions", { permissions })
-    await tab.finish(newcomer, "ABDG")
+    await tab.finish(firstSecret, "ABDG")
     assert.equal(await takeLink(tab, mayCopy), `${tab.origin}/?level=newcomer&charter=1`)
     await tab.visit(oldHandLink)
     await tab.shows("Old Hand · Charter 7")
-    await tab.finish(oldHand, "ABCDEFG")
+    await tab.finish(oldHandSecret, "ABCDEFG")
     await tab.back()
     await tab.shows("Old Hand · Charter 7")
     assert.doesNotMatch(await tab.run(() => document.body.innerText), /Copied/)
@@ -32,7 +32,7 @@ for (const mayCopy of [false, true]) {
 }
 
 await withTab(async tab => {
-  await tab.writeWeights(newcomer)
+  await tab.writeWeights(firstSecret)
   await tab.click("Swear to these")
   await tab.visit(oldHandLink)
   await tab.click("Open it")

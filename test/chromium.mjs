@@ -8,6 +8,9 @@ import { tmpdir } from "node:os"
 import { extname, join } from "node:path"
 import { setTimeout as sleep } from "node:timers/promises"
 
+// What Ashby to Gupta hold in Newcomer 1, which a first visit gets.
+export const firstSecret = [3, 10, 1, 11, 6, 7, 19]
+
 const types = { ".html": "text/html", ".js": "text/javascript", ".css": "text/css" }
 
 async function serve(request, response) {

@@ -2,7 +2,7 @@
 // From 320 px up, with the browser's font at 16 to 24 px, the notebook can be read and the page
 // doesn't scroll sideways.
 import assert from "node:assert/strict"
-import { withTab } from "./chromium.mjs"
+import { firstSecret, withTab } from "./chromium.mjs"
 
 // A scroll bar may take 15 px of each width.
 const widths = [320, 335, 360, 375, 390, 414, 480, 540, 672, 768, 1056, 1280, 1600, 1920]
@@ -64,7 +64,7 @@ await withTab(async tab => {
   await measure("at the start")
   await vote("DEFG")
   await vote("ABDG")
-  await tab.writeWeights([3, 10, 1, 11, 6, 7, 19])
+  await tab.writeWeights(firstSecret)
   await measure("with Crumb in no motion")
   await vote("BCEFG")
   await tab.writeWeights([999, 1, 1, 1, 1, 1, 1])
@@ -75,7 +75,7 @@ await withTab(async tab => {
   }
 
   await tab.click("Minutes")
-  await tab.finish([3, 10, 1, 11, 6, 7, 19], "ABDG")
+  await tab.finish(firstSecret, "ABDG")
   await tab.click("Back to the chamber")
   await measure("after the bill")
   assert(found.length == 0, found.join("\n"))

@@ -1,5 +1,6 @@
 import test_tabs { css, open_tab, wait }
 import ./playing { backers, pick, speech, swear, vote }
+import ./rules/councils { first_secret }
 
 with test_tabs
 
@@ -133,7 +134,7 @@ test "a save that can't be read gives a fresh sitting" {
 test "clicking at random never breaks the page" {
   set_time_limit(3m)
   tab = open_tab("/")
-  if each(false, true) { swear(tab, [3, 10, 1, 11, 6, 7, 19]) }
+  if each(false, true) { swear(tab, first_secret) }
   expect tab.run_random_steps(80) succeeds
 }
 

@@ -1,6 +1,7 @@
 import json
 import test_tabs { BrowserTab, css, open_blank_tab, open_tab, wait }
-import ./playing { backers, cross, crosses, favors, messages, pick, speech, vote, write_weights }
+import ./playing { backers, cross, crosses, favors, go_and_come_back, messages, pick, speech, strikes, vote, write_weights, written_weights }
+import ./rules/councils { all_nines, first_secret, lightest_swapped }
 import ./rules/par { par_motions }
 
 with test_tabs
@@ -31,7 +32,7 @@ test "two secrets that give the same results look the same until the oath" {
   }
 
   // These weights are right in just one of the towns, and each of these groups would pass in one.
-  for tab in tabs { write_weights(tab, [3, 10, 1, 11, 6, 7, 19]) }
+  for tab in tabs { write_weights(tab, first_secret) }
   for initials in ["ABDG", "ABCDEF"] {
     for tab in tabs { pick(tab, initials) }
     expect tabs[0].screen() == tabs[1].screen()
@@ -51,7 +52,7 @@ test "two secrets that give the same results look the same until the oath" {
 test "the notice on pace doesn't tell a par of 10 from a par of 11" {
   set_time_limit(3m)
   var puzzle = draw_up(:newcomer, 1)
-  puzzle.held = [1, 10, 3, 11, 6, 7, 19]
+  puzzle.held = lightest_swapped
   puzzle.par = par_motions(puzzle.charter, puzzle.held).size
   expect puzzle.par == 10
   tabs = [open_tab("/"), open_tab("/", browser: "other town")]
@@ -89,7 +90,7 @@ test "of two votes that are called at once, the second lapses and can be called 
 test "a vote that's overtaken by an oath is neither recorded nor announced" {
   (slow, quick) = (open_tab("/"), open_tab("/", browser: "quick"))
   pick(slow, "BEFG")
-  playing.swear(quick, [3, 10, 1, 11, 6, 7, 19])
+  playing.swear(quick, first_secret)
   overtake(slow, quick)
   slow.click("Call the vote")
   expect saved_text(slow) == saved_text(quick)
@@ -108,7 +109,7 @@ test "a vote that another tab has just settled isn't stamped with that tab's mot
 
 test "of two bills that are put at once, the first stands" {
   (slow, quick) = (open_tab("/"), open_tab("/", browser: "quick"))
-  for tab in [slow, quick] { playing.swear(tab, [3, 10, 1, 11, 6, 7, 19]) }
+  for tab in [slow, quick] { playing.swear(tab, first_secret) }
   pick(slow, "ABDG")
   pick(quick, "BCDG")
   quick.click("Put the bill")
@@ -127,7 +128,7 @@ test "a vote that was meant for one charter isn't taken under another" {
 
 test "a bill that was meant for one charter isn't put under another" {
   (slow, quick) = (open_tab("/"), open_tab("/?level=old_hand&charter=1", browser: "quick"))
-  for tab in [slow, quick] { playing.swear(tab, [3, 10, 1, 11, 6, 7, 19]) }
+  for tab in [slow, quick] { playing.swear(tab, first_secret) }
   pick(slow, "ABDG")
   overtake(slow, quick)
   slow.click("Put the bill")
@@ -164,9 +165,9 @@ fn meddle(tab: BrowserTab, how: Meddling) {
     }
     :votes => vote(tab, "ABCDE")
     :asks_favor => tab.click("Suggest a motion")
-    :swears => playing.swear(tab, [9, 9, 9, 9, 9, 9, 9])
+    :swears => playing.swear(tab, all_nines)
     :puts_bill => {
-      playing.swear(tab, [9, 9, 9, 9, 9, 9, 9])
+      playing.swear(tab, all_nines)
       pick(tab, "ABDG")
       tab.click("Put the bill")
     }
@@ -174,7 +175,7 @@ fn meddle(tab: BrowserTab, how: Meddling) {
       tab.click("New council")
       tab.type(css("dialog input"), "2")
       tab.click("Begin")
-      write_weights(tab, [3, 10, 1, 11, 6, 7, 19])
+      write_weights(tab, first_secret)
     }
   }
 }
@@ -199,7 +200,7 @@ test "whatever another tab has just saved, a vote is announced truly or lapses i
 test "an oath lapses if another tab's vote refutes it while it's being read" {
   set_time_limit(2m)
   tab = open_tab("/")
-  write_weights(tab, [1, 10, 3, 11, 6, 7, 19])
+  write_weights(tab, lightest_swapped)
   tab.click("Swear to these")
   vote(open_tab("/"), "BCDG")
   expect tab.has_text(css("dialog"), "They fit so far")
@@ -212,7 +213,7 @@ const no_oath = "No oath was taken here, because the sitting or the weights had 
 test "an oath that lapses for another tab's weight says so, until one is taken" {
   set_time_limit(2m)
   tab = open_tab("/")
-  write_weights(tab, [3, 10, 1, 11, 6, 7, 19])
+  write_weights(tab, first_secret)
   tab.click("Swear to these")
   write_weights(open_tab("/"), [4])
   tab.click("I so swear")
@@ -226,11 +227,11 @@ test "an oath that lapses for another tab's weight says so, until one is taken" 
 test "an oath that lapses for a link and Back says so, and one that's declined doesn't" {
   set_time_limit(2m)
   tab = open_tab("/")
-  write_weights(tab, [3, 10, 1, 11, 6, 7, 19])
+  write_weights(tab, first_secret)
   for target in ["Swear to these", "Not yet"] { tab.click(target) }
   expect messages(tab) == []
   tab.click("Swear to these")
-  playing.go_and_come_back(tab, "/?level=old_hand&charter=7", away => away.click("Open it"))
+  go_and_come_back(tab, "/?level=old_hand&charter=7", away => away.click("Open it"))
   tab.click("I so swear")
   expect tab.is_visible("Old Hand · Charter 7") and tab.is_visible("14 motions left")
   expect messages(tab) == [no_oath]
@@ -265,7 +266,7 @@ test "a weight that another tab has just handed out is moved, and not duplicated
   write_weights(quick, [19])
   overtake(slow, quick)
   slow.click("Weigh Miss Gupta")
-  expect playing.written_weights(slow) == ["", "", "", "", "", "", "19"]
+  expect written_weights(slow) == ["", "", "", "", "", "", "19"]
 }
 
 // Has another tab save, either in time for this one to show it or just too late.
@@ -278,7 +279,7 @@ fn interrupt(tab: BrowserTab, how: Meddling, is_heard: Bool) {
 test "no yes is taken for a sitting that has changed since the question" {
   set_time_limit(5m)
   tab = open_tab("/")
-  write_weights(tab, [3, 10, 1, 11, 6, 7, 19])
+  write_weights(tab, first_secret)
   yes = each("I so swear", "Open it")
   if yes == "Open it" {
     tab.visit("/?level=newcomer&charter=3")
@@ -302,7 +303,7 @@ test "no yes is taken for a sitting that has changed since the question" {
 test "whatever another tab has saved, a yes either takes the oath or says that it hasn't" {
   set_time_limit(5m)
   (tab, other) = (open_tab("/"), open_tab("/", browser: "other"))
-  write_weights(tab, [3, 10, 1, 11, 6, 7, 19])
+  write_weights(tab, first_secret)
   tab.click("Swear to these")
   other.store(:local, "sitting", saved_text(tab))
   meddle(other, each(Meddling.all))
@@ -316,7 +317,7 @@ test "whatever another tab has saved, a yes either takes the oath or says that i
 test "word of a lapsed oath is given once each time, and outlasts no later oath or refusal" {
   set_time_limit(5m)
   (tab, other) = (open_tab("/"), open_tab("/"))
-  write_weights(tab, [3, 10, 1, 11, 6, 7, 19])
+  write_weights(tab, first_secret)
   for votes in [4, 5] {
     tab.click("Swear to these")
     write_weights(other, [votes])
@@ -378,16 +379,16 @@ test "of two inquiries that are made at once, the first is kept and the second l
   quick.click("Look into Col. Ashby")
   overtake(slow, quick)
   slow.click("Look into Mrs. Bloom")
-  expect saved_text(slow) == saved_text(quick) and playing.strikes(slow) == "A19"
+  expect saved_text(slow) == saved_text(quick) and strikes(slow) == "A19"
   expect not slow.has_text(css("#grid-remark"), "Bloom")
   slow.click("Look into Mrs. Bloom")
-  expect playing.strikes(slow) == "A19 B19" and favors(slow) == 2
+  expect strikes(slow) == "A19 B19" and favors(slow) == 2
 }
 
 test "an oath doesn't lapse for another tab's cross, and the cross is kept" {
   set_time_limit(2m)
   tab = open_tab("/")
-  write_weights(tab, [3, 10, 1, 11, 6, 7, 19])
+  write_weights(tab, first_secret)
   tab.click("Swear to these")
   other = open_tab("/", browser: "other")
   overtake(other, tab)
@@ -431,7 +432,7 @@ test "a sitting that the first version saved still loads, at every stage" {
   tab.store(:local, "sitting", first_version(stage))
   tab.visit("/")
   expect tab.is_visible(next_step) and tab.texts(css(".clock figcaption *")) == ["9:10 pm", clock]
-  expect playing.written_weights(tab) == ["3", "10", "1", "11", "6", "7", "19"]
+  expect written_weights(tab) == ["3", "10", "1", "11", "6", "7", "19"]
 }
 
 test "a finished sitting from before there were favors keeps its stars, and gains a review" {
@@ -439,7 +440,7 @@ test "a finished sitting from before there were favors keeps its stars, and gain
   tab.store(:local, "sitting", first_version(`{"adjourned":[[3,10,1,11,6,7,19],75]}`))
   tab.visit("/")
   tab.click("Grid")
-  expect favors(tab) == 0 and crosses(tab) == "" and playing.strikes(tab) == ""
+  expect favors(tab) == 0 and crosses(tab) == "" and strikes(tab) == ""
   tab.click("Read the Gazette")
   expect tab.count(css(".won")) == 3 and tab.texts(css(".review h4")) == ["Motion 1 failed"]
   expect tab.texts(css(".review b")) == ["4,320 of 5,040", "2,400 of 5,040"]
@@ -448,7 +449,7 @@ test "a finished sitting from before there were favors keeps its stars, and gain
 test "word of a lapsed oath goes at OK, and comes back when another lapses" {
   set_time_limit(2m)
   (tab, other) = (open_tab("/"), open_tab("/"))
-  write_weights(tab, [3, 10, 1, 11, 6, 7, 19])
+  write_weights(tab, first_secret)
   for votes in [4, 5] {
     tab.click("Swear to these")
     write_weights(other, [votes])
@@ -463,7 +464,7 @@ test "word of a lapsed oath goes at OK, and comes back when another lapses" {
 test "word of a lapsed oath stays through a vote, a favor and a weight" {
   set_time_limit(2m)
   tab = open_tab("/")
-  write_weights(tab, [3, 10, 1, 11, 6, 7, 19])
+  write_weights(tab, first_secret)
   tab.click("Swear to these")
   write_weights(open_tab("/"), [4])
   tab.click("I so swear")

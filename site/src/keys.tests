@@ -1,5 +1,6 @@
 import test_tabs { BrowserTab, css, open_tab, role }
 import ./playing { backers, crosses, names, pick, speech, strikes, vote, write_weights }
+import ./rules/councils { first_secret, settling_motions }
 
 with test_tabs
 
@@ -38,7 +39,7 @@ test "a key gathers a group that's still in doubt, as a click on a blue pane doe
 test "N visits each blue pane once before it comes round, and does nothing if there are none" {
   set_time_limit(3m)
   tab = open_tab("/")
-  for initials in ["DEFG", "ABDG", "BCEFG"] {
+  for initials in settling_motions {
     var visited = Set<Text>()
     for _ in 0..tab.count(css(".pane-open")) {
       tab.press("n")
@@ -114,7 +115,7 @@ test "wherever the focus was at a vote, Space and Enter then do nothing that can
   set_time_limit(5m)
   is_own_vote = each(true, false)
   tab = open_tab("/")
-  write_weights(tab, [3, 10, 1, 11, 6, 7, 19])
+  write_weights(tab, first_secret)
   tab.click("Grid")
   before = tab.stored(:local, "sitting")
 

@@ -1,9 +1,4 @@
-// Steps that the page tests share. A first visit gets the same puzzle every time, where a motion
-// needs 42 votes:
-//
-//            Ashby  Bloom  Crumb  Dunn  Eze  Finch  Gupta
-//   votes      3     10      1     11    6     7     19
-//   guineas    3      6      3      7    5     7     14
+// Steps that the page tests share. A first visit gets Newcomer 1, which is in rules/councils.tests.
 import test_tabs { BrowserTab, css, open_blank_tab }
 
 pub const names: List<Text> = [

@@ -1,9 +1,9 @@
 import ./rules/clerk { Clerk }
+import ./rules/councils { one_to_seven }
 import ./rules/helpers { failed, group, passed }
 
 fn why(initials: Str, would_pass: Bool) -> Text {
-  known = Charter { brass: [1, 2, 3, 4, 5, 6, 7], threshold: 17 }
-  reason(known, [failed("ADEF"), passed("ABC")], group(initials), would_pass)
+  reason(one_to_seven, [failed("ADEF"), passed("ABC")], group(initials), would_pass)
 }
 
 test "the clerk cites the motion that settles this one" {
@@ -35,14 +35,13 @@ test "heads are counted from both ends of a list that has a spare weight" {
 }
 
 test "the reason always points the same way as the ruling, and a motion that it cites is enough" {
-  known = Charter { brass: [1, 2, 3, 4, 5, 6, 7], threshold: 17 }
   minutes = [failed("ADEF"), passed("ABC"), passed("BCDE"), failed("BEFG")]
-  clerk = Clerk(known, minutes)
+  clerk = Clerk(one_to_seven, minutes)
   expect not clerk.possible.is_empty()
-  alone = minutes.map(minute => Clerk(known, [minute]))
+  alone = minutes.map(minute => Clerk(one_to_seven, [minute]))
   for supporters, ruling in clerk.rulings() {
     if ruling == :open { continue }
-    said = reason(known, minutes, supporters, ruling == :must_pass).lower_ascii()
+    said = reason(one_to_seven, minutes, supporters, ruling == :must_pass).lower_ascii()
     opposite: List<Text> = if ruling == :must_pass {
       ["fail", "at best"]
     } else {

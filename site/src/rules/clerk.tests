@@ -1,7 +1,6 @@
 import ./coalition { includes, seats }
-import ./helpers { failed, first_charter, group, minutes_of, passed }
-
-const one_to_seven = Charter { brass: [1, 2, 3, 4, 5, 6, 7], threshold: 17 }
+import ./councils { first_charter, one_to_seven, settling_motions }
+import ./helpers { failed, group, minutes_of, passed }
 
 test "before any motion, each way of handing out the weights is counted once" {
   expect Clerk(one_to_seven, []).possible.size == 5040
@@ -47,7 +46,8 @@ test "he suggests the most even motion, and gives its odds" {
     == Suggestion { group: group("ABCDE"), odds: Odds { passing: 2400, total: 5040 } }
   expect Clerk(first_charter, [failed("ABCDE")]).suggestion()
     == Suggestion { group: group("ABCDF"), odds: Odds { passing: 1056, total: 2640 } }
-  expect Clerk(first_charter, ["DEFG", "ABDG", "BCEFG"].map(passed)).suggestion() is none
+  expect Clerk(first_charter, settling_motions.map(initials => passed(initials))).suggestion()
+    is none
 }
 
 // This follows the rule's words, and knows nothing of how coalitions are numbered.

@@ -1,21 +1,20 @@
-import ./charter { Charter }
 import ./coalition { coalitions }
+import ./councils { sample }
 import ./helpers { failed, passed }
 import ./voting { passes }
 
-const known = Charter { brass: [1, 3, 4, 7, 8, 11, 20], threshold: 38 }
-
-test "nothing is known before the first motion" { expect established(Clerk(known, [])) == [] }
+test "nothing is known before the first motion" {
+  expect established(Clerk(sample.charter, [])) == []
+}
 
 test "a councilor is exposed as essential when the other six fail" {
-  expect established(Clerk(known, [failed("ABDEFG")])) == [:essential(2)]
+  expect established(Clerk(sample.charter, [failed("ABDEFG")])) == [:essential(2)]
 }
 
 test "the results of all 128 coalitions expose everything" {
-  held: Weights = [1, 3, 4, 7, 8, 11, 20]
   minutes =
-    coalitions.map(supporters => Minute { supporters, passed: passes(held, 38, supporters) })
-  expect established(Clerk(known, minutes))
+    coalitions.map(supporters => Minute { supporters, passed: passes(sample.held, 38, supporters) })
+  expect established(Clerk(sample.charter, minutes))
     == [:essential(6), :irrelevant(0), :interchangeable(1, 2), :interchangeable(3, 4)]
 }
 

@@ -1,5 +1,6 @@
 import ./coalition { Coalition }
-import ./helpers { first_charter, first_secret, group, minutes_of }
+import ./councils { first_charter, first_secret }
+import ./helpers { group, minutes_of }
 
 fn clerk_after(motions: Str) -> Clerk {
   Clerk(first_charter, minutes_of(motions.words().list().map(group)))

@@ -1,7 +1,7 @@
-import ./charter { Charter }
 import ./clerk { Minute }
 import ./coalition { Coalition, nobody, toggled }
-import ./voting { Weights, passes }
+import ./councils { first_secret }
+import ./voting { passes }
 
 // The coalition of the councilors with these initials, from A to G.
 pub fn group(initials: Str) -> Coalition {
@@ -13,10 +13,6 @@ pub fn group(initials: Str) -> Coalition {
 
 pub fn passed(initials: Str) -> Minute { Minute { supporters: group(initials), passed: true } }
 pub fn failed(initials: Str) -> Minute { Minute { supporters: group(initials), passed: false } }
-
-// Newcomer 1, where Ashby to Gupta hold `first_secret`.
-pub const first_charter = Charter { brass: [1, 3, 6, 7, 10, 11, 19], threshold: 42 }
-pub const first_secret: Weights = [3, 10, 1, 11, 6, 7, 19]
 
 // The minutes of Newcomer 1 after these motions.
 pub fn minutes_of(motions: [Coalition]) -> List<Minute> {

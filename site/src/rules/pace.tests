@@ -1,5 +1,6 @@
 import ./coalition { coalitions }
-import ./helpers { first_charter, group, minutes_of }
+import ./councils { first_charter }
+import ./helpers { group, minutes_of, passed }
 import ./par { par_motions }
 import ./voting { passes }
 
@@ -38,8 +39,8 @@ test "an evening can end within the opening motions" {
   expect largest_par(dictatorship, []) == 3
 
   // The clerk would try Ashby, Bloom and Crumb together, then Ashby, and then Bloom.
-  expect largest_par(dictatorship, [helpers.passed("A")]) == 2
-  expect largest_par(dictatorship, [helpers.passed("C")]) == 3
+  expect largest_par(dictatorship, [passed("A")]) == 2
+  expect largest_par(dictatorship, [passed("C")]) == 3
   expect largest_par(Charter { brass: [1, 2, 3, 4, 5, 6, 7], threshold: 28 }, []) == 0
 }
 

@@ -1,7 +1,8 @@
-import ./helpers { first_charter, first_secret, minutes_of }
+import ./councils { clerks_motions, first_charter, first_secret, sample }
+import ./helpers { group, minutes_of }
 
 test "by himself, the clerk wastes no motion and leaves nothing open" {
-  known = Charter { brass: [1, 3, 4, 7, 8, 11, 20], threshold: 38 }
+  known = sample.charter
   secret: Weights = [8, 1, 20, 3, 11, 7, 4]
   var minutes = List<Minute>()
   for supporters in par_motions(known, secret) {
@@ -18,7 +19,6 @@ test "the clerk's suggestions are the motions that par counts" {
     motions.push(next.group)
   }
 
-  wanted = "ABCDE ABCDF ABCEG ABDEF CEFG CDFG ABCDG DEFG ABDG ADEG BDEG".words().list()
-  expect motions == wanted.map(helpers.group)
+  expect motions == clerks_motions.map(initials => group(initials))
   expect motions == par_motions(first_charter, first_secret)
 }

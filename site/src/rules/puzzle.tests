@@ -1,10 +1,11 @@
 import ./coalition { coalitions, includes }
+import ./councils { first_charter, first_prices, first_secret }
 
 test "a number always gives the same puzzle, so that links keep working" {
   puzzle = draw_up(:newcomer, 1)
-  expect puzzle.charter == Charter { brass: [1, 3, 6, 7, 10, 11, 19], threshold: 42 }
-  expect puzzle.held == [3, 10, 1, 11, 6, 7, 19]
-  expect puzzle.prices == [3, 6, 3, 7, 5, 7, 14]
+  expect puzzle.charter == first_charter
+  expect puzzle.held == first_secret
+  expect puzzle.prices == first_prices
   expect draw_up(:newcomer, 2).held == [2, 8, 3, 1, 15, 9, 19]
   expect draw_up(:whip, 29).par == 14
 }

@@ -1,13 +1,6 @@
 import ./coalition { coalitions }
+import ./councils { sample }
 import ./helpers { failed, group, passed }
-
-const sample = Puzzle {
-  level: :old_hand,
-  number: 1,
-  charter: Charter { brass: [1, 3, 4, 7, 8, 11, 20], threshold: 38 },
-  held: [1, 3, 4, 7, 8, 11, 20],
-  prices: [1, 2, 2, 5, 6, 12, 9],
-}
 
 test "an open motion takes time, and a settled one takes none" {
   var sitting = Sitting(sample)

@@ -1,12 +1,13 @@
 import test_tabs { BrowserTab, css, open_tab }
 import ../playing { pick, swear, vote }
+import ../rules/councils { all_nines, first_secret, settling_motions }
 
 with test_tabs
 
 test "Gupta's price is clear of Finch's on a small phone" {
   tab = open_tab("/")
   tab.resize(320, 640)
-  swear(tab, [3, 10, 1, 11, 6, 7, 19])
+  swear(tab, first_secret)
   prices = tab.bounding_boxes(css(".price"))
   expect not prices[5].overlaps(prices[6]) and not tab.overflows_horizontally(css(".bench"))
 }
@@ -42,8 +43,8 @@ test "at any width, each price and label is whole and apart from the others" {
   tab = open_tab("/")
 
   // These motions bring out every kind of label.
-  for initials in ["DEFG", "ABDG", "BCEFG"] { vote(tab, initials) }
-  if each(true, false) { swear(tab, [3, 10, 1, 11, 6, 7, 19]) }
+  for initials in settling_motions { vote(tab, initials) }
+  if each(true, false) { swear(tab, first_secret) }
   expect_notes_in_place(tab)
 }
 
@@ -53,7 +54,7 @@ test "on the bill, Gupta is still essential, and a group's votes are told from t
   vote(tab, "ABCDEF")
   gupta = css("[aria-label='Miss Gupta'] .note > *")
   expect tab.texts(css(".stamp")) == ["Failed"] and tab.texts(gupta) == ["Essential"]
-  swear(tab, [3, 10, 1, 11, 6, 7, 19])
+  swear(tab, first_secret)
   expect tab.texts(gupta) == ["14 guineas", "Essential"]
   pick(tab, "ABDG")
   expect tab.texts(css(".reckoning"))
@@ -72,7 +73,7 @@ test "everyone keeps their label through the oath and the bill, and gains none" 
   for initials in motions.words() { vote(tab, initials) }
   learned = labels(tab)
   expect learned.count(label => label != "") == label_count
-  swear(tab, [9, 9, 9, 9, 9, 9, 9])
+  swear(tab, all_nines)
   expect labels(tab) == learned and tab.count(css(".price")) == 7
   pick(tab, "ABDG")
   tab.click("Put the bill")

@@ -1,14 +1,15 @@
 import test_tabs { css, open_tab }
 import ../playing { backers, pick, speech, swear, vote, write_weights }
+import ../rules/councils {
+  dawdling_motions, first_prices, first_secret, lightest_swapped, settling_motions,
+}
 
 with test_tabs
 
 test "the eighteenth motion ends at midnight, and only the oath is left" {
   set_time_limit(2m)
   tab = open_tab("/")
-  dawdling =
-    "ABCD ABCE ABCF ABCG ABDEFG ACDE ACDF ACDG ACEF ACEG ACFG BDEFG ABDE ABDF ABEF ADEF ABEG"
-  for initials in dawdling.words() { vote(tab, initials) }
+  for initials in dawdling_motions { vote(tab, initials) }
   expect tab.texts(css(".clock figcaption *")) == ["11:50 pm", "1 motion left"]
   vote(tab, "ADEG")
   expect tab.texts(css(".clock figcaption *")) == ["Midnight", "0 motions left"]
@@ -21,7 +22,7 @@ test "the eighteenth motion ends at midnight, and only the oath is left" {
 
 test "once the window is fully lit, weights that fit are certain" {
   tab = open_tab("/")
-  for initials in ["DEFG", "ABDG", "BCEFG"] { vote(tab, initials) }
+  for initials in settling_motions { vote(tab, initials) }
   expect speech(tab).ends_with("Every coalition is now settled.")
   expect tab.texts(css(".key")) == ["22 pass", "106 fail", "0 unknown"]
   write_weights(tab, [3, 11, 1, 10, 7, 6, 19])
@@ -39,13 +40,13 @@ test "numbers that aren't the charter's are correct if they decide everything al
 test "from the oath on, the clock says that the motions are over" {
   tab = open_tab("/")
   vote(tab, "BEFG")
-  swear(tab, [3, 10, 1, 11, 6, 7, 19])
+  swear(tab, first_secret)
   expect tab.texts(css(".clock figcaption *")) == ["9:10 pm", "The motions are over"]
 }
 
 test "swapping the two lightest councilors is wrong about just two coalitions" {
   tab = open_tab("/")
-  swear(tab, [1, 10, 3, 11, 6, 7, 19])
+  swear(tab, lightest_swapped)
   expect speech(tab).starts_with("Your weights are wrong")
   expect tab.texts(css(".assessment")) == ["Sworn, and wrong about 2 of the 128 coalitions."]
 }
@@ -62,7 +63,7 @@ test "backing out of the oath costs nothing" {
 
 test "an oath lapses if another tab changes the weights while it's being read" {
   tab = open_tab("/")
-  write_weights(tab, [3, 10, 1, 11, 6, 7, 19])
+  write_weights(tab, first_secret)
   tab.click("Swear to these")
   open_tab("/").type("Votes of Lady Eze", "9")
   tab.click("I so swear")
@@ -72,8 +73,8 @@ test "an oath lapses if another tab changes the weights while it's being read" {
 test "the real bill adds up its backers' prices, and is put once" {
   tab = open_tab("/")
   expect tab.count(css(".price")) == 0
-  swear(tab, [3, 10, 1, 11, 6, 7, 19])
-  expect tab.texts(css(".price")) == [3, 6, 3, 7, 5, 7, 14].map(price => "{price} guineas")
+  swear(tab, first_secret)
+  expect tab.texts(css(".price")) == first_prices.map(price => "{price} guineas")
   pick(tab, "BDG")
   expect tab.is_disabled("Put the bill") and speech(tab).contains("This group would fail.")
   pick(tab, "ABDG")
@@ -87,7 +88,7 @@ test "the real bill adds up its backers' prices, and is put once" {
 
 test "the bill is decided by the true weights, whatever was sworn" {
   tab = open_tab("/")
-  swear(tab, [1, 10, 3, 11, 6, 7, 19])
+  swear(tab, lightest_swapped)
   (initials, stamp, remark) =
     each(("BCDG", "Failed", "keeping the money"), ("BEFG", "Passed", "for 2 guineas less"))
   pick(tab, initials)
@@ -98,7 +99,7 @@ test "the bill is decided by the true weights, whatever was sworn" {
 test "on the real bill, the clerk still says only what the minutes settle" {
   tab = open_tab("/")
   vote(tab, "BEFG")
-  swear(tab, [1, 10, 3, 11, 6, 7, 19])
+  swear(tab, lightest_swapped)
   pick(tab, "BEFG")
   expect speech(tab).contains("This group would pass.")
   pick(tab, "ABDG")
@@ -121,12 +122,12 @@ test "the smallest and largest forecasts read properly, and fit a small phone" {
 test "with everything settled, the desk turns to other business and the oath is in no doubt" {
   set_time_limit(2m)
   tab = open_tab("/")
-  for initials in ["DEFG", "ABDG", "BCEFG"] { vote(tab, initials) }
+  for initials in settling_motions { vote(tab, initials) }
   tab.press("x")
   expect tab.texts(css(".business h2, .wording"))
     == ["Any other business", "That somebody tell us how many votes we all have."]
   expect tab.texts(css(".remaining")) == ["4 arrangements fit"]
-  write_weights(tab, [3, 10, 1, 11, 6, 7, 19])
+  write_weights(tab, first_secret)
   tab.click("Swear to these")
   expect tab.has_text(css("dialog"), "The evidence leaves no doubt about them.")
 }

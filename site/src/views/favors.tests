@@ -1,5 +1,6 @@
 import test_tabs { BrowserTab, css, open_tab }
-import ../playing { backers, cross, expect_to_fit, favors, pick, speech, swear, vote }
+import ../playing { backers, cross, expect_to_fit, favors, finish, pick, speech, strikes, swear, vote, write_weights }
+import ../rules/councils { clerks_motions, first_secret, settling_motions }
 
 with test_tabs
 
@@ -40,9 +41,9 @@ test "a favor alone puts a sitting under way" {
 test "nothing is suggested once everything is settled, or after the oath" {
   set_time_limit(2m)
   tab = open_tab("/")
-  for initials in ["DEFG", "ABDG", "BCEFG"] { vote(tab, initials) }
+  for initials in settling_motions { vote(tab, initials) }
   expect tab.is_disabled("Suggest a motion")
-  swear(tab, [3, 10, 1, 11, 6, 7, 19])
+  swear(tab, first_secret)
   expect not tab.is_visible("Suggest a motion") and favors(tab) == 0
 }
 
@@ -71,9 +72,9 @@ test "motions and favors are spent alike, and nothing that's free is" {
   }
 
   cross(tab, "Dunn", 7)
-  playing.write_weights(tab, [3])
+  write_weights(tab, [3])
   expect terms(tab) == "1 favor asked (2 spent in all). {cost}"
-  swear(tab, [3, 10, 1, 11, 6, 7, 19])
+  swear(tab, first_secret)
   expect terms(tab) == "1 favor asked (2 spent in all)."
 }
 
@@ -83,7 +84,7 @@ const notice = "The pace is out of reach, so ask as many favors as you like."
 fn settle_in_par() -> BrowserTab {
   tab = open_tab("/")
   tab.click("Grid")
-  for at, initials in "ABCDE ABCDF ABCEG ABDEF CEFG CDFG ABCDG DEFG ABDG ADEG BDEG".words().list() {
+  for at, initials in clerks_motions {
     vote(tab, initials)
     expect terms(tab) == "0 favors asked ({at + 1} spent in all). {cost}"
   }
@@ -101,7 +102,7 @@ fn take_suggestions(tab: BrowserTab, count: Int) {
 test "there's no notice at exactly par, and the pace is won" {
   set_time_limit(2m)
   tab = settle_in_par()
-  playing.finish(tab, [3, 10, 1, 11, 6, 7, 19], "ABDG")
+  finish(tab, first_secret, "ABDG")
   expect tab.count(css(".won")) == 3
 }
 
@@ -119,7 +120,7 @@ test "one over par, the notice stays through a reload and in another tab, until 
 
   tab.click("Look into Col. Ashby")
   expect terms(tab) == "2 favors asked (13 spent in all). {notice}"
-  swear(tab, [3, 10, 1, 11, 6, 7, 19])
+  swear(tab, first_secret)
   for shown in [tab, watching] { expect terms(shown) == "2 favors asked (13 spent in all)." }
   pick(tab, "ABDG")
   for target in ["Put the bill", "Read the Gazette"] { tab.click(target) }
@@ -157,7 +158,7 @@ test "at midnight the notice is there, and a favor is still given and counted" {
 
   expect tab.is_visible("Midnight") and terms(tab) == "0 favors asked (14 spent in all). {notice}"
   tab.click("Look into Rev. Dunn")
-  expect playing.strikes(tab) == "D9 D10 D11 D12 D16 D17"
+  expect strikes(tab) == "D9 D10 D11 D12 D16 D17"
   expect terms(tab) == "1 favor asked (15 spent in all). {notice}"
 }
 

@@ -1,5 +1,8 @@
 import test_tabs { BrowserTab, css, open_tab }
 import ../playing { backers, finish, go_and_come_back, rows, vote }
+import ../rules/councils {
+  all_nines, clerks_motions, dawdling_motions, first_secret, lightest_swapped, settling_motions,
+}
 
 with test_tabs
 
@@ -7,7 +10,7 @@ fn stars(tab: BrowserTab) -> List<Text> { tab.texts(css("h3:has(.won)")) }
 
 test "a perfect evening wins three stars, and the paper prints the secret" {
   tab = open_tab("/")
-  for initials in ["DEFG", "ABDG", "BCEFG"] { vote(tab, initials) }
+  for initials in settling_motions { vote(tab, initials) }
   finish(tab, [3, 11, 0, 10, 7, 6, 19], "ABDG")
   expect tab.is_visible("Charter Cracked, Bill Passed for a Song")
   expect stars(tab) == ["The weights", "The bill", "The pace"]
@@ -34,11 +37,9 @@ test "a perfect evening wins three stars, and the paper prints the secret" {
 test "a slow and costly evening wins only the star for the weights" {
   set_time_limit(2m)
   tab = open_tab("/")
-  for initials in "ABCD ABCE ABCF ABCG ABDEFG ACDE ACDF ACDG ACEF ACEG ACFG BDEFG ABDE".words() {
-    vote(tab, initials)
-  }
+  for initials in dawdling_motions[..13] { vote(tab, initials) }
 
-  finish(tab, [3, 10, 1, 11, 6, 7, 19], "DEFG")
+  finish(tab, first_secret, "DEFG")
   expect tab.is_visible("Charter Cracked, Treasurer in Tears") and stars(tab) == ["The weights"]
   expect tab.texts(css(".verdicts p"))[..2] == [
     "Right about all 128 coalitions, with the charter’s very numbers.",
@@ -48,7 +49,7 @@ test "a slow and costly evening wins only the star for the weights" {
 
 test "a hasty guess wins nothing, and is shown where it went wrong" {
   tab = open_tab("/")
-  finish(tab, [1, 10, 3, 11, 6, 7, 19], "BCDG")
+  finish(tab, lightest_swapped, "BCDG")
   expect tab.is_visible("Council Sits All Evening, Achieves Nothing") and stars(tab) == []
   expect tab.texts(css(".verdicts p"))[..2] == [
     "Wrong about 2 of the 128 coalitions. A motion backed by Ashby, Bloom, Dunn and Gupta would in fact pass.",
@@ -59,11 +60,9 @@ test "a hasty guess wins nothing, and is shown where it went wrong" {
 test "matching the clerk's eleven motions is quick enough" {
   set_time_limit(2m)
   tab = open_tab("/")
-  for initials in "ABCD ABCE ABCF ABCG ABDEFG ACDE ACDF ACDG ACEF ACEG ACFG".words() {
-    vote(tab, initials)
-  }
+  for initials in dawdling_motions[..11] { vote(tab, initials) }
 
-  finish(tab, [3, 10, 1, 11, 6, 7, 19], "DEFG")
+  finish(tab, first_secret, "DEFG")
   expect stars(tab) == ["The weights", "The pace"]
 }
 
@@ -88,12 +87,10 @@ test "right weights can still lose the bill" {
     == "Failed by 4 votes, for 28 guineas. Ashby, Bloom, Dunn and Gupta would have passed it for 30."
 }
 
-const clerks_motions = "ABCDE ABCDF ABCEG ABDEF CEFG CDFG ABCDG DEFG ABDG ADEG BDEG"
-
 test "taking every suggestion settles everything in par motions, but misses the pace" {
   set_time_limit(3m)
   tab = open_tab("/")
-  for initials in clerks_motions.words() {
+  for initials in clerks_motions {
     tab.click("Suggest a motion")
     expect backers(tab) == initials
     tab.click("Call the vote")
@@ -101,7 +98,7 @@ test "taking every suggestion settles everything in par motions, but misses the 
 
   expect tab.has_text(css(".speech"), "Every coalition is now settled.")
   expect tab.is_disabled("Suggest a motion")
-  finish(tab, [3, 10, 1, 11, 6, 7, 19], "DEFG")
+  finish(tab, first_secret, "DEFG")
   expect stars(tab) == ["The weights"]
   expect tab.texts(css(".verdicts p"))[2]
     == "You put 11 motions and asked 11 favors. A favor counts as a motion. The clerk says that he’d have had the right weights in 11."
@@ -111,12 +108,12 @@ test "the pace goes by motions plus favors" {
   set_time_limit(4m)
   (motion_count, has_looked, is_won) = each((11, false, true), (11, true, false), (10, true, true))
   tab = open_tab("/")
-  for initials in clerks_motions.words().list()[..motion_count] { vote(tab, initials) }
+  for initials in clerks_motions[..motion_count] { vote(tab, initials) }
   if has_looked {
     for target in ["Grid", "Look into Rev. Dunn"] { tab.click(target) }
   }
 
-  finish(tab, [3, 10, 1, 11, 6, 7, 19], "DEFG")
+  finish(tab, first_secret, "DEFG")
   expect stars(tab).has("The pace") == is_won
 }
 
@@ -132,7 +129,7 @@ fn copy_link(tab: BrowserTab) -> Text {
 test "after Back, the paper copies a link to the charter that it shows" {
   set_time_limit(2m)
   tab = open_tab("/")
-  finish(tab, [3, 10, 1, 11, 6, 7, 19], "ABDG")
+  finish(tab, first_secret, "ABDG")
   expect copy_link(tab) == "/?level=newcomer&charter=1"
   go_and_come_back(tab, "/?level=old_hand&charter=7", away => {
     finish(away, [16, 11, 17, 20, 9, 10, 12], "ABCDEFG")
@@ -145,12 +142,12 @@ test "after Back, the paper copies a link to the charter that it shows" {
 test "whichever charter the paper turns to, a friend who's sent its link opens that one" {
   set_time_limit(3m)
   tab = open_tab("/")
-  finish(tab, [9, 9, 9, 9, 9, 9, 9], "ABCDEFG")
+  finish(tab, all_nines, "ABCDEFG")
   if each(false, true) { _ = copy_link(tab) }
 
   // The two charters may share a level or a number.
   query = each("level=newcomer&charter=2", "level=old_hand&charter=1")
-  go_and_come_back(tab, "/?{query}", away => finish(away, [9, 9, 9, 9, 9, 9, 9], "ABCDEFG"))
+  go_and_come_back(tab, "/?{query}", away => finish(away, all_nines, "ABCDEFG"))
   expect not tab.is_visible("Copied")
   friend = open_tab(copy_link(tab), browser: "friend")
   expect friend.texts(css(".edition, .charter")) == tab.texts(css(".edition, .charter"))
@@ -160,7 +157,7 @@ test "wrong weights and a costly bill win nothing, and the review draws the odds
   set_time_limit(2m)
   tab = open_tab("/")
   vote(tab, "ABCDEF")
-  finish(tab, [1, 10, 3, 11, 6, 7, 19], "DEFG")
+  finish(tab, lightest_swapped, "DEFG")
   expect tab.is_visible("Money Succeeds Where Arithmetic Fails") and stars(tab) == []
   expect tab.texts(css(".verdicts p"))[1].starts_with("Passed for 33 guineas.")
   expect tab.texts(css(".review b")) == ["4,320 of 5,040", "2,400 of 5,040"]

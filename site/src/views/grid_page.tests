@@ -1,7 +1,6 @@
 import test_tabs { BrowserTab, css, open_blank_tab, open_tab, wait }
-import ../playing {
-  backers, cross, crosses, expect_to_fit, favors, flags, speech, strikes, swear, vote,
-}
+import ../playing { backers, cross, crosses, expect_to_fit, favors, finish, flags, speech, strikes, swear, vote }
+import ../rules/councils { all_nines, first_secret }
 
 with test_tabs
 
@@ -34,7 +33,7 @@ test "a weight that's crossed out can be sworn to, and then no cross can be chan
   set_time_limit(2m)
   tab = open_grid("/")
   cross(tab, "Gupta", 19)
-  swear(tab, [3, 10, 1, 11, 6, 7, 19])
+  swear(tab, first_secret)
   expect speech(tab).starts_with("Your weights are correct.")
   for square in ["Cross out 19 for Miss Gupta", "Cross out 1 for Col. Ashby"] {
     tab.press_in(square, "enter")
@@ -99,7 +98,7 @@ test "he flags an unproven cross in his own row, and a new sitting has none of i
   expect flags(tab) == ""
   tab.click("Look into Miss Gupta")
   expect remark(tab).contains("Your crossing out of 19 is unproven.")
-  swear(tab, [3, 10, 1, 11, 6, 7, 19])
+  swear(tab, first_secret)
   expect strikes(tab) == "G1 G3 G6 G7 G10 G11" and flags(tab) == "G19" and crosses(tab) == "A3 G19"
   expect tab.count(css(".look:disabled")) == 7 and tab.count(css(".favors button")) == 0
   expect favors(tab) == 1 and tab.is_visible("The motions are over")
@@ -154,7 +153,7 @@ test "at Chief Whip, the favors, the grid and the review are right, and fit any 
   tab.resize(320, 640)
   expect tab.bounding_boxes(css(".weight-grid td:has(button)")).all(box => box.width >= 24.0)
   vote(tab, "ABCDEG")
-  playing.finish(tab, [9, 9, 9, 9, 9, 9, 9], "ABCDEFG")
+  finish(tab, all_nines, "ABCDEFG")
   wait(1s)
   expect_to_fit(tab, ".gazette", ".review, li, h4, p")
 }
@@ -178,6 +177,6 @@ test "with a weight left over, the keys reach the grid's corners, and the oath c
     expect tab.is_focused("Cross out {square}")
   }
 
-  swear(tab, [9, 9, 9, 9, 9, 9, 9])
+  swear(tab, all_nines)
   expect remark(tab) == "You’ve sworn, so the grid can’t be changed."
 }

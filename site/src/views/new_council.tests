@@ -1,5 +1,6 @@
 import test_tabs { css, open_tab }
 import ../playing { backers, pick, swear, vote, write_weights, written_weights }
+import ../rules/councils { all_nines }
 
 with test_tabs
 
@@ -34,7 +35,7 @@ test "a number that isn't a charter's starts nothing, and nor does canceling" {
 
 test "the paper offers a link to the same charter, and another game" {
   tab = open_tab("/?level=old_hand&charter=42")
-  swear(tab, [9, 9, 9, 9, 9, 9, 9])
+  swear(tab, all_nines)
   pick(tab, "ABCDEFG")
   for target in ["Put the bill", "Read the Gazette", "Copy a link to this charter"] {
     tab.click(target)
@@ -68,7 +69,7 @@ test "a broken link, or one to the current charter, leaves the sitting alone" {
 
 test "an oath begins a sitting, even without a motion" {
   tab = open_tab("/")
-  swear(tab, [9, 9, 9, 9, 9, 9, 9])
+  swear(tab, all_nines)
   tab.click("New council")
   expect tab.is_visible("This abandons the sitting that you’ve begun.")
 }

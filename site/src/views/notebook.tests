@@ -1,5 +1,6 @@
 import test_tabs { BrowserTab, css, open_tab }
 import ../playing { backers, rows, speech, vote, write_weights }
+import ../rules/councils { first_secret, settling_motions }
 
 with test_tabs
 
@@ -46,7 +47,7 @@ test "on a phone the faces are of one size, the labels are apart and the minutes
   set_time_limit(2m)
   tab = open_tab("/")
   for initials in ["DEFG", "ABDG"] { vote(tab, initials) }
-  write_weights(tab, [3, 10, 1, 11, 6, 7, 19])
+  write_weights(tab, first_secret)
   for width in [320, 375, 1280] {
     tab.resize(width, 800)
     faces = tab.bounding_boxes(css(".minute-book .cameo"))
@@ -76,7 +77,7 @@ test "the minutes can be sorted by result, and each number's tip is its motion" 
 test "the clerk counts several new findings, and the notebook explains each" {
   set_time_limit(2m)
   tab = open_tab("/")
-  for initials in ["DEFG", "ABDG", "BCEFG"] { vote(tab, initials) }
+  for initials in settling_motions { vote(tab, initials) }
   expect speech(tab).ends_with(
     "That lights 28 panes of the window. There are 3 new findings in your notebook. Every coalition is now settled."
   )

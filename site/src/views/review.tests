@@ -1,5 +1,6 @@
 import test_tabs { css, open_tab }
 import ../playing { finish, vote }
+import ../rules/councils { first_secret }
 
 with test_tabs
 
@@ -7,7 +8,7 @@ test "the paper reviews each motion in order, by what was known before it" {
   set_time_limit(2m)
   tab = open_tab("/")
   for initials in ["ABCDEF", "ABDG", "ABCG"] { vote(tab, initials) }
-  finish(tab, [3, 10, 1, 11, 6, 7, 19], "ABDG")
+  finish(tab, first_secret, "ABDG")
   expect tab.texts(css(".review li > :is(h4, p)")) == [
     "Motion 1 failed",
     "Backed by Ashby, Bloom, Crumb, Dunn, Eze and Finch, it would have passed in 4,320 of 5,040.",
@@ -25,12 +26,12 @@ test "a motion that ties with the clerk's choice is as even as any" {
   set_time_limit(2m)
   tab = open_tab("/")
   vote(tab, "CDEFG")
-  finish(tab, [3, 10, 1, 11, 6, 7, 19], "ABDG")
+  finish(tab, first_secret, "ABDG")
   expect tab.texts(css(".review .opinion")) == ["It was as even as any."]
 }
 
 test "a sitting with no motions has no review" {
   tab = open_tab("/")
-  finish(tab, [3, 10, 1, 11, 6, 7, 19], "ABDG")
+  finish(tab, first_secret, "ABDG")
   expect tab.is_visible("The Morning Gazette") and tab.count(css(".review")) == 0
 }

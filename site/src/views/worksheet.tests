@@ -1,5 +1,6 @@
 import test_tabs { css, open_tab }
 import ../playing { names, pick, rows, vote, write_weights, written_weights }
+import ../rules/councils { first_secret }
 
 with test_tabs
 
@@ -35,7 +36,7 @@ test "a move that's given up halfway changes nothing" {
 
 test "anything but a whole number holds up the oath" {
   tab = open_tab("/")
-  write_weights(tab, [3, 10, 1, 11, 6, 7, 19])
+  write_weights(tab, first_secret)
   expect tab.texts(css(".assessment")) == ["These fit so far, with 63 coalitions still unknown."]
   entry = each("", "x", "-1", "2.5")
   tab.type("Votes of Lady Eze", entry)
@@ -104,7 +105,7 @@ fn complaint(whom: Str) -> Text {
 test "the notebook names those whose entries can't be read, until they're mended" {
   set_time_limit(2m)
   tab = open_tab("/")
-  write_weights(tab, [3, 10, 1, 11, 6, 7, 19])
+  write_weights(tab, first_secret)
   tab.type("Votes of Mrs. Bloom", "-1")
   tab.type("Votes of Lady Eze", "1.5")
   expect tab.texts(css(".assessment")) == [complaint("Bloom and Eze")]
@@ -134,7 +135,7 @@ test "an entry is named and marked just when it's neither a weight nor blank, be
 
 test "a weight that was picked up is put down at the oath" {
   tab = open_tab("/")
-  write_weights(tab, [3, 10, 1, 11, 6, 7, 19])
+  write_weights(tab, first_secret)
   for target in ["Weight of 3", "Swear to these", "I so swear"] { tab.click(target) }
   expect tab.attribute("Weight of 3", "aria-pressed") == "false"
 }
@@ -142,7 +143,7 @@ test "a weight that was picked up is put down at the oath" {
 test "any pick ends for good with an oath, whichever tab takes it" {
   set_time_limit(3m)
   tab = open_tab("/")
-  write_weights(tab, [3, 10, 1, 11, 6, 7, 19])
+  write_weights(tab, first_secret)
   tab.click(each("Weight of 3", "Weigh Lady Eze"))
   pressed = css(".worksheet [aria-pressed=true]")
   expect tab.count(pressed) == 1
@@ -158,7 +159,7 @@ test "any pick ends for good with an oath, whichever tab takes it" {
 test "an entry of more than three characters is kept and judged whole" {
   set_time_limit(3m)
   tab = open_tab("/")
-  write_weights(tab, [3, 10, 1, 11, 6, 7, 19])
+  write_weights(tab, first_secret)
   for entry in ["1000", "12345", "19{" ".repeat(20)}5"] {
     tab.type("Votes of Miss Gupta", entry)
     for is_reloaded in [false, true] {
