@@ -1,5 +1,5 @@
 import test_tabs { css, open_tab, wait }
-import ./playing { backers, pick, speech, swear, vote }
+import ./playing { backers, pick, saved_text, speech, store_save, swear, vote, vote_by_keys }
 import ./rules/councils { first_secret }
 
 with test_tabs
@@ -125,8 +125,8 @@ test "every stage fits a small phone" {
 test "a save that can't be read gives a fresh sitting" {
   tab = open_tab("/")
   vote(tab, "BEFG")
-  saved = tab.stored(:local, "sitting") else panic("nothing was saved")
-  tab.store(:local, "sitting", each("nonsense", saved.replace("true", "false")))
+  saved = saved_text(tab)
+  store_save(tab, each("nonsense", saved.replace("true", "false")))
   tab.reload()
   expect tab.is_visible("18 motions left")
 }
@@ -156,10 +156,7 @@ test "the clock is marked as late for the last three motions, and at midnight" {
     (1, "11:30 pm", "3 motions left", true),
     (3, "Midnight", "0 motions left", true),
   ] {
-    for _ in 0..motions {
-      for key in ["n", "v"] { tab.press(key) }
-    }
-
+    vote_by_keys(tab, motions)
     expect tab.texts(css(".clock figcaption *")) == [time, left]
     expect (tab.count(css(".clock.late")) == 1) == is_late
   }

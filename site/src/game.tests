@@ -1,6 +1,6 @@
 import json
 import test_tabs { BrowserTab, css, open_blank_tab, open_tab, wait }
-import ./playing { backers, cross, crosses, favors, go_and_come_back, messages, pick, speech, strikes, vote, write_weights, written_weights }
+import ./playing { backers, begin_council, cross, crosses, favors, go_and_come_back, messages, pick, saved_text, speech, store_save, strikes, vote, write_weights, written_weights }
 import ./rules/councils { all_nines, first_secret, lightest_swapped }
 import ./rules/par { par_motions }
 
@@ -13,7 +13,7 @@ fn open_other_town() -> BrowserTab {
   puzzle.prices = [2, 12, 4, 5, 8, 6, 7]
   puzzle.par = 5
   tab = open_tab("/", browser: "other town")
-  tab.store(:local, "sitting", json.encode(Saved { sitting: Sitting(puzzle) }))
+  store_save(tab, json.encode(Saved { sitting: Sitting(puzzle) }))
   tab
 }
 
@@ -56,7 +56,7 @@ test "the notice on pace doesn't tell a par of 10 from a par of 11" {
   puzzle.par = par_motions(puzzle.charter, puzzle.held).size
   expect puzzle.par == 10
   tabs = [open_tab("/"), open_tab("/", browser: "other town")]
-  tabs[1].store(:local, "sitting", json.encode(Saved { sitting: Sitting(puzzle) }))
+  store_save(tabs[1], json.encode(Saved { sitting: Sitting(puzzle) }))
   for _ in 0..7 {
     for target in ["Suggest a motion", "Call the vote"] {
       for tab in tabs { tab.click(target) }
@@ -67,13 +67,9 @@ test "the notice on pace doesn't tell a par of 10 from a par of 11" {
   expect tabs[0].screen().contains("The pace is out of reach")
 }
 
-fn saved_text(tab: BrowserTab) -> Text {
-  tab.stored(:local, "sitting") else panic("nothing was saved")
-}
-
 // Gives a tab what another has saved before it can hear of that, as when both act at once.
 fn overtake(slow: BrowserTab, quick: BrowserTab) {
-  slow.store(:local, "sitting", saved_text(quick), is_heard: false)
+  store_save(slow, saved_text(quick), is_heard: false)
 }
 
 test "of two votes that are called at once, the second lapses and can be called again" {
@@ -172,9 +168,7 @@ fn meddle(tab: BrowserTab, how: Meddling) {
       tab.click("Put the bill")
     }
     :moves_town => {
-      tab.click("New council")
-      tab.type(css("dialog input"), "2")
-      tab.click("Begin")
+      begin_council(tab, 2)
       write_weights(tab, first_secret)
     }
   }
@@ -273,7 +267,7 @@ test "a weight that another tab has just handed out is moved, and not duplicated
 fn interrupt(tab: BrowserTab, how: Meddling, is_heard: Bool) {
   other = open_tab("/", browser: "other")
   meddle(other, how)
-  tab.store(:local, "sitting", saved_text(other), is_heard: is_heard)
+  store_save(tab, saved_text(other), is_heard: is_heard)
 }
 
 test "no yes is taken for a sitting that has changed since the question" {
@@ -305,9 +299,9 @@ test "whatever another tab has saved, a yes either takes the oath or says that i
   (tab, other) = (open_tab("/"), open_tab("/", browser: "other"))
   write_weights(tab, first_secret)
   tab.click("Swear to these")
-  other.store(:local, "sitting", saved_text(tab))
+  store_save(other, saved_text(tab))
   meddle(other, each(Meddling.all))
-  tab.store(:local, "sitting", saved_text(other), is_heard: each(true, false))
+  store_save(tab, saved_text(other), is_heard: each(true, false))
   tab.click("I so swear")
   was_taken = saved_text(tab) != saved_text(other)
   expect was_taken == speech(tab).starts_with("Your weights are correct.")
@@ -394,7 +388,7 @@ test "an oath doesn't lapse for another tab's cross, and the cross is kept" {
   overtake(other, tab)
   other.reload()
   meddle(other, :crosses_out)
-  tab.store(:local, "sitting", saved_text(other), is_heard: each(true, false))
+  store_save(tab, saved_text(other), is_heard: each(true, false))
   for target in ["I so swear", "Grid"] { tab.click(target) }
   expect speech(tab).starts_with("Your weights are correct.") and crosses(tab) == "D7"
 }
@@ -429,7 +423,7 @@ test "a sitting that the first version saved still loads, at every stage" {
     (`{"adjourned":[[3,10,1,11,6,7,19],75]}`, "Read the Gazette", "The motions are over"),
   )
   tab = open_blank_tab()
-  tab.store(:local, "sitting", first_version(stage))
+  store_save(tab, first_version(stage))
   tab.visit("/")
   expect tab.is_visible(next_step) and tab.texts(css(".clock figcaption *")) == ["9:10 pm", clock]
   expect written_weights(tab) == ["3", "10", "1", "11", "6", "7", "19"]
@@ -437,7 +431,7 @@ test "a sitting that the first version saved still loads, at every stage" {
 
 test "a finished sitting from before there were favors keeps its stars, and gains a review" {
   tab = open_blank_tab()
-  tab.store(:local, "sitting", first_version(`{"adjourned":[[3,10,1,11,6,7,19],75]}`))
+  store_save(tab, first_version(`{"adjourned":[[3,10,1,11,6,7,19],75]}`))
   tab.visit("/")
   tab.click("Grid")
   expect favors(tab) == 0 and crosses(tab) == "" and strikes(tab) == ""

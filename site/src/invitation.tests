@@ -1,5 +1,5 @@
 import test_tabs { css, open_tab }
-import ./playing { messages, vote }
+import ./playing { messages, saved_text, vote }
 
 with test_tabs
 
@@ -16,7 +16,7 @@ test "whatever is wrong with a link, it's reported once and changes nothing" {
   tab = open_tab("/")
   vote(tab, "BEFG")
   tab.type("Votes of Miss Gupta", "19")
-  saved = tab.stored(:local, "sitting")
+  saved = saved_text(tab)
   bad_charters = ["12.", "1000", "0", "-1", "1.5", "12%20", "%zz", "", "99999999999999999999"]
   queries = bad_charters.map(charter => "level=whip&charter={charter}")
     + ["x", "Whip", ""].map(level => "level={level}&charter=5")
@@ -24,7 +24,7 @@ test "whatever is wrong with a link, it's reported once and changes nothing" {
   for query in queries {
     tab.visit("/?{query}")
     expect messages(tab) == [complaint] and tab.address() == "/"
-    expect tab.stored(:local, "sitting") == saved and tab.count(css("dialog")) == 0
+    expect saved_text(tab) == saved and tab.count(css("dialog")) == 0
     expect tab.is_visible("17 motions left") and tab.value("Votes of Miss Gupta") == "19"
   }
 

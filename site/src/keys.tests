@@ -1,5 +1,8 @@
 import test_tabs { BrowserTab, css, open_tab, role }
-import ./playing { backers, crosses, names, pick, speech, strikes, vote, write_weights }
+import ./playing {
+  backers, cost, crosses, names, pick, saved_text, speech, store_save, strikes, terms, vote,
+  vote_each, write_weights,
+}
 import ./rules/councils { first_secret, settling_motions }
 
 with test_tabs
@@ -31,7 +34,7 @@ test "every shortcut does the same when it's held as when it's tapped" {
 
 test "a key gathers a group that's still in doubt, as a click on a blue pane does" {
   tab = open_tab("/")
-  for initials in ["DEFG", "ABDG"] { vote(tab, initials) }
+  vote_each(tab, ["DEFG", "ABDG"])
   tab.press("n")
   expect speech(tab).starts_with("This could go either way.")
 }
@@ -54,8 +57,6 @@ test "N visits each blue pane once before it comes round, and does nothing if th
   expect backers(tab) == "BCEFG" and tab.is_visible("15 motions left")
 }
 
-fn spent(tab: BrowserTab) -> Text { tab.texts(css(".favors .favor-count")).join("") }
-
 test "Space and Enter after a vote by V don't ask for another suggestion" {
   set_time_limit(2m)
   tab = open_tab("/")
@@ -63,14 +64,14 @@ test "Space and Enter after a vote by V don't ask for another suggestion" {
   expect backers(tab) == "ABCDE"
   for stroke in ["v", "space", "enter"] {
     tab.press(stroke)
-    expect spent(tab) == "1 favor asked (2 spent in all)."
+    expect terms(tab) == "1 favor asked (2 spent in all). {cost}"
     expect tab.texts(css(".result")) == ["Failed"]
   }
 
   toward = each("tab", "shift+tab")
   while not tab.is_focused("Suggest a motion") { tab.press(toward) }
   tab.press("space")
-  expect backers(tab) == "ABCDF" and spent(tab) == "2 favors asked (3 spent in all)."
+  expect backers(tab) == "ABCDF" and terms(tab) == "2 favors asked (3 spent in all). {cost}"
   tab.press("v")
   expect tab.texts(css(".result")) == ["Failed", "Failed"]
 }
@@ -81,7 +82,8 @@ test "Space after a vote by V doesn't repeat an inquiry that was fruitless" {
   for target in ["Grid", "Look into Rev. Dunn"] { tab.click(target) }
   expect tab.has_text(css("#grid-remark"), "There’s no charge.")
   for stroke in ["d", "e", "f", "g", "v", "space"] { tab.press(stroke) }
-  expect tab.texts(css(".stamp")) == ["Passed"] and spent(tab) == "0 favors asked (1 spent in all)."
+  expect tab.texts(css(".stamp")) == ["Passed"]
+    and terms(tab) == "0 favors asked (1 spent in all). {cost}"
   expect strikes(tab) == "" and crosses(tab) == ""
   if each(true, false) {
     tab.click("Look into Rev. Dunn")
@@ -90,11 +92,11 @@ test "Space after a vote by V doesn't repeat an inquiry that was fruitless" {
     tab.press("enter")
   }
 
-  expect strikes(tab) == "D1" and spent(tab) == "1 favor asked (2 spent in all)."
+  expect strikes(tab) == "D1" and terms(tab) == "1 favor asked (2 spent in all). {cost}"
 }
 
 // What's saved but for the notebook, which is all that can't be undone.
-fn sitting_in(save: Text?) -> Text { "{(save else "").cut_text(`"draft"`).0}" }
+fn sitting_in(save: Str) -> Text { save.cut_text(`"draft"`).0 }
 
 // The buttons that Tab stops at, by name.
 fn tab_stops(tab: BrowserTab) -> List<Text> {
@@ -117,7 +119,7 @@ test "wherever the focus was at a vote, Space and Enter then do nothing that can
   tab = open_tab("/")
   write_weights(tab, first_secret)
   tab.click("Grid")
-  before = tab.stored(:local, "sitting")
+  before = saved_text(tab)
 
   // After this motion there's something to strike in every row.
   pick(tab, "ABCDEF")
@@ -127,18 +129,18 @@ test "wherever the focus was at a vote, Space and Enter then do nothing that can
 
   expect ["Call the vote", "Suggest a motion", "Look into Col. Ashby"].all(it => buttons.has(it))
   tab.click("Call the vote")
-  after = tab.stored(:local, "sitting")
+  after = saved_text(tab)
   var culprits = List<Text>()
   for button in buttons {
-    tab.store(:local, "sitting", before)
+    store_save(tab, before)
     tab.click("Grid")
     tab.click(css("[data-tip^='Ashby, Bloom, Crumb, Dunn, Eze and Finch:']"))
     tab.focus(button)
-    if is_own_vote { tab.press("v") } else { tab.store(:local, "sitting", after) }
+    if is_own_vote { tab.press("v") } else { store_save(tab, after) }
 
     // N puts another motion within reach.
     for stroke in ["n", "space", "enter", "enter", "escape"] { tab.press(stroke) }
-    if sitting_in(tab.stored(:local, "sitting")) != sitting_in(after) { culprits.push(button) }
+    if sitting_in(saved_text(tab)) != sitting_in(after) { culprits.push(button) }
   }
 
   expect culprits == []

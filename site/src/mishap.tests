@@ -1,5 +1,5 @@
 import test_tabs { BrowserTab, css, open_blank_tab, open_tab, wait }
-import ./playing { messages, vote, written_weights }
+import ./playing { messages, saved_text, store_save, vote, written_weights }
 
 with test_tabs
 
@@ -9,7 +9,7 @@ const lost_sitting = "Your earlier sitting couldn’t be read, so this one is ne
 fn arrive_on_a_phone() -> BrowserTab {
   tab = open_blank_tab()
   tab.resize(320, 480)
-  tab.store(:local, "sitting", `{broken`)
+  store_save(tab, `{broken`)
   tab.visit("/?level=x&charter=5")
   tab
 }
@@ -40,7 +40,7 @@ test "each message is dismissed by mouse or keyboard" {
 
 test "an unreadable save is reported, until a new sitting has been saved" {
   tab = open_blank_tab()
-  tab.store(:local, "sitting", `{broken`)
+  store_save(tab, `{broken`)
   tab.visit("/")
   expect messages(tab) == [lost_sitting] and tab.is_visible("Newcomer · Charter 1")
   tab.type("Votes of Col. Ashby", "3")
@@ -53,7 +53,7 @@ test "a save is reported whatever is wrong with it, and a sound one isn't" {
   set_time_limit(2m)
   tab = open_tab("/")
   vote(tab, "BEFG")
-  sound = tab.stored(:local, "sitting") else panic("nothing was saved")
+  sound = saved_text(tab)
   saves: List<Text> = [
     sound,
     "",
@@ -65,7 +65,7 @@ test "a save is reported whatever is wrong with it, and a sound one isn't" {
     sound.replace(`["",`, "["),
   ]
   for save in saves {
-    tab.store(:local, "sitting", save, is_heard: false)
+    store_save(tab, save, is_heard: false)
     tab.reload()
     expect messages(tab).join("") == if save == sound { "" } else { lost_sitting }
   }
@@ -79,7 +79,7 @@ test "an unreadable save is reported however the player arrives" {
     ("level=x&charter=5", "Newcomer · Charter 1", 2),
   )
   tab = open_blank_tab()
-  tab.store(:local, "sitting", `{broken`)
+  store_save(tab, `{broken`)
   tab.visit("/?{query}")
   expect messages(tab).has(lost_sitting) and messages(tab).size == message_count
   expect tab.has_text(css("body"), "That link couldn’t be read") == (message_count == 2)
@@ -90,7 +90,7 @@ test "a page that's open when its save is spoiled loses nothing, and so says not
   tab = open_tab("/")
   vote(tab, "BEFG")
   tab.type("Votes of Miss Gupta", "19")
-  tab.store(:local, "sitting", `{broken`, is_heard: each(true, false))
+  store_save(tab, `{broken`, is_heard: each(true, false))
   tab.type("Votes of Col. Ashby", "3")
   expect messages(tab) == []
   tab.reload()

@@ -23,11 +23,32 @@ pub fn vote(tab: BrowserTab, initials: Str) {
   tab.click("Call the vote")
 }
 
+pub fn vote_each(tab: BrowserTab, motions: [Text]) {
+  for initials in motions { vote(tab, initials) }
+}
+
+// Puts this many motions, each with the next group that's in doubt.
+pub fn vote_by_keys(tab: BrowserTab, count: Int) {
+  for _ in 0..count {
+    for key in ["n", "v"] { tab.press(key) }
+  }
+}
+
 pub fn speech(tab: BrowserTab) -> Text { tab.texts(css(".speech")).join("") }
 
-// How many favors the desk says have been asked.
+// What the desk says of the favors: the counts, and then any `cost` or notice.
+pub fn terms(tab: BrowserTab) -> Text { tab.texts(css(".favors p")).join("") }
+
+pub const cost = "Each takes no time, but counts as a motion against par."
+
+// The number that the terms begin with.
 pub fn favors(tab: BrowserTab) -> Int {
-  tab.texts(css(".favors .favor-count"))[0].cut(' ').0.to_int() else panic("there's no count")
+  terms(tab).cut(' ').0.to_int() else panic("there's no count")
+}
+
+// The desk and the grid have to say the same.
+pub fn expect_terms(tab: BrowserTab, words: Str) {
+  expect terms(tab) == words and tab.texts(css("#grid .note")) == [terms(tab)]
 }
 
 // Crosses out a square of the grid, or restores it.
@@ -112,13 +133,29 @@ pub fn finish(tab: BrowserTab, weights: [Int], bought: Str) {
   tab.click("Read the Gazette")
 }
 
+// Begins this charter, at the level that's being played.
+pub fn begin_council(tab: BrowserTab, number: Int) {
+  tab.click("New council")
+  tab.type(css("dialog input"), "{number}")
+  tab.click("Begin")
+}
+
+pub fn saved_text(tab: BrowserTab) -> Text {
+  tab.stored(:local, "sitting") else panic("nothing was saved")
+}
+
+// Writes the save, as another tab would.
+pub fn store_save(tab: BrowserTab, text: Str, is_heard: Bool = true) {
+  tab.store(:local, "sitting", text, is_heard: is_heard)
+}
+
 // Goes to an address, takes some steps there, and presses Back. A browser then wakes the old page
 // as it was left, and that hears only of the last save. A test's own `back` would load it afresh.
 pub fn go_and_come_back(tab: BrowserTab, address: Str, steps: fn(BrowserTab)) {
   away = open_blank_tab(browser: "away")
-  away.store(:local, "sitting", tab.stored(:local, "sitting"))
+  store_save(away, saved_text(tab))
   away.visit(address)
   steps(away)
-  tab.store(:local, "sitting", away.stored(:local, "sitting"))
+  store_save(tab, saved_text(away))
   away.close()
 }

@@ -1,5 +1,5 @@
 import test_tabs { BrowserTab, css, open_tab }
-import ../playing { pick, swear, vote }
+import ../playing { pick, swear, vote, vote_each }
 import ../rules/councils { all_nines, first_secret, settling_motions }
 
 with test_tabs
@@ -43,7 +43,7 @@ test "at any width, each price and label is whole and apart from the others" {
   tab = open_tab("/")
 
   // These motions bring out every kind of label.
-  for initials in settling_motions { vote(tab, initials) }
+  vote_each(tab, settling_motions)
   if each(true, false) { swear(tab, first_secret) }
   expect_notes_in_place(tab)
 }
@@ -69,8 +69,9 @@ fn labels(tab: BrowserTab) -> List<Text> {
 test "everyone keeps their label through the oath and the bill, and gains none" {
   set_time_limit(2m)
   tab = open_tab("/")
-  (motions, label_count) = each(("", 0), ("ABCDEF", 1), ("DEFG ABDG BCEFG", 6))
-  for initials in motions.words() { vote(tab, initials) }
+  evenings: List<(List<Text>, Int)> = [([], 0), (["ABCDEF"], 1), (settling_motions, 6)]
+  (motions, label_count) = each(evenings)
+  vote_each(tab, motions)
   learned = labels(tab)
   expect learned.count(label => label != "") == label_count
   swear(tab, all_nines)

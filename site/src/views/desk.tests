@@ -1,15 +1,13 @@
 import test_tabs { css, open_tab }
-import ../playing { backers, pick, speech, swear, vote, write_weights }
-import ../rules/councils {
-  dawdling_motions, first_prices, first_secret, lightest_swapped, settling_motions,
-}
+import ../playing { backers, pick, speech, swear, vote, vote_each, write_weights }
+import ../rules/councils { dawdling_motions, first_prices, first_secret, lightest_swapped, settling_motions }
 
 with test_tabs
 
 test "the eighteenth motion ends at midnight, and only the oath is left" {
   set_time_limit(2m)
   tab = open_tab("/")
-  for initials in dawdling_motions { vote(tab, initials) }
+  vote_each(tab, dawdling_motions)
   expect tab.texts(css(".clock figcaption *")) == ["11:50 pm", "1 motion left"]
   vote(tab, "ADEG")
   expect tab.texts(css(".clock figcaption *")) == ["Midnight", "0 motions left"]
@@ -22,7 +20,7 @@ test "the eighteenth motion ends at midnight, and only the oath is left" {
 
 test "once the window is fully lit, weights that fit are certain" {
   tab = open_tab("/")
-  for initials in settling_motions { vote(tab, initials) }
+  vote_each(tab, settling_motions)
   expect speech(tab).ends_with("Every coalition is now settled.")
   expect tab.texts(css(".key")) == ["22 pass", "106 fail", "0 unknown"]
   write_weights(tab, [3, 11, 1, 10, 7, 6, 19])
@@ -122,7 +120,7 @@ test "the smallest and largest forecasts read properly, and fit a small phone" {
 test "with everything settled, the desk turns to other business and the oath is in no doubt" {
   set_time_limit(2m)
   tab = open_tab("/")
-  for initials in settling_motions { vote(tab, initials) }
+  vote_each(tab, settling_motions)
   tab.press("x")
   expect tab.texts(css(".business h2, .wording"))
     == ["Any other business", "That somebody tell us how many votes we all have."]

@@ -1,5 +1,8 @@
 import test_tabs { BrowserTab, css, open_tab }
-import ../playing { backers, cross, expect_to_fit, favors, finish, pick, speech, strikes, swear, vote, write_weights }
+import ../playing {
+  backers, begin_council, cost, cross, expect_terms, expect_to_fit, favors, finish, pick, speech,
+  strikes, swear, terms, vote, vote_by_keys, vote_each, write_weights,
+}
 import ../rules/councils { clerks_motions, first_secret, settling_motions }
 
 with test_tabs
@@ -7,8 +10,7 @@ with test_tabs
 test "a suggestion is one favor, however often it's asked for before the next vote" {
   set_time_limit(2m)
   tab = open_tab("/")
-  expect tab.texts(css(".favors p"))
-    == ["0 favors asked (0 spent in all). Each takes no time, but counts as a motion against par."]
+  expect terms(tab) == "0 favors asked (0 spent in all). {cost}"
   tab.click("Suggest a motion")
   expect speech(tab)
     == "I suggest Ashby, Bloom, Crumb, Dunn and Eze. It passes in 2,400 of 5,040 arrangements, and no group splits them more evenly."
@@ -41,41 +43,32 @@ test "a favor alone puts a sitting under way" {
 test "nothing is suggested once everything is settled, or after the oath" {
   set_time_limit(2m)
   tab = open_tab("/")
-  for initials in settling_motions { vote(tab, initials) }
+  vote_each(tab, settling_motions)
   expect tab.is_disabled("Suggest a motion")
   swear(tab, first_secret)
   expect not tab.is_visible("Suggest a motion") and favors(tab) == 0
-}
-
-const cost = "Each takes no time, but counts as a motion against par."
-
-// What's said of the favors, which has to be the same at the desk and under the grid.
-fn terms(tab: BrowserTab) -> Text {
-  [desk, grid] = tab.texts(css(".favors p, #grid .note")) else panic("the grid isn't open")
-  expect desk == grid
-  desk
 }
 
 test "motions and favors are spent alike, and nothing that's free is" {
   set_time_limit(2m)
   tab = open_tab("/")
   tab.click("Grid")
-  expect terms(tab) == "0 favors asked (0 spent in all). {cost}"
+  expect_terms(tab, "0 favors asked (0 spent in all). {cost}")
   for _ in 0..2 {
     tab.click("Suggest a motion")
-    expect terms(tab) == "1 favor asked (1 spent in all). {cost}"
+    expect_terms(tab, "1 favor asked (1 spent in all). {cost}")
   }
 
   for target in ["Call the vote", "Look into Col. Ashby"] {
     tab.click(target)
-    expect terms(tab) == "1 favor asked (2 spent in all). {cost}"
+    expect_terms(tab, "1 favor asked (2 spent in all). {cost}")
   }
 
   cross(tab, "Dunn", 7)
   write_weights(tab, [3])
-  expect terms(tab) == "1 favor asked (2 spent in all). {cost}"
+  expect_terms(tab, "1 favor asked (2 spent in all). {cost}")
   swear(tab, first_secret)
-  expect terms(tab) == "1 favor asked (2 spent in all)."
+  expect_terms(tab, "1 favor asked (2 spent in all).")
 }
 
 const notice = "The pace is out of reach, so ask as many favors as you like."
@@ -86,7 +79,7 @@ fn settle_in_par() -> BrowserTab {
   tab.click("Grid")
   for at, initials in clerks_motions {
     vote(tab, initials)
-    expect terms(tab) == "0 favors asked ({at + 1} spent in all). {cost}"
+    expect_terms(tab, "0 favors asked ({at + 1} spent in all). {cost}")
   }
 
   expect speech(tab).ends_with("Every coalition is now settled.")
@@ -111,22 +104,22 @@ test "one over par, the notice stays through a reload and in another tab, until 
   tab = settle_in_par()
   watching = open_tab("/")
   tab.click("Look into Rev. Dunn")
-  expect terms(tab) == "1 favor asked (12 spent in all). {notice}"
+  expect_terms(tab, "1 favor asked (12 spent in all). {notice}")
   tab.reload()
   for shown in [tab, watching, open_tab("/")] {
     shown.click("Grid")
-    expect terms(shown) == "1 favor asked (12 spent in all). {notice}"
+    expect_terms(shown, "1 favor asked (12 spent in all). {notice}")
   }
 
   tab.click("Look into Col. Ashby")
-  expect terms(tab) == "2 favors asked (13 spent in all). {notice}"
+  expect_terms(tab, "2 favors asked (13 spent in all). {notice}")
   swear(tab, first_secret)
-  for shown in [tab, watching] { expect terms(shown) == "2 favors asked (13 spent in all)." }
+  for shown in [tab, watching] { expect_terms(shown, "2 favors asked (13 spent in all).") }
   pick(tab, "ABDG")
   for target in ["Put the bill", "Read the Gazette"] { tab.click(target) }
   expect tab.has_text(css(".verdicts"), "You put 11 motions and asked 2 favors.")
   expect tab.texts(css("h3:has(.won)")) == ["The weights", "The bill"]
-  expect terms(tab) == "2 favors asked (13 spent in all)."
+  expect_terms(tab, "2 favors asked (13 spent in all).")
 }
 
 // Until the eighth vote, some arrangement that fits has a par of 12.
@@ -135,31 +128,28 @@ test "the notice comes while motions are still open, and a new sitting has none"
   tab = open_tab("/")
   tab.click("Grid")
   take_suggestions(tab, 4)
-  expect terms(tab) == "4 favors asked (8 spent in all). {cost}"
+  expect_terms(tab, "4 favors asked (8 spent in all). {cost}")
   take_suggestions(tab, 2)
-  expect terms(tab) == "6 favors asked (12 spent in all). {cost}"
+  expect_terms(tab, "6 favors asked (12 spent in all). {cost}")
   tab.click("Suggest a motion")
-  expect terms(tab) == "7 favors asked (13 spent in all). {notice}"
+  expect_terms(tab, "7 favors asked (13 spent in all). {notice}")
   take_suggestions(tab, 5)
-  expect terms(tab) == "11 favors asked (22 spent in all). {notice}"
-  tab.click("New council")
-  tab.type(css("dialog input"), "1")
-  for target in ["Begin", "Grid"] { tab.click(target) }
-  expect terms(tab) == "0 favors asked (0 spent in all). {cost}"
+  expect_terms(tab, "11 favors asked (22 spent in all). {notice}")
+  begin_council(tab, 1)
+  tab.click("Grid")
+  expect_terms(tab, "0 favors asked (0 spent in all). {cost}")
 }
 
 test "at midnight the notice is there, and a favor is still given and counted" {
   set_time_limit(2m)
   tab = open_tab("/?level=old_hand&charter=7")
   tab.click("Grid")
-  for _ in 0..14 {
-    for key in ["n", "v"] { tab.press(key) }
-  }
-
-  expect tab.is_visible("Midnight") and terms(tab) == "0 favors asked (14 spent in all). {notice}"
+  vote_by_keys(tab, 14)
+  expect tab.is_visible("Midnight")
+  expect_terms(tab, "0 favors asked (14 spent in all). {notice}")
   tab.click("Look into Rev. Dunn")
   expect strikes(tab) == "D9 D10 D11 D12 D16 D17"
-  expect terms(tab) == "1 favor asked (15 spent in all). {notice}"
+  expect_terms(tab, "1 favor asked (15 spent in all). {notice}")
 }
 
 // This charter's par is 14, which is the most that it could be. Some that fit would take 16.
@@ -168,13 +158,13 @@ test "at Chief Whip the notice comes with the fifteenth, and fits any width" {
   tab = open_tab("/?level=whip&charter=29")
   tab.click("Grid")
   take_suggestions(tab, 5)
-  expect terms(tab) == "5 favors asked (10 spent in all). {cost}"
+  expect_terms(tab, "5 favors asked (10 spent in all). {cost}")
   take_suggestions(tab, 2)
-  expect terms(tab) == "7 favors asked (14 spent in all). {cost}"
+  expect_terms(tab, "7 favors asked (14 spent in all). {cost}")
   tab.click("Suggest a motion")
-  expect terms(tab) == "8 favors asked (15 spent in all). {notice}"
+  expect_terms(tab, "8 favors asked (15 spent in all). {notice}")
   take_suggestions(tab, 2)
-  expect terms(tab) == "9 favors asked (18 spent in all). {notice}"
+  expect_terms(tab, "9 favors asked (18 spent in all). {notice}")
   expect_to_fit(tab, ".favors", "button, p, .favor-count, .pace-notice")
   expect_to_fit(tab, ".notebook", ".note, .favor-count, .pace-notice")
 }

@@ -1,8 +1,6 @@
 import test_tabs { BrowserTab, css, open_tab }
-import ../playing { backers, finish, go_and_come_back, rows, vote }
-import ../rules/councils {
-  all_nines, clerks_motions, dawdling_motions, first_secret, lightest_swapped, settling_motions,
-}
+import ../playing { backers, finish, go_and_come_back, rows, vote, vote_each }
+import ../rules/councils { all_nines, clerks_motions, dawdling_motions, first_secret, lightest_swapped, settling_motions }
 
 with test_tabs
 
@@ -10,7 +8,7 @@ fn stars(tab: BrowserTab) -> List<Text> { tab.texts(css("h3:has(.won)")) }
 
 test "a perfect evening wins three stars, and the paper prints the secret" {
   tab = open_tab("/")
-  for initials in settling_motions { vote(tab, initials) }
+  vote_each(tab, settling_motions)
   finish(tab, [3, 11, 0, 10, 7, 6, 19], "ABDG")
   expect tab.is_visible("Charter Cracked, Bill Passed for a Song")
   expect stars(tab) == ["The weights", "The bill", "The pace"]
@@ -37,7 +35,7 @@ test "a perfect evening wins three stars, and the paper prints the secret" {
 test "a slow and costly evening wins only the star for the weights" {
   set_time_limit(2m)
   tab = open_tab("/")
-  for initials in dawdling_motions[..13] { vote(tab, initials) }
+  vote_each(tab, dawdling_motions[..13])
 
   finish(tab, first_secret, "DEFG")
   expect tab.is_visible("Charter Cracked, Treasurer in Tears") and stars(tab) == ["The weights"]
@@ -60,7 +58,7 @@ test "a hasty guess wins nothing, and is shown where it went wrong" {
 test "matching the clerk's eleven motions is quick enough" {
   set_time_limit(2m)
   tab = open_tab("/")
-  for initials in dawdling_motions[..11] { vote(tab, initials) }
+  vote_each(tab, dawdling_motions[..11])
 
   finish(tab, first_secret, "DEFG")
   expect stars(tab) == ["The weights", "The pace"]
@@ -108,7 +106,7 @@ test "the pace goes by motions plus favors" {
   set_time_limit(4m)
   (motion_count, has_looked, is_won) = each((11, false, true), (11, true, false), (10, true, true))
   tab = open_tab("/")
-  for initials in clerks_motions[..motion_count] { vote(tab, initials) }
+  vote_each(tab, clerks_motions[..motion_count])
   if has_looked {
     for target in ["Grid", "Look into Rev. Dunn"] { tab.click(target) }
   }

@@ -1,5 +1,8 @@
 import test_tabs { BrowserTab, css, open_blank_tab, open_tab, wait }
-import ../playing { backers, cross, crosses, expect_to_fit, favors, finish, flags, speech, strikes, swear, vote }
+import ../playing {
+  backers, begin_council, cost, cross, crosses, expect_terms, expect_to_fit, favors, finish, flags,
+  speech, strikes, swear, vote, vote_by_keys, vote_each,
+}
 import ../rules/councils { all_nines, first_secret }
 
 with test_tabs
@@ -74,13 +77,13 @@ test "the clerk takes on a row only if he can strike something, and then keeps i
   tab.click("Look into Col. Ashby")
   expect remark(tab) == "For Col. Ashby, I strike 19. I’ll keep the row up to date."
   expect strikes(tab) == "A19" and favors(tab) == 1 and tab.is_visible("17 motions left")
-  for initials in ["ABCDEF", "ABDG"] { vote(tab, initials) }
+  vote_each(tab, ["ABCDEF", "ABDG"])
   expect strikes(tab) == "A1 A19" and favors(tab) == 1
   tab.reload()
   for target in ["Grid", "Look into Col. Ashby again, for free"] { tab.click(target) }
   expect remark(tab)
     == "For Col. Ashby, I strike 1 and 19. I keep this row already, so there’s no charge."
-  expect tab.texts(css(".favor-count")) == List.filled(2, "1 favor asked (4 spent in all).")
+  expect_terms(tab, "1 favor asked (4 spent in all). {cost}")
 
   // Crossing a struck square and restoring it doesn't lift his strike.
   for crossed in ["A19", ""] {
@@ -102,19 +105,15 @@ test "he flags an unproven cross in his own row, and a new sitting has none of i
   expect strikes(tab) == "G1 G3 G6 G7 G10 G11" and flags(tab) == "G19" and crosses(tab) == "A3 G19"
   expect tab.count(css(".look:disabled")) == 7 and tab.count(css(".favors button")) == 0
   expect favors(tab) == 1 and tab.is_visible("The motions are over")
-  tab.click("New council")
-  tab.type(css("dialog input"), "1")
-  for target in ["Begin", "Grid"] { tab.click(target) }
+  begin_council(tab, 1)
+  tab.click("Grid")
   expect [strikes(tab), flags(tab), crosses(tab)] == ["", "", ""] and favors(tab) == 0
 }
 
 test "after midnight there's no suggestion, but he still looks into councilors" {
   set_time_limit(2m)
   tab = open_grid("/?level=old_hand&charter=7")
-  for _ in 0..14 {
-    for key in ["n", "v"] { tab.press(key) }
-  }
-
+  vote_by_keys(tab, 14)
   expect tab.is_visible("Midnight") and tab.texts(css(".remaining")) == ["12 arrangements fit"]
   expect tab.texts(css(".key"))[2] == "3 unknown" and tab.is_disabled("Suggest a motion")
   for name in ["Rev. Dunn", "Mrs. Bloom"] { tab.click("Look into {name}") }

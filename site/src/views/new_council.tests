@@ -1,5 +1,7 @@
 import test_tabs { css, open_tab }
-import ../playing { backers, pick, swear, vote, write_weights, written_weights }
+import ../playing {
+  backers, begin_council, pick, store_save, swear, vote, write_weights, written_weights,
+}
 import ../rules/councils { all_nines }
 
 with test_tabs
@@ -114,7 +116,7 @@ test "a link asks again if the sitting has moved on, and can then be opened" {
 
 test "a link opens even if the save can't be read, or nothing can be saved" {
   tab = open_tab("/")
-  if each(true, false) { tab.store(:local, "sitting", "nonsense") }
+  if each(true, false) { store_save(tab, "nonsense") }
   tab.set_storage_full(each(true, false))
   tab.visit("/?level=old_hand&charter=42")
   expect tab.is_visible("Old Hand · Charter 42")
@@ -122,9 +124,9 @@ test "a link opens even if the save can't be read, or nothing can be saved" {
 
 test "a weight that was picked up isn't carried into a replay of the same charter" {
   tab = open_tab("/")
-  for target in ["Weight of 7", "New council"] { tab.click(target) }
-  tab.type(css("dialog input"), "1")
-  for target in ["Begin", "Weigh Lady Eze"] { tab.click(target) }
+  tab.click("Weight of 7")
+  begin_council(tab, 1)
+  tab.click("Weigh Lady Eze")
   expect written_weights(tab).join("") == ""
 }
 
@@ -141,9 +143,7 @@ test "whatever was left half done, a new council looks just like a first visit t
       "Look into a councilor…",
     )
   )
-  number = each("1", "2")
-  tab.click("New council")
-  tab.type(css("dialog input"), number)
-  tab.click("Begin")
+  number = each(1, 2)
+  begin_council(tab, number)
   expect tab.screen() == open_tab("/?level=newcomer&charter={number}", browser: "new").screen()
 }

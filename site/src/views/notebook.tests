@@ -1,5 +1,5 @@
 import test_tabs { BrowserTab, css, open_tab }
-import ../playing { backers, rows, speech, vote, write_weights }
+import ../playing { backers, rows, speech, vote, vote_each, write_weights }
 import ../rules/councils { first_secret, settling_motions }
 
 with test_tabs
@@ -30,7 +30,7 @@ test "the findings expose the councilors as the results come in" {
   tab = open_tab("/")
   tab.click("Findings")
   expect tab.count(css(".findings li, .reputation")) == 0
-  for initials in ["DEFG", "BCDG", "ABDG", "BCEFG"] { vote(tab, initials) }
+  vote_each(tab, ["DEFG", "BCDG", "ABDG", "BCEFG"])
   expect tab.texts(css(".reputation"))
     == ["≈ Dunn", "Irrelevant", "≈ Bloom", "≈ Finch", "≈ Eze", "Essential"]
   expect tab.texts(css(".exposed strong")) == [
@@ -46,7 +46,7 @@ test "the findings expose the councilors as the results come in" {
 test "on a phone the faces are of one size, the labels are apart and the minutes show whole" {
   set_time_limit(2m)
   tab = open_tab("/")
-  for initials in ["DEFG", "ABDG"] { vote(tab, initials) }
+  vote_each(tab, ["DEFG", "ABDG"])
   write_weights(tab, first_secret)
   for width in [320, 375, 1280] {
     tab.resize(width, 800)
@@ -63,7 +63,7 @@ fn numbers(tab: BrowserTab) -> Text { tab.texts(css(".minute-book .recall")).joi
 test "the minutes can be sorted by result, and each number's tip is its motion" {
   set_time_limit(2m)
   tab = open_tab("/")
-  for initials in ["BCDG", "BEFG", "ABCDE"] { vote(tab, initials) }
+  vote_each(tab, ["BCDG", "BEFG", "ABCDE"])
   expect tab.texts(css(".result")) == ["Failed", "Passed", "Failed"] and numbers(tab) == "3 2 1"
   for order in ["3 1 2", "2 3 1", "3 2 1"] {
     tab.click("Result")
@@ -77,7 +77,7 @@ test "the minutes can be sorted by result, and each number's tip is its motion" 
 test "the clerk counts several new findings, and the notebook explains each" {
   set_time_limit(2m)
   tab = open_tab("/")
-  for initials in settling_motions { vote(tab, initials) }
+  vote_each(tab, settling_motions)
   expect speech(tab).ends_with(
     "That lights 28 panes of the window. There are 3 new findings in your notebook. Every coalition is now settled."
   )

@@ -1,5 +1,5 @@
 import test_tabs { css, open_tab }
-import ../playing { finish, vote }
+import ../playing { finish, vote, vote_each }
 import ../rules/councils { first_secret }
 
 with test_tabs
@@ -7,7 +7,7 @@ with test_tabs
 test "the paper reviews each motion in order, by what was known before it" {
   set_time_limit(2m)
   tab = open_tab("/")
-  for initials in ["ABCDEF", "ABDG", "ABCG"] { vote(tab, initials) }
+  vote_each(tab, ["ABCDEF", "ABDG", "ABCG"])
   finish(tab, first_secret, "ABDG")
   expect tab.texts(css(".review li > :is(h4, p)")) == [
     "Motion 1 failed",

@@ -1,5 +1,5 @@
 import test_tabs { css, open_tab }
-import ../playing { names, pick, rows, vote, write_weights, written_weights }
+import ../playing { begin_council, names, pick, rows, vote, vote_each, write_weights, written_weights }
 import ../rules/councils { first_secret }
 
 with test_tabs
@@ -47,7 +47,7 @@ test "anything but a whole number holds up the oath" {
 
 test "the minutes are added up with the player's weights, and clashes are marked" {
   tab = open_tab("/")
-  for initials in ["BEFG", "BCDG", "ABCDE"] { vote(tab, initials) }
+  vote_each(tab, ["BEFG", "BCDG", "ABCDE"])
   write_weights(tab, [7, 10, 3, 11, 6, 1, 19])
   tab.type("Votes of Col. Ashby", "")
   expect rows(tab, ".minute-book") == [
@@ -150,9 +150,7 @@ test "any pick ends for good with an oath, whichever tab takes it" {
   swearer = if each(true, false) { tab } else { open_tab("/") }
   for target in ["Swear to these", "I so swear"] { swearer.click(target) }
   expect tab.count(pressed) == 0
-  swearer.click("New council")
-  swearer.type(css("dialog input"), "1")
-  swearer.click("Begin")
+  begin_council(swearer, 1)
   expect tab.is_enabled("Weight of 3") and tab.count(pressed) == 0
 }
 
