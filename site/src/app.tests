@@ -1,5 +1,5 @@
 import test_tabs { css, open_tab, wait }
-import ./playing { backers, pick, saved_text, speech, store_save, swear, vote, vote_by_keys }
+import ./playing { backers, pick, speech, swear, vote, vote_by_keys }
 import ./rules/councils { first_secret }
 
 with test_tabs
@@ -120,15 +120,6 @@ test "every stage fits a small phone" {
   tab.click("Read the Gazette")
   wait(1s)
   expect not tab.overflows_horizontally(css(".gazette"))
-}
-
-test "a save that can't be read gives a fresh sitting" {
-  tab = open_tab("/")
-  vote(tab, "BEFG")
-  saved = saved_text(tab)
-  store_save(tab, each("nonsense", saved.replace("true", "false")))
-  tab.reload()
-  expect tab.is_visible("18 motions left")
 }
 
 test "clicking at random never breaks the page" {

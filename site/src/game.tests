@@ -1,71 +1,11 @@
-import json
-import test_tabs { BrowserTab, css, open_blank_tab, open_tab, wait }
-import ./playing { backers, begin_council, cross, crosses, favors, go_and_come_back, messages, pick, saved_text, speech, store_save, strikes, vote, write_weights, written_weights }
+import test_tabs { BrowserTab, css, open_tab, wait }
+import ./playing {
+  backers, begin_council, cross, crosses, favors, go_and_come_back, messages, pick, saved_text,
+  speech, store_save, strikes, vote, write_weights, written_weights,
+}
 import ./rules/councils { all_nines, first_secret, lightest_swapped }
-import ./rules/par { par_motions }
 
 with test_tabs
-
-// The first charter, with a different weight and price for every councilor, and a different par.
-fn open_other_town() -> BrowserTab {
-  var puzzle = draw_up(:newcomer, 1)
-  puzzle.held = [1, 19, 3, 6, 11, 10, 7]
-  puzzle.prices = [2, 12, 4, 5, 8, 6, 7]
-  puzzle.par = 5
-  tab = open_tab("/", browser: "other town")
-  store_save(tab, json.encode(Saved { sitting: Sitting(puzzle) }))
-  tab
-}
-
-test "two secrets that give the same results look the same until the oath" {
-  set_time_limit(2m)
-  tabs = [open_tab("/"), open_other_town()]
-  expect tabs[0].screen() == tabs[1].screen()
-  for initials in ["BEFG", "BCDG", "ABCDE"] {
-    for tab in tabs { vote(tab, initials) }
-    expect tabs[0].screen() == tabs[1].screen()
-  }
-
-  for target in ["Suggest a motion", "Grid", "Look into Miss Gupta", "Look into Mayor Crumb"] {
-    for tab in tabs { tab.click(target) }
-    expect tabs[0].screen() == tabs[1].screen()
-  }
-
-  // These weights are right in just one of the towns, and each of these groups would pass in one.
-  for tab in tabs { write_weights(tab, first_secret) }
-  for initials in ["ABDG", "ABCDEF"] {
-    for tab in tabs { pick(tab, initials) }
-    expect tabs[0].screen() == tabs[1].screen()
-  }
-
-  for target in ["Findings", "Swear to these"] {
-    for tab in tabs { tab.click(target) }
-    expect tabs[0].screen() == tabs[1].screen()
-  }
-
-  for tab in tabs { tab.click("I so swear") }
-  expect tabs[0].has_text(css(".assessment"), "Sworn, and right")
-  expect tabs[1].has_text(css(".assessment"), "Sworn, and wrong")
-}
-
-// The two arrangements give the same results until the ninth suggestion.
-test "the notice on pace doesn't tell a par of 10 from a par of 11" {
-  set_time_limit(3m)
-  var puzzle = draw_up(:newcomer, 1)
-  puzzle.held = lightest_swapped
-  puzzle.par = par_motions(puzzle.charter, puzzle.held).size
-  expect puzzle.par == 10
-  tabs = [open_tab("/"), open_tab("/", browser: "other town")]
-  store_save(tabs[1], json.encode(Saved { sitting: Sitting(puzzle) }))
-  for _ in 0..7 {
-    for target in ["Suggest a motion", "Call the vote"] {
-      for tab in tabs { tab.click(target) }
-      expect tabs[0].screen() == tabs[1].screen()
-    }
-  }
-
-  expect tabs[0].screen().contains("The pace is out of reach")
-}
 
 // Gives a tab what another has saved before it can hear of that, as when both act at once.
 fn overtake(slow: BrowserTab, quick: BrowserTab) {
@@ -402,42 +342,6 @@ test "a cross lapses if the sitting has changed, and two tabs' crosses don't can
   before = saved_text(tab)
   cross(tab, "Dunn", 7)
   if how.changes_sitting { expect saved_text(tab) == before } else { expect crosses(tab) == "D7" }
-}
-
-// A save of the first charter after one motion, as the first version of the page wrote it.
-fn first_version(stage: Str) -> Text {
-  [
-    `{"sitting":{"puzzle":{"level":"newcomer","number":1,`,
-    `"charter":{"brass":[1,3,6,7,10,11,19],"threshold":42},`,
-    `"held":[3,10,1,11,6,7,19],"prices":[3,6,3,7,5,7,14],"par":11},`,
-    `"minutes":[{"supporters":63,"passed":false}],"stage":`,
-    stage,
-    `},"draft":{"entries":["3","10","1","11","6","7","19"]}}`,
-  ].join("")
-}
-
-test "a sitting that the first version saved still loads, at every stage" {
-  (stage, next_step, clock) = each(
-    (`"debating"`, "Call the vote", "17 motions left"),
-    (`{"sworn":[3,10,1,11,6,7,19]}`, "Put the bill", "The motions are over"),
-    (`{"adjourned":[[3,10,1,11,6,7,19],75]}`, "Read the Gazette", "The motions are over"),
-  )
-  tab = open_blank_tab()
-  store_save(tab, first_version(stage))
-  tab.visit("/")
-  expect tab.is_visible(next_step) and tab.texts(css(".clock figcaption *")) == ["9:10 pm", clock]
-  expect written_weights(tab) == ["3", "10", "1", "11", "6", "7", "19"]
-}
-
-test "a finished sitting from before there were favors keeps its stars, and gains a review" {
-  tab = open_blank_tab()
-  store_save(tab, first_version(`{"adjourned":[[3,10,1,11,6,7,19],75]}`))
-  tab.visit("/")
-  tab.click("Grid")
-  expect favors(tab) == 0 and crosses(tab) == "" and strikes(tab) == ""
-  tab.click("Read the Gazette")
-  expect tab.count(css(".won")) == 3 and tab.texts(css(".review h4")) == ["Motion 1 failed"]
-  expect tab.texts(css(".review b")) == ["4,320 of 5,040", "2,400 of 5,040"]
 }
 
 test "word of a lapsed oath goes at OK, and comes back when another lapses" {

@@ -97,3 +97,12 @@ test "a page that's open when its save is spoiled loses nothing, and so says not
   expect messages(tab) == [] and tab.is_visible("17 motions left")
   expect written_weights(tab) == ["3", "", "", "", "", "", "19"]
 }
+
+test "a save that can't be read gives a fresh sitting" {
+  tab = open_tab("/")
+  vote(tab, "BEFG")
+  saved = saved_text(tab)
+  store_save(tab, each("nonsense", saved.replace("true", "false")))
+  tab.reload()
+  expect tab.is_visible("18 motions left")
+}
