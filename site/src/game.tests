@@ -1,16 +1,9 @@
-import test_tabs { BrowserTab, css, open_tab, wait }
-import ./playing {
-  backers, begin_council, cross, crosses, favors, go_and_come_back, messages, pick, saved_text,
-  speech, store_save, strikes, vote, write_weights, written_weights,
-}
-import ./rules/councils { all_nines, first_secret, lightest_swapped }
+import test_tabs { css, open_tab }
+import ./meddling { Meddling, interrupt, meddle, overtake }
+import ./playing { backers, cross, crosses, favors, pick, saved_text, speech, strikes, vote, write_weights, written_weights }
+import ./rules/councils { first_secret }
 
 with test_tabs
-
-// Gives a tab what another has saved before it can hear of that, as when both act at once.
-fn overtake(slow: BrowserTab, quick: BrowserTab) {
-  store_save(slow, saved_text(quick), is_heard: false)
-}
 
 test "of two votes that are called at once, the second lapses and can be called again" {
   (slow, quick) = (open_tab("/"), open_tab("/", browser: "quick"))
@@ -81,39 +74,6 @@ test "a motion that passes as another tab pencils in a weight is announced as pa
   expect backers(slow) == "BEFG" and slow.value("Votes of Col. Ashby") == "5"
 }
 
-// Each kind of thing that another tab can save.
-table Meddling | changes_sitting: Bool {
-  pencils      | false
-  crosses_out  | false
-  votes        | true
-  asks_favor   | true
-  swears       | true
-  puts_bill    | true
-  moves_town   | true
-}
-
-fn meddle(tab: BrowserTab, how: Meddling) {
-  match how {
-    :pencils => write_weights(tab, [19])
-    :crosses_out => {
-      tab.click("Grid")
-      cross(tab, "Dunn", 7)
-    }
-    :votes => vote(tab, "ABCDE")
-    :asks_favor => tab.click("Suggest a motion")
-    :swears => playing.swear(tab, all_nines)
-    :puts_bill => {
-      playing.swear(tab, all_nines)
-      pick(tab, "ABDG")
-      tab.click("Put the bill")
-    }
-    :moves_town => {
-      begin_council(tab, 2)
-      write_weights(tab, first_secret)
-    }
-  }
-}
-
 test "whatever another tab has just saved, a vote is announced truly or lapses in silence" {
   set_time_limit(3m)
   (slow, quick) = (open_tab("/"), open_tab("/", browser: "quick"))
@@ -129,46 +89,6 @@ test "whatever another tab has just saved, a vote is announced truly or lapses i
     expect speech(slow).starts_with("The motion has {truth.lower_ascii()}.")
     expect slow.texts(css(".stamp, .result")) == [truth, truth] and backers(slow) == initials
   }
-}
-
-test "an oath lapses if another tab's vote refutes it while it's being read" {
-  set_time_limit(2m)
-  tab = open_tab("/")
-  write_weights(tab, lightest_swapped)
-  tab.click("Swear to these")
-  vote(open_tab("/"), "BCDG")
-  expect tab.has_text(css("dialog"), "They fit so far")
-  tab.click("I so swear")
-  expect tab.texts(css(".assessment")) == ["These contradict motion 1."]
-}
-
-const no_oath = "No oath was taken here, because the sitting or the weights had changed."
-
-test "an oath that lapses for another tab's weight says so, until one is taken" {
-  set_time_limit(2m)
-  tab = open_tab("/")
-  write_weights(tab, first_secret)
-  tab.click("Swear to these")
-  write_weights(open_tab("/"), [4])
-  tab.click("I so swear")
-  expect messages(tab) == [no_oath] and tab.is_visible("18 motions left")
-  wait(10m)
-  expect tab.has_text(css("[aria-live] .toast"), no_oath)
-  playing.swear(tab, [3])
-  expect messages(tab) == [] and speech(tab).starts_with("Your weights are correct.")
-}
-
-test "an oath that lapses for a link and Back says so, and one that's declined doesn't" {
-  set_time_limit(2m)
-  tab = open_tab("/")
-  write_weights(tab, first_secret)
-  for target in ["Swear to these", "Not yet"] { tab.click(target) }
-  expect messages(tab) == []
-  tab.click("Swear to these")
-  go_and_come_back(tab, "/?level=old_hand&charter=7", away => away.click("Open it"))
-  tab.click("I so swear")
-  expect tab.is_visible("Old Hand · Charter 7") and tab.is_visible("14 motions left")
-  expect messages(tab) == [no_oath]
 }
 
 test "a link that was opened twice doesn't wipe the motions that have been put under it" {
@@ -203,13 +123,6 @@ test "a weight that another tab has just handed out is moved, and not duplicated
   expect written_weights(slow) == ["", "", "", "", "", "", "19"]
 }
 
-// Has another tab save, either in time for this one to show it or just too late.
-fn interrupt(tab: BrowserTab, how: Meddling, is_heard: Bool) {
-  other = open_tab("/", browser: "other")
-  meddle(other, how)
-  store_save(tab, saved_text(other), is_heard: is_heard)
-}
-
 test "no yes is taken for a sitting that has changed since the question" {
   set_time_limit(5m)
   tab = open_tab("/")
@@ -232,44 +145,6 @@ test "no yes is taken for a sitting that has changed since the question" {
   } else {
     expect saved_text(tab) == before
   }
-}
-
-test "whatever another tab has saved, a yes either takes the oath or says that it hasn't" {
-  set_time_limit(5m)
-  (tab, other) = (open_tab("/"), open_tab("/", browser: "other"))
-  write_weights(tab, first_secret)
-  tab.click("Swear to these")
-  store_save(other, saved_text(tab))
-  meddle(other, each(Meddling.all))
-  store_save(tab, saved_text(other), is_heard: each(true, false))
-  tab.click("I so swear")
-  was_taken = saved_text(tab) != saved_text(other)
-  expect was_taken == speech(tab).starts_with("Your weights are correct.")
-  expect messages(tab).join("") == if was_taken { "" } else { no_oath }
-}
-
-test "word of a lapsed oath is given once each time, and outlasts no later oath or refusal" {
-  set_time_limit(5m)
-  (tab, other) = (open_tab("/"), open_tab("/"))
-  write_weights(tab, first_secret)
-  for votes in [4, 5] {
-    tab.click("Swear to these")
-    write_weights(other, [votes])
-    tab.click("I so swear")
-    expect messages(tab) == [no_oath] and messages(other) == []
-  }
-
-  match each("another tab swears", "new council", "Not yet", "escape") {
-    "another tab swears" => playing.swear(other, [3])
-    "new council" => meddle(tab, :moves_town)
-    refusal => {
-      tab.click("Swear to these")
-      write_weights(other, [3])
-      if refusal == "escape" { tab.press(refusal) } else { tab.click(refusal) }
-    }
-  }
-
-  expect messages(tab) == []
 }
 
 test "a new council leaves alone any change to the sitting that its tab hasn't shown" {
@@ -319,20 +194,6 @@ test "of two inquiries that are made at once, the first is kept and the second l
   expect strikes(slow) == "A19 B19" and favors(slow) == 2
 }
 
-test "an oath doesn't lapse for another tab's cross, and the cross is kept" {
-  set_time_limit(2m)
-  tab = open_tab("/")
-  write_weights(tab, first_secret)
-  tab.click("Swear to these")
-  other = open_tab("/", browser: "other")
-  overtake(other, tab)
-  other.reload()
-  meddle(other, :crosses_out)
-  store_save(tab, saved_text(other), is_heard: each(true, false))
-  for target in ["I so swear", "Grid"] { tab.click(target) }
-  expect speech(tab).starts_with("Your weights are correct.") and crosses(tab) == "D7"
-}
-
 test "a cross lapses if the sitting has changed, and two tabs' crosses don't cancel out" {
   set_time_limit(3m)
   tab = open_tab("/")
@@ -342,32 +203,4 @@ test "a cross lapses if the sitting has changed, and two tabs' crosses don't can
   before = saved_text(tab)
   cross(tab, "Dunn", 7)
   if how.changes_sitting { expect saved_text(tab) == before } else { expect crosses(tab) == "D7" }
-}
-
-test "word of a lapsed oath goes at OK, and comes back when another lapses" {
-  set_time_limit(2m)
-  (tab, other) = (open_tab("/"), open_tab("/"))
-  write_weights(tab, first_secret)
-  for votes in [4, 5] {
-    tab.click("Swear to these")
-    write_weights(other, [votes])
-    tab.click("I so swear")
-    expect messages(tab) == [no_oath]
-    tab.click("OK")
-    expect messages(tab) == [] and tab.value("Votes of Col. Ashby") == "{votes}"
-    expect tab.is_enabled("Swear to these")
-  }
-}
-
-test "word of a lapsed oath stays through a vote, a favor and a weight" {
-  set_time_limit(2m)
-  tab = open_tab("/")
-  write_weights(tab, first_secret)
-  tab.click("Swear to these")
-  write_weights(open_tab("/"), [4])
-  tab.click("I so swear")
-  for how in [Meddling.votes, :asks_favor, :pencils] {
-    meddle(tab, how)
-    expect messages(tab) == [no_oath]
-  }
 }

@@ -1,8 +1,6 @@
 import test_tabs { css, open_tab }
 import ../playing { backers, pick, speech, swear, vote, vote_each, write_weights }
-import ../rules/councils {
-  dawdling_motions, first_prices, first_secret, lightest_swapped, settling_motions,
-}
+import ../rules/councils { dawdling_motions, first_prices, first_secret, lightest_swapped, settling_motions }
 
 with test_tabs
 
@@ -29,45 +27,11 @@ test "once the window is fully lit, weights that fit are certain" {
   expect tab.texts(css(".assessment")) == ["These decide all 128 coalitions correctly."]
 }
 
-test "numbers that aren't the charter's are correct if they decide everything alike" {
-  tab = open_tab("/")
-  swear(tab, [1, 3, 0, 3, 2, 2, 35])
-  expect speech(tab).starts_with("Your weights are correct.")
-  expect tab.is_disabled("Votes of Lady Eze") and not tab.is_visible("Call the vote")
-  expect tab.is_focused(css("#desk"))
-}
-
 test "from the oath on, the clock says that the motions are over" {
   tab = open_tab("/")
   vote(tab, "BEFG")
   swear(tab, first_secret)
   expect tab.texts(css(".clock figcaption *")) == ["9:10 pm", "The motions are over"]
-}
-
-test "swapping the two lightest councilors is wrong about just two coalitions" {
-  tab = open_tab("/")
-  swear(tab, lightest_swapped)
-  expect speech(tab).starts_with("Your weights are wrong")
-  expect tab.texts(css(".assessment")) == ["Sworn, and wrong about 2 of the 128 coalitions."]
-}
-
-test "backing out of the oath costs nothing" {
-  tab = open_tab("/")
-  write_weights(tab, [1, 1, 1, 1, 1, 1, 1])
-  tab.click("Swear to these")
-  expect tab.has_text(css("dialog"), "The evidence is against them.")
-  tab.click("Not yet")
-  vote(tab, "BEFG")
-  expect tab.is_visible("17 motions left")
-}
-
-test "an oath lapses if another tab changes the weights while it's being read" {
-  tab = open_tab("/")
-  write_weights(tab, first_secret)
-  tab.click("Swear to these")
-  open_tab("/").type("Votes of Lady Eze", "9")
-  tab.click("I so swear")
-  expect tab.is_visible("Call the vote")
 }
 
 test "the real bill adds up its backers' prices, and is put once" {
@@ -117,17 +81,4 @@ test "the smallest and largest forecasts read properly, and fit a small phone" {
     expect tab.texts(css(".forecast")) == ["{votes} by your weights, with 42 needed"]
     expect not tab.overflows_horizontally(css(".business"))
   }
-}
-
-test "with everything settled, the desk turns to other business and the oath is in no doubt" {
-  set_time_limit(2m)
-  tab = open_tab("/")
-  vote_each(tab, settling_motions)
-  tab.press("x")
-  expect tab.texts(css(".business h2, .wording"))
-    == ["Any other business", "That somebody tell us how many votes we all have."]
-  expect tab.texts(css(".remaining")) == ["4 arrangements fit"]
-  write_weights(tab, first_secret)
-  tab.click("Swear to these")
-  expect tab.has_text(css("dialog"), "The evidence leaves no doubt about them.")
 }

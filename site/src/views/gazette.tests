@@ -1,8 +1,6 @@
 import test_tabs { BrowserTab, css, open_tab }
 import ../playing { backers, finish, go_and_come_back, rows, vote, vote_each }
-import ../rules/councils {
-  all_nines, clerks_motions, dawdling_motions, first_secret, lightest_swapped, settling_motions,
-}
+import ../rules/councils { all_nines, clerks_motions, dawdling_motions, first_secret, lightest_swapped, settling_motions }
 
 with test_tabs
 

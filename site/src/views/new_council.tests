@@ -1,7 +1,5 @@
 import test_tabs { css, open_tab }
-import ../playing {
-  backers, begin_council, pick, store_save, swear, vote, write_weights, written_weights,
-}
+import ../playing { backers, begin_council, pick, store_save, swear, vote, write_weights, written_weights }
 import ../rules/councils { all_nines }
 
 with test_tabs
