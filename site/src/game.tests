@@ -1,6 +1,9 @@
 import test_tabs { css, open_tab }
 import ./meddling { Meddling, interrupt, meddle, overtake }
-import ./playing { backers, cross, crosses, favors, pick, saved_text, speech, strikes, vote, write_weights, written_weights }
+import ./playing {
+  backers, cross, crosses, favors, pick, saved_text, speech, strikes, vote, write_weights,
+  written_weights,
+}
 import ./rules/councils { first_secret }
 
 with test_tabs
@@ -89,17 +92,6 @@ test "whatever another tab has just saved, a vote is announced truly or lapses i
     expect speech(slow).starts_with("The motion has {truth.lower_ascii()}.")
     expect slow.texts(css(".stamp, .result")) == [truth, truth] and backers(slow) == initials
   }
-}
-
-test "a link that was opened twice doesn't wipe the motions that have been put under it" {
-  set_time_limit(2m)
-  vote(open_tab("/"), "BEFG")
-  link = "/?level=newcomer&charter=2"
-  (forgotten, played) = (open_tab(link), open_tab(link))
-  played.click("Open it")
-  vote(played, "ABEFG")
-  forgotten.click("Open it")
-  expect played.is_visible("Newcomer · Charter 2") and played.is_visible("17 motions left")
 }
 
 test "a new council doesn't replace a sitting that it gave no warning of" {

@@ -1,5 +1,8 @@
 import test_tabs { BrowserTab, css, open_tab, role }
-import ./playing { backers, cost, crosses, names, pick, saved_text, speech, store_save, strikes, terms, vote, vote_each, write_weights }
+import ./playing {
+  backers, cost, crosses, names, pick, saved_text, speech, store_save, strikes, terms, vote,
+  vote_each, write_weights,
+}
 import ./rules/councils { first_secret, settling_motions }
 
 with test_tabs

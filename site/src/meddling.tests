@@ -10,13 +10,13 @@ pub fn overtake(slow: BrowserTab, quick: BrowserTab) {
 
 // Each kind of thing that another tab can save.
 pub table Meddling | changes_sitting: Bool {
-  pencils      | false
-  crosses_out  | false
-  votes        | true
-  asks_favor   | true
-  swears       | true
-  puts_bill    | true
-  moves_town   | true
+  pencils          | false
+  crosses_out      | false
+  votes            | true
+  asks_favor       | true
+  swears           | true
+  puts_bill        | true
+  moves_town       | true
 }
 
 pub fn meddle(tab: BrowserTab, how: Meddling) {

@@ -1,6 +1,8 @@
 import test_tabs { css, open_tab }
 import ../playing { backers, pick, speech, swear, vote, vote_each, write_weights }
-import ../rules/councils { dawdling_motions, first_prices, first_secret, lightest_swapped, settling_motions }
+import ../rules/councils {
+  dawdling_motions, first_prices, first_secret, lightest_swapped, settling_motions,
+}
 
 with test_tabs
 

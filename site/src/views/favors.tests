@@ -1,5 +1,8 @@
 import test_tabs { BrowserTab, css, open_tab }
-import ../playing { backers, begin_council, cost, cross, expect_terms, expect_to_fit, favors, finish, pick, speech, strikes, swear, terms, vote, vote_by_keys, vote_each, write_weights }
+import ../playing {
+  backers, begin_council, cost, cross, expect_terms, expect_to_fit, favors, finish, pick, speech,
+  strikes, swear, terms, vote, vote_by_keys, vote_each, write_weights,
+}
 import ../rules/councils { clerks_motions, first_secret, settling_motions }
 
 with test_tabs

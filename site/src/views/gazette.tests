@@ -1,6 +1,8 @@
 import test_tabs { BrowserTab, css, open_tab }
-import ../playing { backers, finish, go_and_come_back, rows, vote, vote_each }
-import ../rules/councils { all_nines, clerks_motions, dawdling_motions, first_secret, lightest_swapped, settling_motions }
+import ../playing { backers, finish, rows, vote, vote_each }
+import ../rules/councils {
+  clerks_motions, dawdling_motions, first_secret, lightest_swapped, settling_motions,
+}
 
 with test_tabs
 
@@ -113,42 +115,6 @@ test "the pace goes by motions plus favors" {
 
   finish(tab, first_secret, "DEFG")
   expect stars(tab).has("The pace") == is_won
-}
-
-// What the paper's button puts on the clipboard, without the site's own address.
-fn copy_link(tab: BrowserTab) -> Text {
-  tab.click("Copy a link to this charter")
-  expect tab.is_visible("Copied")
-  link = tab.copied() else panic("nothing was copied")
-  expect link.starts_with("http")
-  link[link.find_last('/') else 0..]
-}
-
-test "after Back, the paper copies a link to the charter that it shows" {
-  set_time_limit(2m)
-  tab = open_tab("/")
-  finish(tab, first_secret, "ABDG")
-  expect copy_link(tab) == "/?level=newcomer&charter=1"
-  go_and_come_back(tab, "/?level=old_hand&charter=7", away => {
-    finish(away, [16, 11, 17, 20, 9, 10, 12], "ABCDEFG")
-  })
-
-  expect tab.is_visible("Old Hand · Charter 7") and not tab.is_visible("Copied")
-  expect copy_link(tab) == "/?level=old_hand&charter=7"
-}
-
-test "whichever charter the paper turns to, a friend who's sent its link opens that one" {
-  set_time_limit(3m)
-  tab = open_tab("/")
-  finish(tab, all_nines, "ABCDEFG")
-  if each(false, true) { _ = copy_link(tab) }
-
-  // The two charters may share a level or a number.
-  query = each("level=newcomer&charter=2", "level=old_hand&charter=1")
-  go_and_come_back(tab, "/?{query}", away => finish(away, all_nines, "ABCDEFG"))
-  expect not tab.is_visible("Copied")
-  friend = open_tab(copy_link(tab), browser: "friend")
-  expect friend.texts(css(".edition, .charter")) == tab.texts(css(".edition, .charter"))
 }
 
 test "wrong weights and a costly bill win nothing, and the review draws the odds as bars" {

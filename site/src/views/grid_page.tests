@@ -1,5 +1,8 @@
 import test_tabs { BrowserTab, css, open_blank_tab, open_tab, wait }
-import ../playing { backers, begin_council, cost, cross, crosses, expect_terms, expect_to_fit, favors, finish, flags, speech, strikes, swear, vote, vote_by_keys, vote_each }
+import ../playing {
+  backers, begin_council, cost, cross, crosses, expect_terms, expect_to_fit, favors, finish, flags,
+  speech, strikes, swear, vote, vote_by_keys, vote_each,
+}
 import ../rules/councils { all_nines, first_secret }
 
 with test_tabs

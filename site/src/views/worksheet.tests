@@ -1,5 +1,7 @@
 import test_tabs { css, open_tab }
-import ../playing { begin_council, names, pick, rows, vote, vote_each, write_weights, written_weights }
+import ../playing {
+  begin_council, names, pick, rows, vote, vote_each, write_weights, written_weights,
+}
 import ../rules/councils { first_secret }
 
 with test_tabs
