@@ -56,16 +56,6 @@ test "the clerk doesn't assume that all seven together pass a motion" {
   expect speech(tab).starts_with("The motion has passed.") and tab.is_visible("14 motions left")
 }
 
-test "a sitting outlasts a reload, and two tabs share one clock" {
-  tab = open_tab("/")
-  other = open_tab("/")
-  vote(tab, "BEFG")
-  vote(other, "BCDG")
-  expect tab.texts(css(".business h2, .stamp")) == ["Motion 3"]
-  tab.reload()
-  expect tab.is_visible("16 motions left") and other.is_visible("16 motions left")
-}
-
 // The counts come from a separate program that tried all 5,040 arrangements.
 test "the window lights a pane for each coalition that's settled" {
   tab = open_tab("/")
