@@ -7,6 +7,37 @@ import ./rules/councils { first_secret, settling_motions }
 
 with test_tabs
 
+// What's saved but for the notebook, which is all that can't be undone.
+fn sitting_in(save: Str) -> Text { save.cut_text(`"draft"`).0 }
+
+// The buttons that Tab stops at, by name.
+fn tab_stops(tab: BrowserTab) -> List<Text> {
+  var found = List<Text>()
+  tab.focus("How to play")
+  loop {
+    if tab.count(css("button:focus")) == 1 {
+      name = tab.name_of(css("button:focus"))
+      if found.has(name) { return found }
+      found.push(name)
+    }
+
+    tab.press("tab")
+  }
+}
+
+test "the keys do what the help says, except while it's open or a field is in use" {
+  tab = open_tab("/")
+  tab.click("How to play")
+  tab.press("a")
+  tab.click("Hear, hear")
+  for letter in ["b", "e", "f", "g", "v", "v"] { tab.press(letter) }
+  expect backers(tab) == "BEFG" and tab.is_visible("17 motions left")
+  expect speech(tab).contains("That lights 11 panes")
+  tab.press("x")
+  tab.press_in("Votes of Lady Eze", "c")
+  expect backers(tab) == ""
+}
+
 test "holding A a little too long still picks Ashby" {
   tab = open_tab("/")
   tab.key_down("a")
@@ -93,24 +124,6 @@ test "Space after a vote by V doesn't repeat an inquiry that was fruitless" {
   }
 
   expect strikes(tab) == "D1" and terms(tab) == "1 favor asked (2 spent in all). {cost}"
-}
-
-// What's saved but for the notebook, which is all that can't be undone.
-fn sitting_in(save: Str) -> Text { save.cut_text(`"draft"`).0 }
-
-// The buttons that Tab stops at, by name.
-fn tab_stops(tab: BrowserTab) -> List<Text> {
-  var found = List<Text>()
-  tab.focus("How to play")
-  loop {
-    if tab.count(css("button:focus")) == 1 {
-      name = tab.name_of(css("button:focus"))
-      if found.has(name) { return found }
-      found.push(name)
-    }
-
-    tab.press("tab")
-  }
 }
 
 test "wherever the focus was at a vote, Space and Enter then do nothing that can't be undone" {

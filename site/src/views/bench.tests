@@ -4,14 +4,6 @@ import ../rules/councils { all_nines, first_secret, settling_motions }
 
 with test_tabs
 
-test "Gupta's price is clear of Finch's on a small phone" {
-  tab = open_tab("/")
-  tab.resize(320, 640)
-  swear(tab, first_secret)
-  prices = tab.bounding_boxes(css(".price"))
-  expect not prices[5].overlaps(prices[6]) and not tab.overflows_horizontally(css(".bench"))
-}
-
 // Each price and label has to stay 2 px inside its councilor's place, and so 4 px from the next
 // one's. The widths include both sides of each change of layout.
 fn expect_notes_in_place(tab: BrowserTab) {
@@ -38,6 +30,32 @@ fn expect_notes_in_place(tab: BrowserTab) {
   }
 }
 
+fn labels(tab: BrowserTab) -> List<Text> {
+  seats.map(seat => tab.texts(css("#note-{seat} .reputation")).join(""))
+}
+
+test "a councilor is won over by a click, and let go by another" {
+  tab = open_tab("/")
+  for name in ["Mrs. Bloom", "Lady Eze", "Miss Gupta", "Lady Eze"] { tab.click(name) }
+  expect tab.texts(css("[aria-pressed=true] .nameplate")) == ["Mrs. Bloom", "Miss Gupta"]
+}
+
+test "only the councilor who has just been won over speaks" {
+  tab = open_tab("/")
+  pick(tab, "AC")
+  expect tab.count(css(".quip")) == 1 and tab.count(css("[aria-label='Mayor Crumb'] .quip")) == 1
+  tab.click("Mayor Crumb")
+  expect tab.count(css(".quip")) == 0
+}
+
+test "Gupta's price is clear of Finch's on a small phone" {
+  tab = open_tab("/")
+  tab.resize(320, 640)
+  swear(tab, first_secret)
+  prices = tab.bounding_boxes(css(".price"))
+  expect not prices[5].overlaps(prices[6]) and not tab.overflows_horizontally(css(".bench"))
+}
+
 test "at any width, each price and label is whole and apart from the others" {
   set_time_limit(2m)
   tab = open_tab("/")
@@ -60,10 +78,6 @@ test "on the bill, Gupta is still essential, and a group's votes are told from t
   expect tab.texts(css(".reckoning"))
     == ["30 guineas in all", "43 votes by your weights, with 42 needed"]
   expect_notes_in_place(tab)
-}
-
-fn labels(tab: BrowserTab) -> List<Text> {
-  seats.map(seat => tab.texts(css("#note-{seat} .reputation")).join(""))
 }
 
 test "everyone keeps their label through the oath and the bill, and gains none" {

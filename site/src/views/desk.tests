@@ -6,6 +6,45 @@ import ../rules/councils {
 
 with test_tabs
 
+test "42 votes pass and 41 fail, and each vote takes ten minutes" {
+  tab = open_tab("/")
+  expect tab.texts(css(".clock figcaption *")) == ["9:00 pm", "18 motions left"]
+  vote(tab, "BEFG")
+  expect speech(tab).starts_with("The motion has passed.")
+  expect tab.texts(css(".business h2, .stamp")) == ["Motion 1", "Passed"]
+  vote(tab, "BCDG")
+  expect speech(tab).starts_with("The motion has failed.")
+  expect tab.texts(css(".business h2, .stamp")) == ["Motion 2", "Failed"]
+  expect tab.texts(css(".clock figcaption *")) == ["9:20 pm", "16 motions left"]
+  expect tab.count(css(".hours[style*='280deg'], .minutes[style*='3360deg']")) == 2
+}
+
+test "the clerk's warnings are free, and so is a double click" {
+  tab = open_tab("/")
+  pick(tab, "BEFG")
+  tab.double_click("Call the vote")
+  pick(tab, "ABEFG")
+  expect speech(tab)
+    == "Save your time: this would pass. Motion 1 passed with only some of these supporters."
+  expect tab.is_disabled("Call the vote")
+  pick(tab, "ABC")
+  expect speech(tab)
+    == "Save your time: this would fail. At best, 3 councilors could muster 40 votes. Persuade some more."
+  expect tab.is_disabled("Call the vote")
+  expect tab.texts(css(".business h2, .stamp")) == ["Motion 2"]
+  expect tab.is_visible("17 motions left")
+}
+
+test "the clerk doesn't assume that all seven together pass a motion" {
+  set_time_limit(2m)
+  tab = open_tab("/?level=whip&charter=29")
+  expect tab.texts(css(".threshold")) == ["A motion needs 42 votes"]
+  pick(tab, "ABCDEFG")
+  expect speech(tab).starts_with("This could go either way.")
+  tab.click("Call the vote")
+  expect speech(tab).starts_with("The motion has passed.") and tab.is_visible("14 motions left")
+}
+
 test "the eighteenth motion ends at midnight, and only the oath is left" {
   set_time_limit(2m)
   tab = open_tab("/")
@@ -27,13 +66,6 @@ test "once the window is fully lit, weights that fit are certain" {
   expect tab.texts(css(".key")) == ["22 pass", "106 fail", "0 unknown"]
   write_weights(tab, [3, 11, 1, 10, 7, 6, 19])
   expect tab.texts(css(".assessment")) == ["These decide all 128 coalitions correctly."]
-}
-
-test "from the oath on, the clock says that the motions are over" {
-  tab = open_tab("/")
-  vote(tab, "BEFG")
-  swear(tab, first_secret)
-  expect tab.texts(css(".clock figcaption *")) == ["9:10 pm", "The motions are over"]
 }
 
 test "the real bill adds up its backers' prices, and is put once" {

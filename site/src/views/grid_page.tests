@@ -13,6 +13,8 @@ fn open_grid(address: Str) -> BrowserTab {
   tab
 }
 
+fn remark(tab: BrowserTab) -> Text { tab.texts(css("#grid-remark")).join("") }
+
 test "crosses are free, are saved, and put a sitting under way until they're all restored" {
   set_time_limit(2m)
   tab = open_grid("/")
@@ -58,8 +60,6 @@ test "the grid is one stop for Tab, and the arrows go round it" {
   expect tab.count(css(".square[tabindex='0']")) == 1
     and tab.is_focused(css(".square[tabindex='0']"))
 }
-
-fn remark(tab: BrowserTab) -> Text { tab.texts(css("#grid-remark")).join("") }
 
 test "the clerk takes on a row only if he can strike something, and then keeps it up for free" {
   set_time_limit(2m)

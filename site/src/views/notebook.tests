@@ -4,6 +4,8 @@ import ../rules/councils { first_secret, settling_motions }
 
 with test_tabs
 
+fn numbers(tab: BrowserTab) -> Text { tab.texts(css(".minute-book .recall")).join(" ") }
+
 test "the minutes list each motion's supporters and result, newest first" {
   tab = open_tab("/")
   expect tab.has_text(css(".minute-book"), "Nothing yet.")
@@ -57,8 +59,6 @@ test "on a phone the faces are of one size, the labels are apart and the minutes
       == ["2 3 10 · 11 · · 19 43 Passed", "1 · · · 11 6 7 19 43 Passed"]
   }
 }
-
-fn numbers(tab: BrowserTab) -> Text { tab.texts(css(".minute-book .recall")).join(" ") }
 
 test "the minutes can be sorted by result, and each number's tip is its motion" {
   set_time_limit(2m)

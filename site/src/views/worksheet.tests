@@ -6,6 +6,12 @@ import ../rules/councils { first_secret }
 
 with test_tabs
 
+const prompt = "Pick a weight, then a face, or type any whole number. Pick two faces to swap them."
+
+fn complaint(whom: Str) -> Text {
+  "What’s written for {whom} can’t be read. A weight is a whole number from 0 to 999."
+}
+
 test "weights are handed out in either order, swapped, and kept" {
   tab = open_tab("/")
   for target in ["Weight of 19", "Weigh Col. Ashby", "Weigh Mayor Crumb", "Weight of 3"] {
@@ -96,12 +102,6 @@ test "a move between any face and the buttons before or after it is the same by 
     keyboard.press("enter")
     expect written_weights(keyboard) == written_weights(mouse)
   }
-}
-
-const prompt = "Pick a weight, then a face, or type any whole number. Pick two faces to swap them."
-
-fn complaint(whom: Str) -> Text {
-  "What’s written for {whom} can’t be read. A weight is a whole number from 0 to 999."
 }
 
 test "the notebook names those whose entries can't be read, until they're mended" {
