@@ -1,8 +1,32 @@
 import test_tabs { css, open_tab, wait }
-import ./playing { backers, pick, swear, vote }
+import ./playing { backers, pick, speech, swear, vote, write_weights }
 import ./rules/councils { first_secret }
 
 with test_tabs
+
+test "the example in README.md plays as shown" {
+  set_time_limit(2m)
+  tab = open_tab("/")
+  expect tab.texts(css(".remaining")) == ["5,040 arrangements fit"]
+  for (initials, left) in [("DEFG", 720), ("ABDG", 32), ("BCEFG", 4)] {
+    tab.press("x")
+    vote(tab, initials)
+    expect tab.texts(css(".stamp, .remaining")) == ["Passed", "{left} arrangements fit"]
+  }
+
+  expect speech(tab).ends_with("Every coalition is now settled.")
+  write_weights(tab, [3, 11, 1, 10, 7, 6, 19])
+  expect tab.is_visible("These decide all 128 coalitions correctly.")
+  for target in ["Swear to these", "I so swear"] { tab.click(target) }
+  expect backers(tab) == ""
+  pick(tab, "ABDG")
+  tab.click("Put the bill")
+  expect tab.texts(css(".cost, .stamp")) == ["30 guineas in all", "Passed"]
+  tab.click("Read the Gazette")
+  expect tab.is_visible("Charter Cracked, Bill Passed for a Song") and tab.count(css(".won")) == 3
+  expect tab.has_text(css(".verdicts"), "no vote could tell")
+  expect tab.has_text(css(".verdicts"), "the right weights in 11.")
+}
 
 test "every stage fits a small phone" {
   tab = open_tab("/")
